@@ -1,0 +1,39 @@
+// Lists each token's text and place. The end of a line or of the file has no text.
+fn spelled(text: Str) -> Text {
+  Tokens(text).all.map(token => "{token.text}@{token.place}").join(" ")
+}
+
+fn mistake_in(text: Str) -> Text {
+  _ = Tokens(text) catch mistake { return "{mistake.place}: {mistake.message}" }
+  "none"
+}
+
+test "tokens know their lines and columns" {
+  expect spelled("tilt -3.5\n  a<=b") == "tilt@1:1 -@1:6 3.5@1:7 @1:10 a@2:3 <=@2:4 b@2:6 @2:7"
+}
+
+test "any system's line ending ends a line and its comment" {
+  ending = each("\n", "\r\n", "\r")
+  expect spelled("a # 3 µm{ending}b") == "a@1:1 @1:3 b@2:1 @2:2"
+}
+
+test "a line goes on after a comma, and inside parentheses" {
+  expect spelled("1,\n(2\n)\n") == "1@1:1 ,@1:2 (@2:1 2@2:2 )@3:1 @3:2 @4:1"
+}
+
+test "a byte-order mark is skipped" { expect spelled("\u{feff}a") == "a@1:1 @1:2" }
+
+test "a number is read exactly or refused" {
+  expect Tokens("0.000001").peek().kind == :number(0.000001)
+  bad = each("0.0000001", "1.2.3", "2s", ".", "99999999999999")
+  expect mistake_in(bad)
+    == "1:1: `{bad}` isn't a number with at most 12 digits and 6 decimal places"
+}
+
+test "a stray character is named safely" {
+  expect mistake_in("a $") == "1:3: unexpected character `$`"
+  expect mistake_in("\u{1b}") == "1:1: unexpected character U+001B"
+  expect mistake_in("tilt −3") == "1:6: unexpected character U+2212"
+}
+
+test "any text gives tokens or a mistake" (text: Text) { _ = mistake_in(text) }
