@@ -1,0 +1,74 @@
+// Expands a script into its moves and exposures.
+import ./numbers { Number, show }
+import ./source { Place }
+import ./stage { Action, Coordinate, Degrees, Event, Seconds, Stage }
+import ./syntax { Expression, Script, Statement }
+
+// Why a script didn't reach its end, and where it had got to.
+pub data Stop { reason: Text, place: Place }
+
+// If the script was stopped, `events` has all that it did until then.
+pub data Expansion { events: List<Event>, stop: Stop? }
+
+type Machine { stage: Stage = Stage {}, events: List<Event> = [] }
+
+pub fn expand(script: Script) -> Expansion {
+  var machine = Machine {}
+  machine.run_block(script.body) catch stop {
+    return Expansion { events: take machine.events, stop }
+  }
+
+  Expansion { events: take machine.events, stop: none }
+}
+
+fn Machine.error(self, place: Place, reason: Str) -> Stop { Stop { reason, place } }
+
+fn Machine.run_block(edit self, block: [Statement]) {
+  for statement in block { @run(statement) }
+}
+
+fn Machine.run(edit self, statement: Statement) {
+  place = statement.place
+  match statement.kind {
+    :move(x, y) => @move_to(@number(x), @number(y), place)
+    :shift(x, y) =>
+      @move_to(@stage.x.checked_add(@number(x)), @stage.y.checked_add(@number(y)), place)
+    :tilt(angle) => @tilt_to(@number(angle), place)
+    :expose(seconds) => @expose(@number(seconds), place)
+  }
+}
+
+// A coordinate is none if it's too large even to be a number.
+fn Machine.move_to(edit self, x: Number?, y: Number?, place: Place) {
+  (some(new_x), some(new_y)) =
+    (coordinate(x), coordinate(y)) else fail @error(place, "this takes the stage beyond ±10000 µm")
+
+  @stage.x = new_x
+  @stage.y = new_y
+  @record(:move, place)
+}
+
+fn coordinate(number: Number?) -> Coordinate? { Coordinate.of(try number) }
+
+fn Machine.tilt_to(edit self, angle: Number, place: Place) {
+  @stage.tilt = Degrees.of(angle)
+    else fail @error(place, "a tilt must be from -90° to 90°, but this is {show(angle)}°")
+  @record(:tilt, place)
+}
+
+fn Machine.expose(edit self, duration: Number, place: Place) {
+  seconds = Seconds.of(duration)
+    else fail @error(place, "an exposure must last 0 to 86400 s, but this is {show(duration)} s")
+  @record(:expose(seconds), place)
+}
+
+fn Machine.record(edit self, action: Action, place: Place) {
+  @events.push(Event { action, stage: @stage, place })
+}
+
+fn Machine.number(self, expression: Expression) -> Number {
+  match expression.kind {
+    :number(number) => number
+    :negative(operand) => -@number(operand)
+  }
+}

@@ -1,0 +1,32 @@
+import ./parser
+import ./report
+
+fn expansion_of(text: Str) -> Expansion { expand(parser.parse(text)) }
+
+fn actions(text: Str) -> List<Text> {
+  expansion = expansion_of(text)
+  expect expansion.stop is none
+  expansion.events.map(event => report.action(event))
+}
+
+fn why_stopped(text: Str) -> Text {
+  stop = expansion_of(text).stop else return "it wasn't"
+  "{stop.place}: {stop.reason}"
+}
+
+test "the stage starts flat at the origin" {
+  expect actions("expose 2") == ["expose 2 s at (0, 0), tilt 0°"]
+}
+
+test "move is absolute, shift is relative, and neither changes the tilt" {
+  expect actions("tilt -3; move 1, 2; shift 0.5, -3; expose 1")
+    == ["tilt to -3°", "move to (1, 2)", "move to (1.5, -1)", "expose 1 s at (1.5, -1), tilt -3°"]
+}
+
+test "the stage can't do the impossible" {
+  expect why_stopped("expose -1") == "1:1: an exposure must last 0 to 86400 s, but this is -1 s"
+  expect why_stopped("move 0, 10000; shift 0, 0.000001")
+    == "1:16: this takes the stage beyond ±10000 µm"
+  expect why_stopped("move 1, 0; shift 9223372036854, 0")
+    == "1:12: this takes the stage beyond ±10000 µm"
+}
