@@ -1,4 +1,5 @@
 // Expands a script into its moves and exposures.
+import ./arithmetic { Undefined }
 import ./numbers { Number, show }
 import ./source { Place }
 import ./stage { Action, Coordinate, Degrees, Event, Seconds, Stage }
@@ -10,7 +11,7 @@ pub data Stop { reason: Text, place: Place }
 // If the script was stopped, `events` has all that it did until then.
 pub data Expansion { events: List<Event>, stop: Stop? }
 
-type Machine { stage: Stage = Stage {}, events: List<Event> = [] }
+type Machine { stage: Stage = Stage {}, events: List<Event> = [], variables: List<Number> = [] }
 
 pub fn expand(script: Script) -> Expansion {
   var machine = Machine {}
@@ -35,6 +36,8 @@ fn Machine.run(edit self, statement: Statement) {
       @move_to(@stage.x.checked_add(@number(x)), @stage.y.checked_add(@number(y)), place)
     :tilt(angle) => @tilt_to(@number(angle), place)
     :expose(seconds) => @expose(@number(seconds), place)
+    :declare(value) => @variables.push(@number(value))
+    :assign(variable, value) => @variables[variable.slot] = @number(value)
   }
 }
 
@@ -67,8 +70,30 @@ fn Machine.record(edit self, action: Action, place: Place) {
 }
 
 fn Machine.number(self, expression: Expression) -> Number {
+  place = expression.place
   match expression.kind {
     :number(number) => number
-    :negative(operand) => -@number(operand)
+    :variable(variable) => @variables[variable.slot]
+    :negative(operand) => {
+      number = @number(operand)
+      @calculate(place, () => arithmetic.negate(number))
+    }
+    :calculation(first, rest) => {
+      var total = @number(first)
+      for operation in rest {
+        operand = @number(operation.operand)
+        total = @calculate(operation.place, () => operation.operator.apply(total, operand))
+      }
+
+      total
+    }
+    :builtin(function, arguments) => {
+      numbers = arguments.map(argument => @number(argument))
+      @calculate(place, () => function.apply(numbers))
+    }
   }
+}
+
+fn Machine.calculate(self, place: Place, work: fn() -> Number fails Undefined) -> Number {
+  work() catch undefined { fail @error(place, undefined.message) }
 }

@@ -30,3 +30,21 @@ test "the stage can't do the impossible" {
   expect why_stopped("move 1, 0; shift 9223372036854, 0")
     == "1:12: this takes the stage beyond ±10000 µm"
 }
+
+test "arithmetic has the usual precedence, and runs from left to right" {
+  expect actions("tilt 1 + 2 * 3; tilt (1 + 2) * -3; tilt 10 - 4 - 3; tilt 12 / 2 * 3 % 5")
+    == ["tilt to 7°", "tilt to -9°", "tilt to 3°", "tilt to 3°"]
+  expect actions("tilt max(1 / cos(60), 1)") == ["tilt to 2°"]
+}
+
+test "a very long sum is no trouble" {
+  expect actions("expose 0{" + 1".repeat(20_000)}") == ["expose 20000 s at (0, 0), tilt 0°"]
+}
+
+test "variables can be read and changed" {
+  expect actions("let a = 1; let b = a + 1; a = a + b; move a, b") == ["move to (3, 2)"]
+}
+
+test "an error in arithmetic names its operator" {
+  expect why_stopped("let a = 0\ntilt 1 + 2 / a") == "2:12: this divides by zero"
+}

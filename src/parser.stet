@@ -1,9 +1,15 @@
 // Parses a script. README.md describes the language.
-import ./source { Mistake }
-import ./syntax { Expression, Script, Statement, StatementKind }
+import ./arithmetic { Builtin, Operator }
+import ./source { Mistake, Place }
+import ./syntax {
+  Expression, ExpressionKind, Operation, Script, Statement, StatementKind, Variable,
+}
 import ./tokens { Tokens }
 
-type Parser { tokens: Tokens }
+const keywords = Set.of("move shift tilt expose let".words().map(word => Text(word)))
+
+// `variables` has the names that are in scope, each at its slot.
+type Parser { tokens: Tokens, variables: List<Text> = [] }
 
 pub fn parse(text: Str) -> Script {
   var parser = Parser { tokens: Tokens(text) }
@@ -42,7 +48,48 @@ fn Parser.statement_kind(edit self) -> StatementKind {
 
   if @tokens.eat("tilt") { return :tilt(@expression()) }
   if @tokens.eat("expose") { return :expose(@expression()) }
-  fail @tokens.expected("a statement")
+  if @tokens.eat("let") { return @declaration() }
+
+  place = @tokens.place()
+  name = @name("a statement")
+  if not @tokens.eat("=") {
+    fail Mistake { place, message: "`{name}` isn't a statement" }
+  }
+
+  variable = @variable(name, place)
+  :assign(variable, @expression())
+}
+
+fn Parser.name(edit self, what: Str) -> Text {
+  token = @tokens.peek()
+  if token.kind is not :word or keywords.has(token.text) { fail @tokens.expected(what) }
+  name = token.text
+  @tokens.advance()
+  name
+}
+
+fn Parser.new_variable_name(edit self) -> Text {
+  place = @tokens.place()
+  name = @name("a name")
+  if @variables.has(name) {
+    fail Mistake { place, message: "`{name}` is already declared" }
+  }
+
+  name
+}
+
+fn Parser.variable(self, name: Str, place: Place) -> Variable {
+  slot = @variables.find_last_where(declared => declared == name)
+    else fail Mistake { place, message: "`{name}` hasn't been declared with `let`" }
+  Variable { slot }
+}
+
+fn Parser.declaration(edit self) -> StatementKind {
+  name = @new_variable_name()
+  @tokens.demand("=")
+  value = @expression()
+  @variables.push(name)  // This comes last, since the value can't use the new variable.
+  :declare(value)
 }
 
 fn Parser.pair(edit self) -> (Expression, Expression) {
@@ -51,12 +98,84 @@ fn Parser.pair(edit self) -> (Expression, Expression) {
   (x, @expression())
 }
 
-fn Parser.expression(edit self) -> Expression {
-  max_depth 500
+fn Parser.expression(edit self) -> Expression { @calculation(:sum) }
+
+type Precedence = sum | product
+
+table operator_for(precedence: Precedence, symbol: Str) -> Operator? {
+  :sum     | "+" => :add
+  :sum     | "-" => :subtract
+  :product | "*" => :multiply
+  :product | "/" => :divide
+  :product | "%" => :remainder
+  _        | _   => none
+}
+
+fn Parser.calculation(edit self, precedence: Precedence) -> Expression {
+  first = @operand(precedence)
+  var rest = List<Operation>()
+  while operator_for(precedence, @tokens.peek().text) is some(operator) {
+    place = @tokens.place()
+    @tokens.advance()
+    rest.push(Operation { place, operator, operand: @operand(precedence) })
+  }
+
+  if rest.is_empty() { return first }
+  Expression { place: first.place, kind: :calculation(first, rest) }
+}
+
+fn Parser.operand(edit self, precedence: Precedence) -> Expression {
+  match precedence {
+    :sum => @calculation(:product)
+    :product => @factor()
+  }
+}
+
+fn Parser.factor(edit self) -> Expression {
+  max_depth 100
+
+  if @tokens.eat("(") {
+    inner = @expression()
+    @tokens.demand(")")
+    return inner
+  }
 
   place = @tokens.place()
-  if @tokens.eat("-") { return Expression { place, kind: :negative(@expression()) } }
-  :number(number) = @tokens.peek().kind else fail @tokens.expected("a value")
-  @tokens.advance()
-  Expression { place, kind: :number(number) }
+  Expression { place, kind: @factor_kind(place) }
+}
+
+fn Parser.factor_kind(edit self, place: Place) -> ExpressionKind {
+  if @tokens.eat("-") { return :negative(@factor()) }
+  if @tokens.peek().kind is :number(number) {
+    @tokens.advance()
+    return :number(number)
+  }
+
+  name = @name("a value")
+  if @tokens.is_at("(") { @call(name, place) } else { :variable(@variable(name, place)) }
+}
+
+fn Parser.call(edit self, name: Str, place: Place) -> ExpressionKind {
+  function = Builtin.from_name(name)
+    else fail Mistake { place, message: "there's no function `{name}`" }
+  :builtin(function, @arguments(name, function.parameters, place))
+}
+
+fn Parser.arguments(edit self, name: Str, count: Int, place: Place) -> List<Expression> {
+  @tokens.demand("(")
+  arguments = if @tokens.is_at(")") { List<Expression>() } else { @expressions() }
+  @tokens.demand(")")
+  if arguments.size != count {
+    wanted = count.with_noun("argument", "arguments")
+    fail Mistake { place, message: "`{name}` takes {wanted}, but is given {arguments.size}" }
+  }
+
+  arguments
+}
+
+// One or more, with commas between them.
+fn Parser.expressions(edit self) -> List<Expression> {
+  var list: List<Expression> = [@expression()]
+  while @tokens.eat(",") { list.push(@expression()) }
+  list
 }

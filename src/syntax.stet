@@ -1,4 +1,5 @@
 // A script, once it has been parsed.
+import ./arithmetic { Builtin, Operator }
 import ./numbers { Number }
 import ./source { Place }
 
@@ -11,7 +12,20 @@ pub type StatementKind =
   | shift(x: Expression, y: Expression)
   | tilt(angle: Expression)
   | expose(seconds: Expression)
+  | declare(value: Expression)
+  | assign(variable: Variable, value: Expression)
+
+// Variables live on a stack, in the order of their declarations, and this is a position in it.
+pub data Variable { slot: Size }
 
 pub data Expression { place: Place, kind: ExpressionKind }
 
-pub type ExpressionKind = number(Number) | negative(Expression)
+pub type ExpressionKind =
+  | number(Number)
+  | variable(Variable)
+  | negative(Expression)
+  | calculation(first: Expression, rest: List<Operation>)
+  | builtin(function: Builtin, arguments: List<Expression>)
+
+// A run such as `a + b - c` is kept flat, so that a long sum doesn't make a deep tree.
+pub data Operation { place: Place, operator: Operator, operand: Expression }

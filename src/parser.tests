@@ -1,0 +1,29 @@
+fn mistake_in(text: Str) -> Text {
+  _ = parse(text) catch mistake { return "{mistake.place}: {mistake.message}" }
+  "none"
+}
+
+test "statements are checked" {
+  expect mistake_in("\n# nothing\n;") == "none"
+  expect mistake_in("expsoe 1") == "1:1: `expsoe` isn't a statement"
+  expect mistake_in("expose 1 2") == "1:10: expected the end of the line, but found `2`"
+  expect mistake_in("expose 1 }") == "1:10: expected a statement, but found `}`"
+  expect mistake_in("expose\n1") == "1:7: expected a value, but found the end of the line"
+}
+
+test "a variable is declared once, before it's used" {
+  expect mistake_in("a = 1") == "1:1: `a` hasn't been declared with `let`"
+  expect mistake_in("let a = a") == "1:9: `a` hasn't been declared with `let`"
+  expect mistake_in("let a = 1; let a = 2") == "1:16: `a` is already declared"
+  expect mistake_in("let tilt = 1") == "1:5: expected a name, but found `tilt`"
+}
+
+test "a call gives the right number of arguments" {
+  expect mistake_in("tilt min(1)") == "1:6: `min` takes 2 arguments, but is given 1"
+  expect mistake_in("tilt abs()") == "1:6: `abs` takes 1 argument, but is given 0"
+}
+
+test "deep nesting is refused" {
+  opening = each("(", "-", "abs(")
+  expect mistake_in("tilt " + opening.repeat(5000)).ends_with("this is nested too deeply")
+}
