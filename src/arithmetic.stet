@@ -33,6 +33,26 @@ fn remainder(a: Number, b: Number) -> Number {
 
 pub fn negate(number: Number) -> Number { Operator.subtract.apply(0, number) }
 
+pub table Relation | symbol: Str {
+  less             | "<"
+  at_most          | "<="
+  equal            | "=="
+  unequal          | "!="
+  at_least         | ">="
+  greater          | ">"
+}
+
+pub fn Relation.holds(self, a: Number, b: Number) -> Bool {
+  match self {
+    :less => a < b
+    :at_most => a <= b
+    :equal => a == b
+    :unequal => a != b
+    :at_least => a >= b
+    :greater => a > b
+  }
+}
+
 pub table Builtin | parameters: Int {
   abs             | 1
   floor           | 1

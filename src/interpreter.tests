@@ -48,3 +48,42 @@ test "variables can be read and changed" {
 test "an error in arithmetic names its operator" {
   expect why_stopped("let a = 0\ntilt 1 + 2 / a") == "2:12: this divides by zero"
 }
+
+fn holds(condition: Str) -> Bool { actions("if {condition} \{ tilt 1 }").size == 1 }
+
+test "each comparison" {
+  cases = [("<", "TFF"), ("<=", "TTF"), ("==", "FTF"), ("!=", "TFT"), (">=", "FTT"), (">", "FFT")]
+  for (symbol, expected) in cases {
+    answers = [1, 2, 3].map(left => if holds("{left} {symbol} 2") { "T" } else { "F" })
+    expect answers.join("") == expected
+  }
+}
+
+test "`not` binds tighter than `and`, and that tighter than `or`" {
+  expect holds("true or true and false")
+  expect not holds("not false and false")
+  expect holds("not 1 + 1 == 3")
+}
+
+test "`and` and `or` stop when they know the answer" {
+  expect holds("true or 1 / 0 == 1")
+  expect not holds("false and 1 / 0 == 1")
+}
+
+test "only the first branch that holds is run" {
+  (a, angle) = each((1, 10), (2, 20), (3, 30))
+  script = `if a < 2 { tilt 10 } else if a < 3 { tilt 20 }` + "\n" + `else { tilt 30 }`
+  expect actions("let a = {a}\n{script}\nexpose 1").map(line => line.contains("{angle}°"))
+    == [true, true]
+}
+
+test "a block's variables end with it" {
+  expect actions(`let a = 1; if true { let b = 2; a = b }; let c = 3; move a, c`)
+    == ["move to (2, 3)"]
+}
+
+test "numbers and truths don't mix" {
+  expect why_stopped(`if 1 {}`) == "1:4: expected true or false, but this is a number"
+  expect why_stopped("let a = 1 < 2; tilt a")
+    == "1:21: expected a number, but this is true or false"
+}

@@ -1,12 +1,13 @@
 // Parses a script. README.md describes the language.
-import ./arithmetic { Builtin, Operator }
+import ./arithmetic { Builtin, Operator, Relation }
 import ./source { Mistake, Place }
 import ./syntax {
-  Expression, ExpressionKind, Operation, Script, Statement, StatementKind, Variable,
+  Branch, Expression, ExpressionKind, Operation, Script, Statement, StatementKind, Variable,
 }
 import ./tokens { Tokens }
 
-const keywords = Set.of("move shift tilt expose let".words().map(word => Text(word)))
+const keywords =
+  Set.of("move shift tilt expose let if else and or not true false".words().map(word => Text(word)))
 
 // `variables` has the names that are in scope, each at its slot.
 type Parser { tokens: Tokens, variables: List<Text> = [] }
@@ -30,6 +31,24 @@ fn Parser.script(edit self) -> Script {
   Script { body }
 }
 
+fn Parser.block(edit self) -> List<Statement> {
+  max_depth 100
+
+  if not @tokens.eat_on_any_line("\{") { fail @tokens.expected("`\{`") }
+  outer_variables = @variables.size
+  var body = List<Statement>()
+  @tokens.skip_separators()
+  while not @tokens.is_at("}") and not @tokens.is_at_end() {
+    body.push(@statement())
+    @tokens.demand_end_of_statement()
+    @tokens.skip_separators()
+  }
+
+  @tokens.demand("}")
+  @variables.truncate(outer_variables)
+  body
+}
+
 fn Parser.statement(edit self) -> Statement {
   place = @tokens.place()
   Statement { place, kind: @statement_kind() }
@@ -49,6 +68,7 @@ fn Parser.statement_kind(edit self) -> StatementKind {
   if @tokens.eat("tilt") { return :tilt(@expression()) }
   if @tokens.eat("expose") { return :expose(@expression()) }
   if @tokens.eat("let") { return @declaration() }
+  if @tokens.eat("if") { return @choice() }
 
   place = @tokens.place()
   name = @name("a statement")
@@ -92,13 +112,62 @@ fn Parser.declaration(edit self) -> StatementKind {
   :declare(value)
 }
 
+fn Parser.choice(edit self) -> StatementKind {
+  var branches = List<Branch>()
+  loop {
+    condition = @expression()
+    branches.push(Branch { condition, body: @block() })
+    if not @tokens.eat_on_any_line("else") { return :choice(branches, []) }
+    if not @tokens.eat("if") { return :choice(branches, @block()) }
+  }
+}
+
 fn Parser.pair(edit self) -> (Expression, Expression) {
   x = @expression()
   @tokens.demand(",")
   (x, @expression())
 }
 
-fn Parser.expression(edit self) -> Expression { @calculation(:sum) }
+fn Parser.expression(edit self) -> Expression {
+  first = @conjunction()
+  if not @tokens.is_at("or") { return first }
+  place = first.place
+  var operands: List<Expression> = [first]
+  while @tokens.eat("or") { operands.push(@conjunction()) }
+  Expression { place, kind: :any_of(operands) }
+}
+
+fn Parser.conjunction(edit self) -> Expression {
+  first = @negation()
+  if not @tokens.is_at("and") { return first }
+  place = first.place
+  var operands: List<Expression> = [first]
+  while @tokens.eat("and") { operands.push(@negation()) }
+  Expression { place, kind: :all_of(operands) }
+}
+
+fn Parser.negation(edit self) -> Expression {
+  max_depth 100
+
+  place = @tokens.place()
+  if @tokens.eat("not") {
+    Expression { place, kind: :opposite(@negation()) }
+  } else {
+    @comparison()
+  }
+}
+
+fn Parser.comparison(edit self) -> Expression {
+  left = @calculation(:sum)
+  for relation in Relation.all {
+    if @tokens.eat(relation.symbol) {
+      right = @calculation(:sum)
+      return Expression { place: left.place, kind: :comparison(relation, left, right) }
+    }
+  }
+
+  left
+}
 
 type Precedence = sum | product
 
@@ -146,6 +215,8 @@ fn Parser.factor(edit self) -> Expression {
 
 fn Parser.factor_kind(edit self, place: Place) -> ExpressionKind {
   if @tokens.eat("-") { return :negative(@factor()) }
+  if @tokens.eat("true") { return :truth(true) }
+  if @tokens.eat("false") { return :truth(false) }
   if @tokens.peek().kind is :number(number) {
     @tokens.advance()
     return :number(number)

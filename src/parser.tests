@@ -24,6 +24,13 @@ test "a call gives the right number of arguments" {
 }
 
 test "deep nesting is refused" {
-  opening = each("(", "-", "abs(")
+  opening = each("(", "-", "abs(", "not ")
   expect mistake_in("tilt " + opening.repeat(5000)).ends_with("this is nested too deeply")
+}
+
+test "blocks are checked" {
+  expect mistake_in(`if true { tilt 1`) == "1:17: expected `}`, but found the end of the file"
+  expect mistake_in(`if true tilt 1`) == "1:9: expected `\{`, but found `tilt`"
+  expect mistake_in(`if true { let a = 1 }; a = 2`) == "1:24: `a` hasn't been declared with `let`"
+  expect mistake_in(`if true { `.repeat(5000)).ends_with("this is nested too deeply")
 }

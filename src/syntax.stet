@@ -1,5 +1,5 @@
 // A script, once it has been parsed.
-import ./arithmetic { Builtin, Operator }
+import ./arithmetic { Builtin, Operator, Relation }
 import ./numbers { Number }
 import ./source { Place }
 
@@ -14,6 +14,10 @@ pub type StatementKind =
   | expose(seconds: Expression)
   | declare(value: Expression)
   | assign(variable: Variable, value: Expression)
+  | choice(branches: List<Branch>, otherwise: List<Statement>)
+
+// An `if` or an `else if`.
+pub data Branch { condition: Expression, body: List<Statement> }
 
 // Variables live on a stack, in the order of their declarations, and this is a position in it.
 pub data Variable { slot: Size }
@@ -22,10 +26,15 @@ pub data Expression { place: Place, kind: ExpressionKind }
 
 pub type ExpressionKind =
   | number(Number)
+  | truth(Bool)
   | variable(Variable)
   | negative(Expression)
   | calculation(first: Expression, rest: List<Operation>)
   | builtin(function: Builtin, arguments: List<Expression>)
+  | comparison(relation: Relation, left: Expression, right: Expression)
+  | opposite(Expression)
+  | all_of(List<Expression>)
+  | any_of(List<Expression>)
 
 // A run such as `a + b - c` is kept flat, so that a long sum doesn't make a deep tree.
 pub data Operation { place: Place, operator: Operator, operand: Expression }

@@ -85,6 +85,15 @@ pub fn Tokens.eat(edit self, text: Str) -> Bool {
   true
 }
 
+// Like `eat`, but it also looks past the ends of lines.
+pub fn Tokens.eat_on_any_line(edit self, text: Str) -> Bool {
+  start = @at
+  while @peek().kind is :end_of_line { @advance() }
+  if @eat(text) { return true }
+  @at = start
+  false
+}
+
 pub fn Tokens.demand(edit self, text: Str) {
   if not @eat(text) { fail @expected("`{text}`") }
 }
