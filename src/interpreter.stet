@@ -3,55 +3,175 @@ import ./arithmetic { Undefined }
 import ./numbers { Number, show }
 import ./source { Place }
 import ./stage { Action, Coordinate, Degrees, Event, Seconds, Stage }
-import ./syntax { Branch, Expression, Script, Statement }
+import ./syntax { Branch, Expression, Script, Statement, Values }
+import ./trails { Binding, Frame, LoopKind, Trail }
 
 // Why a script didn't reach its end, and where it had got to.
-pub data Stop { reason: Text, place: Place }
+pub data Stop { reason: Text, place: Place, trail: Trail }
 
 // If the script was stopped, `events` has all that it did until then.
 pub data Expansion { events: List<Event>, stop: Stop? }
 
 type Value = number(Number) | truth(Bool)
 
-type Machine { stage: Stage = Stage {}, events: List<Event> = [], variables: List<Value> = [] }
+// Where the script goes after a statement.
+type Flow = next_statement | next_iteration | leave_loop
 
-pub fn expand(script: Script) -> Expansion {
-  var machine = Machine {}
-  machine.run_block(script.body) catch stop {
+type Machine {
+  steps_left: Size,
+  stage: Stage = Stage {},
+  events: List<Event> = [],
+  variables: List<Value> = [],
+  trail: Trail = Trail(),
+}
+
+pub const default_max_steps = 5_000_000
+
+pub fn expand(script: Script, max_steps: Size) -> Expansion {
+  var machine = Machine { steps_left: max_steps }
+  _ = machine.run_block(script.body) catch stop {
     return Expansion { events: take machine.events, stop }
   }
 
   Expansion { events: take machine.events, stop: none }
 }
 
-fn Machine.error(self, place: Place, reason: Str) -> Stop { Stop { reason, place } }
+fn Machine.error(self, place: Place, reason: Str) -> Stop { Stop { reason, place, trail: @trail } }
 
-fn Machine.run_block(edit self, block: [Statement]) {
-  outer_variables = @variables.size
-  for statement in block { @run(statement) }
-  @variables.truncate(outer_variables)
+// Each statement, iteration and part of an expression takes a step, so steps bound time and memory.
+fn Machine.step(edit self, place: Place) {
+  if @steps_left == 0 {
+    fail @error(place, "runaway script: it used up its steps (--max-steps allows more)")
+  }
+
+  @steps_left -= 1
 }
 
-fn Machine.run(edit self, statement: Statement) {
+fn Machine.run_block(edit self, block: [Statement]) -> Flow {
+  outer_variables = @variables.size
+  var flow = Flow.next_statement
+  for statement in block {
+    flow = @run(statement)
+    if flow is not :next_statement { break }
+  }
+
+  @variables.truncate(outer_variables)
+  flow
+}
+
+fn Machine.run(edit self, statement: Statement) -> Flow {
   place = statement.place
+  @step(place)
   match statement.kind {
     :move(x, y) => @move_to(@number(x), @number(y), place)
-    :shift(x, y) =>
-      @move_to(@stage.x.checked_add(@number(x)), @stage.y.checked_add(@number(y)), place)
+    :shift(x, y) => @shift_by(@number(x), @number(y), place)
     :tilt(angle) => @tilt_to(@number(angle), place)
     :expose(seconds) => @expose(@number(seconds), place)
-    :declare(value) => @variables.push(@evaluate(value))
-    :assign(variable, value) => @variables[variable.slot] = @evaluate(value)
-    :choice(branches, otherwise) => @run_choice(branches, otherwise)
+    :declare(expression) => {
+      value = @evaluate(expression)
+      @variables.push(value)
+    }
+    :assign(variable, expression) => {
+      value = @evaluate(expression)
+      @variables[variable.slot] = value
+    }
+    :choice(branches, otherwise) => return @run_choice(branches, otherwise)
+    :repeat_loop(count, body) => return @run_repeat(count, body, place)
+    :while_loop(condition, body) => return @run_while(condition, body, place)
+    :for_loop(counter, values, body) => return @run_for(counter, values, body, place)
+    :leave_loop => return :leave_loop
+    :next_iteration => return :next_iteration
   }
+
+  :next_statement
 }
 
-fn Machine.run_choice(edit self, branches: [Branch], otherwise: [Statement]) {
+fn Machine.run_choice(edit self, branches: [Branch], otherwise: [Statement]) -> Flow {
   for branch in branches {
     if @truth(branch.condition) { return @run_block(branch.body) }
   }
 
   @run_block(otherwise)
+}
+
+fn Machine.run_repeat(edit self, count: Expression, body: [Statement], place: Place) -> Flow {
+  times = @number(count)
+  if times < 0 or times % 1 != 0 {
+    fail @error(count.place, "a count must be whole and at least 0, but this is {show(times)}")
+  }
+
+  for number in 1..=times.to_int(:down) {
+    if @iterate(number, :repeat_loop, body, place) is some(flow) { return flow }
+  }
+
+  :next_statement
+}
+
+fn Machine.run_while(edit self, condition: Expression, body: [Statement], place: Place) -> Flow {
+  var number = 0
+  loop {
+    number += 1
+
+    // The test belongs to the iteration that it's for.
+    outer = @enter(Frame { place, kind: :iteration(number, :while_loop) })
+    goes_on = @truth(condition)
+    @trail = outer
+    if not goes_on { return :next_statement }
+    if @iterate(number, :while_loop, body, place) is some(flow) { return flow }
+  }
+}
+
+fn Machine.run_for(edit self, name: Str, values: Values, body: [Statement], place: Place) -> Flow {
+  match values {
+    :listed(expressions) => for index, value in @numbers(expressions) {
+      kind = LoopKind.for_loop(Binding { name, value })
+      if @iterate(index + 1, kind, body, place) is some(flow) { return flow }
+    }
+    :range(first, last, step) => {
+      var value = @number(first), number = 1
+      (end, stride) = (@number(last), @number(step))
+      if stride == 0 { fail @error(step.place, "a loop's step can't be 0") }
+      while (stride > 0 and value <= end) or (stride < 0 and value >= end) {
+        kind = LoopKind.for_loop(Binding { name, value })
+        if @iterate(number, kind, body, place) is some(flow) { return flow }
+        value = value.checked_add(stride) else break  // Beyond every number is beyond the end.
+        number += 1
+      }
+    }
+  }
+
+  :next_statement
+}
+
+// Runs a loop's body once. If that ends the loop, it returns where the script goes next.
+fn Machine.iterate(
+  edit self,
+  number: Int,
+  kind: LoopKind,
+  body: [Statement],
+  place: Place,
+) -> Flow? {
+  outer = @enter(Frame { place, kind: :iteration(number, kind) })
+  @step(place)
+  outer_variables = @variables.size
+  if kind is :for_loop(counter) { @variables.push(:number(counter.value)) }
+  flow = @run_block(body)
+  @variables.truncate(outer_variables)
+  @trail = outer
+  match flow {
+    :next_statement | :next_iteration => none
+    :leave_loop => :next_statement
+  }
+}
+
+// Adds a frame to the trail, and returns the trail to go back to.
+fn Machine.enter(edit self, take frame: Frame) -> Trail {
+  inner = @trail.inside(frame)
+  replace(edit @trail, inner)
+}
+
+fn Machine.shift_by(edit self, x: Number, y: Number, place: Place) {
+  @move_to(@stage.x.checked_add(x), @stage.y.checked_add(y), place)
 }
 
 // A coordinate is none if it's too large even to be a number.
@@ -79,23 +199,30 @@ fn Machine.expose(edit self, duration: Number, place: Place) {
 }
 
 fn Machine.record(edit self, action: Action, place: Place) {
-  @events.push(Event { action, stage: @stage, place })
+  @events.push(Event { action, stage: @stage, place, trail: @trail })
 }
 
-fn Machine.number(self, expression: Expression) -> Number {
+fn Machine.number(edit self, expression: Expression) -> Number {
   :number(number) = @evaluate(expression)
     else fail @error(expression.place, "expected a number, but this is true or false")
   number
 }
 
-fn Machine.truth(self, expression: Expression) -> Bool {
+fn Machine.numbers(edit self, expressions: [Expression]) -> List<Number> {
+  var numbers = List<Number>()
+  for expression in expressions { numbers.push(@number(expression)) }
+  numbers
+}
+
+fn Machine.truth(edit self, expression: Expression) -> Bool {
   :truth(truth) = @evaluate(expression)
     else fail @error(expression.place, "expected true or false, but this is a number")
   truth
 }
 
-fn Machine.evaluate(self, expression: Expression) -> Value {
+fn Machine.evaluate(edit self, expression: Expression) -> Value {
   place = expression.place
+  @step(place)
   match expression.kind {
     :number(number) => :number(number)
     :truth(truth) => :truth(truth)
@@ -114,7 +241,7 @@ fn Machine.evaluate(self, expression: Expression) -> Value {
       :number(total)
     }
     :builtin(function, arguments) => {
-      numbers = arguments.map(argument => @number(argument))
+      numbers = @numbers(arguments)
       :number(@calculate(place, () => function.apply(numbers)))
     }
     :comparison(relation, left, right) => :truth(relation.holds(@number(left), @number(right)))
@@ -125,7 +252,7 @@ fn Machine.evaluate(self, expression: Expression) -> Value {
 }
 
 // Stops at the first operand that has the wanted value.
-fn Machine.is_any(self, operands: [Expression], wanted: Bool) -> Bool {
+fn Machine.is_any(edit self, operands: [Expression], wanted: Bool) -> Bool {
   for operand in operands {
     if @truth(operand) == wanted { return true }
   }

@@ -1,7 +1,7 @@
 import ./parser
 import ./report
 
-fn expansion_of(text: Str) -> Expansion { expand(parser.parse(text)) }
+fn expansion_of(text: Str) -> Expansion { expand(parser.parse(text), 1_000_000) }
 
 fn actions(text: Str) -> List<Text> {
   expansion = expansion_of(text)
@@ -86,4 +86,53 @@ test "numbers and truths don't mix" {
   expect why_stopped(`if 1 {}`) == "1:4: expected true or false, but this is a number"
   expect why_stopped("let a = 1 < 2; tilt a")
     == "1:21: expected a number, but this is true or false"
+}
+
+fn angles(text: Str) -> List<Number> {
+  expansion = expansion_of(text)
+  expect expansion.stop is none
+  expansion.events.map(event => Number(event.stage.tilt))
+}
+
+test "a range includes its end if a step lands on it" {
+  expect angles(`for a from 1 to 3 { tilt a }`) == [1, 2, 3]
+  expect angles(`for a from 0 to 0.3 step 0.1 { tilt a }`) == [0, 0.1, 0.2, 0.3]
+  expect angles(`for a from 6 to -1 step -3 { tilt a }`) == [6, 3, 0]
+  expect angles(`for a from 1 to 0 { tilt a }`) == []
+  expect angles(`for a from 9223372036854 to 9223372036854 { tilt 1 }`) == [1]
+}
+
+test "a loop's limits are worked out once" {
+  expect angles(`let n = 2; for a from 1 to n { n = 9; tilt a }`) == [1, 2]
+  expect angles(`let n = 2; repeat n { n = 9; tilt 1 }`) == [1, 1]
+  expect angles(`let n = 2; for a in n, -n { n = 9; tilt a }`) == [2, -2]
+}
+
+test "while tests before each iteration" {
+  expect angles(`let a = 1; while a < 9 { tilt a; a = a * 3 }; while false { tilt 0 }`) == [1, 3]
+}
+
+test "break and continue act on the innermost loop" {
+  inner = `for b from 1 to 9 { let c = a + b; if b == 2 { continue }; if b == 4 { break }; tilt c }`
+  expect angles("for a in 10, 20 \{ {inner}; let d = -a; tilt d }") == [11, 13, -10, 21, 23, -20]
+}
+
+test "a loop's count and step are checked" {
+  expect why_stopped(`repeat 1.5 {}`)
+    == "1:8: a count must be whole and at least 0, but this is 1.5"
+  expect why_stopped(`repeat -1 {}`) == "1:8: a count must be whole and at least 0, but this is -1"
+  expect why_stopped(`for a from 1 to 2 step 0 {}`) == "1:24: a loop's step can't be 0"
+}
+
+test "every kind of runaway loop is stopped" {
+  script = each(`while true {}`, `repeat 1e12 {}`, `for a from 0 to 1e12 { continue }`)
+  expect why_stopped(script).contains("runaway script")
+}
+
+test "a script may use its last step, but no more" {
+  // That's one for `repeat`, one for its count, and three for each iteration.
+  script = parser.parse(`repeat 2 { expose 1 }`)
+  expect expand(script, 8).stop is none
+  expect expand(script, 7).stop is not none
+  expect expand(script, 7).events.size == 1
 }

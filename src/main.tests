@@ -39,3 +39,18 @@ test "a script that can't be read or parsed exits with 2" with scenarios {
       == CommandResult { exit_code: 2, stderr: "tiltcheck: x: no such file or folder\n" }
   })
 }
+
+test "a runaway is stopped, with the loops that it was in" with scenarios {
+  with_script("for a in 5, 7 \{\n  while a == 7 \{ repeat 1 \{} }\n}", () => {
+    expect run_command("expand s.tilt --max-steps 100") == CommandResult {
+      exit_code: 3,
+      stderr: """
+        s.tilt:2:18: runaway script: it used up its steps (--max-steps allows more)
+            in iteration 1 of `repeat` at s.tilt:2:18
+            in iteration 13 of `while` at s.tilt:2:3
+            in iteration 2 of `for` (a = 7) at s.tilt:1:1
+
+        """,
+    }
+  })
+}

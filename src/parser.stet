@@ -2,15 +2,20 @@
 import ./arithmetic { Builtin, Operator, Relation }
 import ./source { Mistake, Place }
 import ./syntax {
-  Branch, Expression, ExpressionKind, Operation, Script, Statement, StatementKind, Variable,
+  Branch, Expression, ExpressionKind, Operation, Script, Statement, StatementKind, Values, Variable,
 }
 import ./tokens { Tokens }
 
-const keywords =
-  Set.of("move shift tilt expose let if else and or not true false".words().map(word => Text(word)))
+const keywords = Set.of(
+  "move shift tilt expose let if else and or not true false repeat while for break continue".words()
+    .map(word => Text(word))
+)
 
-// `variables` has the names that are in scope, each at its slot.
-type Parser { tokens: Tokens, variables: List<Text> = [] }
+// A loop's counter can't be changed, so that a report can rely on it.
+type Declared { name: Text, is_counter: Bool = false }
+
+// `variables` has those that are in scope, each at its slot.
+type Parser { tokens: Tokens, variables: List<Declared> = [], open_loops: Int = 0 }
 
 pub fn parse(text: Str) -> Script {
   var parser = Parser { tokens: Tokens(text) }
@@ -69,6 +74,11 @@ fn Parser.statement_kind(edit self) -> StatementKind {
   if @tokens.eat("expose") { return :expose(@expression()) }
   if @tokens.eat("let") { return @declaration() }
   if @tokens.eat("if") { return @choice() }
+  if @tokens.eat("repeat") { return :repeat_loop(@expression(), @loop_body()) }
+  if @tokens.eat("while") { return :while_loop(@expression(), @loop_body()) }
+  if @tokens.eat("for") { return @for_loop() }
+  if @eat_in_loop("break") { return :leave_loop }
+  if @eat_in_loop("continue") { return :next_iteration }
 
   place = @tokens.place()
   name = @name("a statement")
@@ -76,7 +86,15 @@ fn Parser.statement_kind(edit self) -> StatementKind {
     fail Mistake { place, message: "`{name}` isn't a statement" }
   }
 
+  @assignment(name, place)
+}
+
+fn Parser.assignment(edit self, name: Str, place: Place) -> StatementKind {
   variable = @variable(name, place)
+  if @variables[variable.slot].is_counter {
+    fail Mistake { place, message: "`{name}` is a loop's counter, so it can't be changed" }
+  }
+
   :assign(variable, @expression())
 }
 
@@ -91,7 +109,7 @@ fn Parser.name(edit self, what: Str) -> Text {
 fn Parser.new_variable_name(edit self) -> Text {
   place = @tokens.place()
   name = @name("a name")
-  if @variables.has(name) {
+  if @variables.any(declared => declared.name == name) {
     fail Mistake { place, message: "`{name}` is already declared" }
   }
 
@@ -99,7 +117,7 @@ fn Parser.new_variable_name(edit self) -> Text {
 }
 
 fn Parser.variable(self, name: Str, place: Place) -> Variable {
-  slot = @variables.find_last_where(declared => declared == name)
+  slot = @variables.find_last_where(declared => declared.name == name)
     else fail Mistake { place, message: "`{name}` hasn't been declared with `let`" }
   Variable { slot }
 }
@@ -108,7 +126,7 @@ fn Parser.declaration(edit self) -> StatementKind {
   name = @new_variable_name()
   @tokens.demand("=")
   value = @expression()
-  @variables.push(name)  // This comes last, since the value can't use the new variable.
+  @variables.push(Declared { name })  // This comes last, so that the value can't use it.
   :declare(value)
 }
 
@@ -120,6 +138,39 @@ fn Parser.choice(edit self) -> StatementKind {
     if not @tokens.eat_on_any_line("else") { return :choice(branches, []) }
     if not @tokens.eat("if") { return :choice(branches, @block()) }
   }
+}
+
+fn Parser.for_loop(edit self) -> StatementKind {
+  counter = @new_variable_name()
+  values: Values = if @tokens.eat("in") { :listed(@expressions()) } else { @range() }
+  @variables.push(Declared { name: counter, is_counter: true })
+  body = @loop_body()
+  _ = @variables.pop()
+  :for_loop(counter, values, body)
+}
+
+fn Parser.range(edit self) -> Values {
+  if not @tokens.eat("from") { fail @tokens.expected("`from` or `in`") }
+  first = @expression()
+  @tokens.demand("to")
+  last = @expression()
+  if @tokens.eat("step") { return :range(first, last, @expression()) }
+  :range(first, last, Expression { place: @tokens.place(), kind: :number(1) })
+}
+
+fn Parser.loop_body(edit self) -> List<Statement> {
+  @open_loops += 1
+  body = @block()
+  @open_loops -= 1
+  body
+}
+
+fn Parser.eat_in_loop(edit self, keyword: Str) -> Bool {
+  if @tokens.is_at(keyword) and @open_loops == 0 {
+    fail Mistake { place: @tokens.place(), message: "`{keyword}` must be inside a loop" }
+  }
+
+  @tokens.eat(keyword)
 }
 
 fn Parser.pair(edit self) -> (Expression, Expression) {

@@ -34,3 +34,11 @@ test "blocks are checked" {
   expect mistake_in(`if true { let a = 1 }; a = 2`) == "1:24: `a` hasn't been declared with `let`"
   expect mistake_in(`if true { `.repeat(5000)).ends_with("this is nested too deeply")
 }
+
+test "loops are checked" {
+  expect mistake_in(`repeat 1 {}; break`) == "1:14: `break` must be inside a loop"
+  expect mistake_in(`for a in 1 { a = 2 }`)
+    == "1:14: `a` is a loop's counter, so it can't be changed"
+  expect mistake_in(`for a in 1 {}; tilt a`) == "1:21: `a` hasn't been declared with `let`"
+  expect mistake_in(`for a = 1`) == "1:7: expected `from` or `in`, but found `=`"
+}

@@ -15,6 +15,16 @@ pub type StatementKind =
   | declare(value: Expression)
   | assign(variable: Variable, value: Expression)
   | choice(branches: List<Branch>, otherwise: List<Statement>)
+  | repeat_loop(count: Expression, body: List<Statement>)
+  | while_loop(condition: Expression, body: List<Statement>)
+  | for_loop(counter: Text, values: Values, body: List<Statement>)
+  | leave_loop
+  | next_iteration
+
+// What a `for` runs over.
+pub type Values =
+  | range(first: Expression, last: Expression, step: Expression)
+  | listed(List<Expression>)
 
 // An `if` or an `else if`.
 pub data Branch { condition: Expression, body: List<Statement> }
