@@ -3,7 +3,7 @@ import ./arithmetic { Undefined }
 import ./numbers { Number, show }
 import ./source { Place }
 import ./stage { Action, Coordinate, Degrees, Event, Seconds, Stage }
-import ./syntax { Branch, Expression, Script, Statement, Values }
+import ./syntax { Branch, Call, Expression, Procedure, Script, Statement, Value, Values, Variable }
 import ./trails { Binding, Frame, LoopKind, Trail }
 
 // Why a script didn't reach its end, and where it had got to.
@@ -12,24 +12,30 @@ pub data Stop { reason: Text, place: Place, trail: Trail }
 // If the script was stopped, `events` has all that it did until then.
 pub data Expansion { events: List<Event>, stop: Stop? }
 
-type Value = number(Number) | truth(Bool)
-
 // Where the script goes after a statement.
-type Flow = next_statement | next_iteration | leave_loop
+type Flow = next_statement | next_iteration | leave_loop | leave_procedure(Value?)
 
 type Machine {
+  procedures: [Procedure],
   steps_left: Size,
   stage: Stage = Stage {},
   events: List<Event> = [],
   variables: List<Value> = [],
+  first_local: Size = 0,
   trail: Trail = Trail(),
+  place: Place = Place { line: 1, column: 1 },  // where the latest step was taken
 }
 
 pub const default_max_steps = 5_000_000
 
 pub fn expand(script: Script, max_steps: Size) -> Expansion {
-  var machine = Machine { steps_left: max_steps }
-  _ = machine.run_block(script.body) catch stop {
+  var machine = Machine { procedures: script.procedures, steps_left: max_steps }
+  _ = machine.run_block(script.body) catch failure {
+    stop = match failure {
+      Stop(stop) => stop
+      TooDeep(_) => machine.error(machine.place, "runaway script: its calls are nested too deeply")
+    }
+
     return Expansion { events: take machine.events, stop }
   }
 
@@ -45,9 +51,12 @@ fn Machine.step(edit self, place: Place) {
   }
 
   @steps_left -= 1
+  @place = place
 }
 
 fn Machine.run_block(edit self, block: [Statement]) -> Flow {
+  max_depth 2000
+
   outer_variables = @variables.size
   var flow = Flow.next_statement
   for statement in block {
@@ -73,7 +82,7 @@ fn Machine.run(edit self, statement: Statement) -> Flow {
     }
     :assign(variable, expression) => {
       value = @evaluate(expression)
-      @variables[variable.slot] = value
+      @variables[@position_of(variable)] = value
     }
     :choice(branches, otherwise) => return @run_choice(branches, otherwise)
     :repeat_loop(count, body) => return @run_repeat(count, body, place)
@@ -81,9 +90,39 @@ fn Machine.run(edit self, statement: Statement) -> Flow {
     :for_loop(counter, values, body) => return @run_for(counter, values, body, place)
     :leave_loop => return :leave_loop
     :next_iteration => return :next_iteration
+    :call(call) => _ = @call(call, place)
+    :leave_procedure(none) => return :leave_procedure(none)
+    :leave_procedure(some(expression)) => return :leave_procedure(@evaluate(expression))
   }
 
   :next_statement
+}
+
+fn Machine.position_of(self, variable: Variable) -> Int {
+  match variable {
+    :global(slot) => slot
+    :local(slot) => @first_local + slot
+  }
+}
+
+// Returns the procedure's value, if it gave one.
+fn Machine.call(edit self, call: Call, place: Place) -> Value? {
+  procedures = @procedures
+  procedure = procedures[call.procedure]
+  var arguments = List<Binding>()
+  for index, argument in call.arguments {
+    arguments.push(Binding { name: procedure.parameters[index], value: @evaluate(argument) })
+  }
+
+  callers_first_local = @first_local
+  @first_local = @variables.size
+  for argument in arguments { @variables.push(argument.value) }
+  outer = @enter(Frame { place, kind: :call(procedure.name, arguments) })
+  flow = @run_block(procedure.body)
+  @trail = outer
+  @variables.truncate(@first_local)
+  @first_local = callers_first_local
+  if flow is :leave_procedure(value) { value } else { none }
 }
 
 fn Machine.run_choice(edit self, branches: [Branch], otherwise: [Statement]) -> Flow {
@@ -124,7 +163,7 @@ fn Machine.run_while(edit self, condition: Expression, body: [Statement], place:
 fn Machine.run_for(edit self, name: Str, values: Values, body: [Statement], place: Place) -> Flow {
   match values {
     :listed(expressions) => for index, value in @numbers(expressions) {
-      kind = LoopKind.for_loop(Binding { name, value })
+      kind = LoopKind.for_loop(Binding { name, value: :number(value) })
       if @iterate(index + 1, kind, body, place) is some(flow) { return flow }
     }
     :range(first, last, step) => {
@@ -132,7 +171,7 @@ fn Machine.run_for(edit self, name: Str, values: Values, body: [Statement], plac
       (end, stride) = (@number(last), @number(step))
       if stride == 0 { fail @error(step.place, "a loop's step can't be 0") }
       while (stride > 0 and value <= end) or (stride < 0 and value >= end) {
-        kind = LoopKind.for_loop(Binding { name, value })
+        kind = LoopKind.for_loop(Binding { name, value: :number(value) })
         if @iterate(number, kind, body, place) is some(flow) { return flow }
         value = value.checked_add(stride) else break  // Beyond every number is beyond the end.
         number += 1
@@ -154,13 +193,14 @@ fn Machine.iterate(
   outer = @enter(Frame { place, kind: :iteration(number, kind) })
   @step(place)
   outer_variables = @variables.size
-  if kind is :for_loop(counter) { @variables.push(:number(counter.value)) }
+  if kind is :for_loop(counter) { @variables.push(counter.value) }
   flow = @run_block(body)
   @variables.truncate(outer_variables)
   @trail = outer
   match flow {
     :next_statement | :next_iteration => none
     :leave_loop => :next_statement
+    :leave_procedure(_) => flow
   }
 }
 
@@ -221,12 +261,14 @@ fn Machine.truth(edit self, expression: Expression) -> Bool {
 }
 
 fn Machine.evaluate(edit self, expression: Expression) -> Value {
+  max_depth 4000
+
   place = expression.place
   @step(place)
   match expression.kind {
     :number(number) => :number(number)
     :truth(truth) => :truth(truth)
-    :variable(variable) => @variables[variable.slot]
+    :variable(variable) => @variables[@position_of(variable)]
     :negative(operand) => {
       number = @number(operand)
       :number(@calculate(place, () => arithmetic.negate(number)))
@@ -244,6 +286,8 @@ fn Machine.evaluate(edit self, expression: Expression) -> Value {
       numbers = @numbers(arguments)
       :number(@calculate(place, () => function.apply(numbers)))
     }
+    :call(call) => @call(call, place)
+      else fail @error(place, "`{@procedures[call.procedure].name}` didn't return a value")
     :comparison(relation, left, right) => :truth(relation.holds(@number(left), @number(right)))
     :opposite(operand) => :truth(not @truth(operand))
     :all_of(operands) => :truth(not @is_any(operands, false))

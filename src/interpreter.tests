@@ -136,3 +136,43 @@ test "a script may use its last step, but no more" {
   expect expand(script, 7).stop is not none
   expect expand(script, 7).events.size == 1
 }
+
+test "a procedure has its own variables, and shares the globals above it" {
+  script = [
+    `let a = 1; let total = 0`,
+    `proc add(a) { let twice = a * 2; total = total + twice; a = 0 }`,
+    `for b in 3, 4 { let c = b; add(c); tilt c }`,
+    `tilt a; tilt total`,
+  ]
+  expect angles(script.join("\n")) == [3, 4, 1, 14]
+}
+
+test "return leaves every loop in the procedure, and none outside it" {
+  script = [
+    `proc first_over(n) { repeat 2 { for a from 1 to 9 { if a > n { return a } } } }`,
+    `proc skip() { return; tilt 0 }`,
+    `for n in 2, 5 { skip(); tilt first_over(n) }`,
+  ]
+  expect angles(script.join("\n")) == [3, 6]
+}
+
+test "calls in expressions happen from left to right" {
+  script = `proc at(a) { tilt a; return a }; proc less(a, b) { return a - b }`
+  expect angles("{script}; tilt less(at(1), less(at(5), at(3)))") == [1, 5, 3, -1]
+  expect angles(`let a = 1; proc bump() { a = 10; return 0 }; tilt a + bump() + a`) == [11]
+}
+
+test "a procedure can call itself" {
+  expect angles(`proc down(a) { if a > 0 { down(a - 1); tilt a } }; down(3)`) == [1, 2, 3]
+  expect angles(`proc f(n) { if n == 0 { return 1 }; return f(n - 1) }; tilt f(1000)`) == [1]
+}
+
+test "a call that's used as a value has to return one" {
+  expect why_stopped(`proc f() {}; tilt f()`) == "1:19: `f` didn't return a value"
+}
+
+test "runaway recursion is stopped" {
+  body = each(`f()`, `return 1 + f()`, `repeat 1 { if true { f() } }`, "return {"-".repeat(90)}f()")
+  expect why_stopped("proc f() \{ {body} }; f()").ends_with("its calls are nested too deeply")
+  expect why_stopped(`proc f(n) { if n > 0 { f(n - 1); f(n - 1) } }; f(99)`).contains("its steps")
+}

@@ -54,3 +54,14 @@ test "a runaway is stopped, with the loops that it was in" with scenarios {
     }
   })
 }
+
+test "a runaway recursion's calls are shown in brief" with scenarios {
+  with_script(`proc f(n) { f(n + 1) }; f(1)`, () => {
+    result = run_command("expand s.tilt")
+    lines = result.stderr.lines()
+    expect result.exit_code == 3 and lines.size == 22
+    expect lines[1] == "    in f(n = 2000), called at s.tilt:1:13"
+    expect lines[11] == "    ... and 1980 more ..."
+    expect lines[21] == "    in f(n = 1), called at s.tilt:1:25"
+  })
+}

@@ -2,20 +2,26 @@
 import ./arithmetic { Builtin, Operator, Relation }
 import ./source { Mistake, Place }
 import ./syntax {
-  Branch, Expression, ExpressionKind, Operation, Script, Statement, StatementKind, Values, Variable,
+  Branch, Call, Expression, ExpressionKind, Operation, Procedure, Script, Statement, StatementKind,
+  Values, Variable,
 }
 import ./tokens { Tokens }
 
 const keywords = Set.of(
-  "move shift tilt expose let if else and or not true false repeat while for break continue".words()
+  "move shift tilt expose let if else and or not true false repeat while for break continue proc return".words()
     .map(word => Text(word))
 )
 
 // A loop's counter can't be changed, so that a report can rely on it.
 type Declared { name: Text, is_counter: Bool = false }
 
-// `variables` has those that are in scope, each at its slot.
-type Parser { tokens: Tokens, variables: List<Declared> = [], open_loops: Int = 0 }
+type Parser {
+  tokens: Tokens,
+  procedures: List<Procedure> = [],
+  variables: List<Declared> = [],  // those that are in scope, outermost first
+  first_local: Size? = none,       // inside a procedure, where its own variables begin
+  open_loops: Int = 0,
+}
 
 pub fn parse(text: Str) -> Script {
   var parser = Parser { tokens: Tokens(text) }
@@ -28,12 +34,47 @@ fn Parser.script(edit self) -> Script {
   var body = List<Statement>()
   @tokens.skip_separators()
   while not @tokens.is_at_end() {
-    body.push(@statement())
+    if @tokens.eat("proc") { @procedure() } else { body.push(@statement()) }
     @tokens.demand_end_of_statement()
     @tokens.skip_separators()
   }
 
-  Script { body }
+  Script { procedures: @procedures, body }
+}
+
+// A procedure can only be called below its definition, and only sees the globals above that. So
+// every global that it uses has a value by the time it's called.
+fn Parser.procedure(edit self) {
+  place = @tokens.place()
+  name = @name("a name")
+  if Builtin.from_name(name) is not none or @procedures.any(defined => defined.name == name) {
+    fail Mistake { place, message: "`{name}` is already defined" }
+  }
+
+  globals = @variables.size
+  @first_local = globals
+  parameters = @parameters()
+
+  // It's listed before its body is read, so that it can call itself.
+  index = @procedures.size
+  @procedures.push(Procedure { name, parameters, body: [] })
+  body = @block()
+  @procedures[index].body = body
+  @variables.truncate(globals)
+  @first_local = none
+}
+
+fn Parser.parameters(edit self) -> List<Text> {
+  var names = List<Text>()
+  @tokens.demand("(")
+  while not @tokens.eat(")") {
+    if not names.is_empty() and not @tokens.eat(",") { fail @tokens.expected("`,` or `)`") }
+    name = @new_variable_name()
+    @variables.push(Declared { name })
+    names.push(name)
+  }
+
+  names
 }
 
 fn Parser.block(edit self) -> List<Statement> {
@@ -81,7 +122,13 @@ fn Parser.statement_kind(edit self) -> StatementKind {
   if @eat_in_loop("continue") { return :next_iteration }
 
   place = @tokens.place()
+  if @tokens.eat("return") { return @return_statement(place) }
+  if @tokens.eat("proc") {
+    fail Mistake { place, message: "`proc` can't be inside a block" }
+  }
+
   name = @name("a statement")
+  if @tokens.is_at("(") { return :call(@call(name, place)) }
   if not @tokens.eat("=") {
     fail Mistake { place, message: "`{name}` isn't a statement" }
   }
@@ -89,13 +136,22 @@ fn Parser.statement_kind(edit self) -> StatementKind {
   @assignment(name, place)
 }
 
+fn Parser.return_statement(edit self, place: Place) -> StatementKind {
+  if @first_local is none {
+    fail Mistake { place, message: "`return` must be inside a procedure" }
+  }
+
+  if @tokens.is_at_end_of_statement() { return :leave_procedure(none) }
+  :leave_procedure(@expression())
+}
+
 fn Parser.assignment(edit self, name: Str, place: Place) -> StatementKind {
-  variable = @variable(name, place)
-  if @variables[variable.slot].is_counter {
+  index = @find_variable(name, place)
+  if @variables[index].is_counter {
     fail Mistake { place, message: "`{name}` is a loop's counter, so it can't be changed" }
   }
 
-  :assign(variable, @expression())
+  :assign(@variable_at(index), @expression())
 }
 
 fn Parser.name(edit self, what: Str) -> Text {
@@ -106,20 +162,28 @@ fn Parser.name(edit self, what: Str) -> Text {
   name
 }
 
+// A procedure's own variable may hide a global, but nothing else may be hidden.
 fn Parser.new_variable_name(edit self) -> Text {
   place = @tokens.place()
   name = @name("a name")
-  if @variables.any(declared => declared.name == name) {
+  if @variables[(@first_local else 0)..].any(declared => declared.name == name) {
     fail Mistake { place, message: "`{name}` is already declared" }
   }
 
   name
 }
 
-fn Parser.variable(self, name: Str, place: Place) -> Variable {
-  slot = @variables.find_last_where(declared => declared.name == name)
+fn Parser.find_variable(self, name: Str, place: Place) -> Size {
+  @variables.find_last_where(declared => declared.name == name)
     else fail Mistake { place, message: "`{name}` hasn't been declared with `let`" }
-  Variable { slot }
+}
+
+fn Parser.variable_at(self, index: Size) -> Variable {
+  if @first_local is some(first) and index >= first {
+    :local(index - first)
+  } else {
+    :global(index)
+  }
 }
 
 fn Parser.declaration(edit self) -> StatementKind {
@@ -274,13 +338,16 @@ fn Parser.factor_kind(edit self, place: Place) -> ExpressionKind {
   }
 
   name = @name("a value")
-  if @tokens.is_at("(") { @call(name, place) } else { :variable(@variable(name, place)) }
+  if not @tokens.is_at("(") { return :variable(@variable_at(@find_variable(name, place))) }
+  function = Builtin.from_name(name) else return :call(@call(name, place))
+  :builtin(function, @arguments(name, function.parameters, place))
 }
 
-fn Parser.call(edit self, name: Str, place: Place) -> ExpressionKind {
-  function = Builtin.from_name(name)
-    else fail Mistake { place, message: "there's no function `{name}`" }
-  :builtin(function, @arguments(name, function.parameters, place))
+fn Parser.call(edit self, name: Str, place: Place) -> Call {
+  procedure = @procedures.find_where(defined => defined.name == name)
+    else fail Mistake { place, message: "no procedure `{name}` is defined above this line" }
+  count = @procedures[procedure].parameters.size
+  Call { procedure, arguments: @arguments(name, count, place) }
 }
 
 fn Parser.arguments(edit self, name: Str, count: Int, place: Place) -> List<Expression> {

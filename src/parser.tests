@@ -42,3 +42,14 @@ test "loops are checked" {
   expect mistake_in(`for a in 1 {}; tilt a`) == "1:21: `a` hasn't been declared with `let`"
   expect mistake_in(`for a = 1`) == "1:7: expected `from` or `in`, but found `=`"
 }
+
+test "procedures are checked" {
+  expect mistake_in(`f(); proc f() {}`) == "1:1: no procedure `f` is defined above this line"
+  expect mistake_in(`proc f() {}; proc f() {}`) == "1:19: `f` is already defined"
+  expect mistake_in(`proc abs() {}`) == "1:6: `abs` is already defined"
+  expect mistake_in(`proc f(a, a) {}`) == "1:11: `a` is already declared"
+  expect mistake_in(`proc f(a) {}; f()`) == "1:15: `f` takes 1 argument, but is given 0"
+  expect mistake_in(`proc f() { a = 1 }; let a = 0`) == "1:12: `a` hasn't been declared with `let`"
+  expect mistake_in(`if true { proc f() {} }`) == "1:11: `proc` can't be inside a block"
+  expect mistake_in(`return`) == "1:1: `return` must be inside a procedure"
+}

@@ -3,7 +3,12 @@ import ./arithmetic { Builtin, Operator, Relation }
 import ./numbers { Number }
 import ./source { Place }
 
-pub data Script { body: List<Statement> }
+pub data Script { procedures: List<Procedure>, body: List<Statement> }
+
+pub data Procedure { name: Text, parameters: List<Text>, body: List<Statement> }
+
+// `procedure` is a position in the script's list.
+pub data Call { procedure: Size, arguments: List<Expression> }
 
 pub data Statement { place: Place, kind: StatementKind }
 
@@ -20,6 +25,8 @@ pub type StatementKind =
   | for_loop(counter: Text, values: Values, body: List<Statement>)
   | leave_loop
   | next_iteration
+  | call(Call)
+  | leave_procedure(value: Expression?)
 
 // What a `for` runs over.
 pub type Values =
@@ -29,8 +36,11 @@ pub type Values =
 // An `if` or an `else if`.
 pub data Branch { condition: Expression, body: List<Statement> }
 
-// Variables live on a stack, in the order of their declarations, and this is a position in it.
-pub data Variable { slot: Size }
+// Variables live on a stack, in the order of their declarations. A global's slot counts from the
+// bottom of the stack, and a local's from where the current call began.
+pub type Variable = global(slot: Size) | local(slot: Size)
+
+pub type Value = number(Number) | truth(Bool)
 
 pub data Expression { place: Place, kind: ExpressionKind }
 
@@ -41,6 +51,7 @@ pub type ExpressionKind =
   | negative(Expression)
   | calculation(first: Expression, rest: List<Operation>)
   | builtin(function: Builtin, arguments: List<Expression>)
+  | call(Call)
   | comparison(relation: Relation, left: Expression, right: Expression)
   | opposite(Expression)
   | all_of(List<Expression>)

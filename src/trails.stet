@@ -1,13 +1,16 @@
 // How a script came to a statement.
-import ./numbers { Number }
 import ./source { Place }
+import ./syntax { Value }
 
-pub data Binding { name: Text, value: Number }
+pub data Binding { name: Text, value: Value }
 
 pub type LoopKind = repeat_loop | while_loop | for_loop(counter: Binding)
 
 // Iterations are counted from 1.
-pub type FrameKind = iteration(number: Int, of: LoopKind)
+pub type FrameKind =
+  | iteration(number: Int, of: LoopKind)
+  | call(name: Text, arguments: List<Binding>)
+
 pub data Frame { place: Place, kind: FrameKind }
 
 // Every event keeps its trail, so trails share their outer frames, and copying one is cheap.
