@@ -1,0 +1,65 @@
+const valid = """
+  # Lines may come in any order.
+  tilt 60 stretch 2 multiplier 0.5
+  region cell circle at 1, -2 radius 0.5 budget 120
+  beam diameter 1.2 rate 3
+  tilt -60 stretch 2.5 multiplier 0.4
+  region strip rectangle from 3, -1 to -3, 1 budget 0
+
+  """
+
+fn mistake_in(text: Str) -> Text {
+  _ = parse(text) catch mistake { return "{mistake.place}: {mistake.message}" }
+  "none"
+}
+
+test "a setup is read, with its table sorted" {
+  circle = Circle { center: Point { x: 1_000_000, y: -2_000_000 }, radius: 500_000 }
+  strip = Cell { left: -3_000_000, right: 3_000_000, bottom: -1_000_000, top: 1_000_000 }
+  expect parse(valid) == Setup {
+    beam: Beam { diameter: 1.2, rate: 3 },
+    tilts: [
+      TiltRow { angle: -60, stretch: 2.5, multiplier: 0.4 },
+      TiltRow { angle: 60, stretch: 2, multiplier: 0.5 },
+    ],
+    regions: [
+      Region { name: "cell", shape: :circle(circle), budget: 120 },
+      Region { name: "strip", shape: :rectangle(strip), budget: 0 },
+    ],
+  }
+}
+
+test "a setup needs a beam, a table and a region" {
+  kind = each("beam", "tilt", "region")
+  rest = valid.lines().filter(line => not line.starts_with(kind)).join("\n")
+  expect mistake_in(rest).ends_with("expected a `{kind}` line, but found the end of the file")
+}
+
+test "nothing is given twice" {
+  expect mistake_in(valid + "beam diameter 1 rate 1") == "7:1: there's already a beam"
+  expect mistake_in(valid + "tilt 60.0 stretch 1 multiplier 1")
+    == "7:1: this angle is already listed"
+  expect mistake_in(valid + "region cell circle at 0, 0 radius 1 budget 1")
+    == "7:1: this name is already taken"
+}
+
+test "numbers are checked where they're read" {
+  expect mistake_in("beam diameter 0") == "1:15: the diameter must be above 0 and at most 10000"
+  expect mistake_in("beam diameter 1 rate -1")
+    == "1:22: the rate must be above 0 and at most 100000"
+  expect mistake_in("tilt 91") == "1:6: an angle must be from -90 to 90"
+  expect mistake_in("tilt 0 stretch 101") == "1:16: the stretch must be above 0 and at most 100"
+  expect mistake_in("region a circle at 0, 1e5")
+    == "1:23: a coordinate must be from -10000 to 10000"
+  expect mistake_in("region a circle at 0, 0 radius 1 budget -1")
+    == "1:41: a budget can't be negative"
+  expect mistake_in("region a circle at -1e4, 1e4 radius 1e4 budget x")
+    == "1:48: expected a number, but found `x`"
+}
+
+test "a damaged setup gives a setup or a mistake" (position: u16, new_byte: u8?) {
+  var bytes = copy valid.bytes
+  index = Int(position) % bytes.size
+  if new_byte is some(byte) { bytes[index] = byte } else { bytes.truncate(index) }
+  _ = mistake_in(bytes.utf8_lossy())
+}
