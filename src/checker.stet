@@ -1,0 +1,52 @@
+// Checks a script's exposures against the regions' budgets.
+import ./dose { Overdose, Shot, Spot }
+import ./interpreter { Expansion, Stop }
+import ./numbers { show }
+import ./setup { Region, Setup }
+import ./stage { Event }
+
+pub type Verdict = safe | overdose | unfinished
+
+// `peak` is the region's hottest point, after all the exposures that were checked.
+pub data Finding { region: Region, peak: Spot, overdose: Overdose? }
+
+pub data Outcome {
+  shots: List<Shot>,
+  event_of_shot: List<Size>,  // each shot's position in the expansion
+  findings: List<Finding>,    // one for each region, in the setup's order
+  stop: Stop?,
+}
+
+// What a stopped script did before it stopped is still checked.
+pub fn check_doses(expansion: Expansion, setup: Setup) -> Outcome {
+  var shots = List<Shot>(), event_of_shot = List<Size>(), stop = expansion.stop
+  for index, event in expansion.events {
+    :expose(seconds) = event.action else continue
+    shot = setup.shot(event.stage, seconds) else {
+      stop = beyond_table(event)
+      break
+    }
+
+    shots.push(shot)
+    event_of_shot.push(index)
+  }
+
+  findings = setup.regions.map(region => finding_for(region, shots))
+  Outcome { shots, event_of_shot, findings, stop }
+}
+
+fn beyond_table(event: Event) -> Stop {
+  reason = "this exposure is at {show(event.stage.tilt)}°, which the tilt table doesn't reach"
+  Stop { reason, place: event.place, trail: event.trail }
+}
+
+fn finding_for(region: Region, shots: [Shot]) -> Finding {
+  peak = dose.hottest(region.shape, shots)
+  if peak.dose <= region.allowed() { return Finding { region, peak, overdose: none } }
+  Finding { region, peak, overdose: dose.first_overdose(region.shape, region.allowed(), shots) }
+}
+
+pub fn Outcome.verdict(self) -> Verdict {
+  if @findings.any(finding => finding.overdose is not none) { return :overdose }
+  if @stop is none { :safe } else { :unfinished }
+}
