@@ -2,12 +2,14 @@
 import cli
 import io
 import printf
+import ./checker { Verdict }
 import ./interpreter
 import ./parser
 import ./report
-import ./source { Mistake }
+import ./setup_parser
+import ./source { Mistake, Source }
 
-// Expands an electron microscope script.
+// Finds where an electron microscope script first gives a specimen region too much dose.
 data Options {
   max_steps: Steps = interpreter.default_max_steps,  // stop the script as a runaway after N steps
   command: Command,
@@ -16,38 +18,59 @@ data Options {
 type Steps = Int where 1 <= it <= 1_000_000_000
 
 type Command =
-  | expand(script: cli.File)  // list the script's moves and exposures, in order
+  | check(script: cli.File, setup: cli.File)  // check the script against the setup's budgets
+  | expand(script: cli.File)                  // list the script's moves and exposures, in order
 
 Options is cli.Cli { max_steps as "--max-steps N", command as "COMMAND" }
 
 const exit_ok: u8 = 0
+const exit_overdose: u8 = 1
 const exit_bad_input: u8 = 2
 const exit_stopped: u8 = 3
+
+table exit_code(verdict: Verdict) -> u8 {
+  :safe       => exit_ok
+  :overdose   => exit_overdose
+  :unfinished => exit_stopped
+}
 
 // A mistake in one of the input files, worded with the file's name.
 data BadInput { message: Text }
 
-fn name_of(file: cli.File) -> Text { printf.replace_control_chars("{file.setting()}") }
+fn load(file: cli.File) -> Source {
+  name = printf.replace_control_chars("{file.setting()}")
+  Source { name, text: io.read_text(file.path()) }
+}
 
-fn load<T: Owned>(file: cli.File, parse: fn(Str) -> T fails Mistake) -> T {
-  parse(io.read_text(file.path())) catch Mistake(mistake) {
-    fail BadInput { message: "{name_of(file)}:{mistake.place}: {mistake.message}" }
+fn parsed<T: Owned>(input: Source, parse: fn(Str) -> T fails Mistake) -> T {
+  parse(input.text) catch mistake {
+    fail BadInput { message: "{input.locate(mistake.place)}: {mistake.message}" }
   }
 }
 
-fn expand(script_file: cli.File, max_steps: Steps) -> u8 {
-  expansion = interpreter.expand(load(script_file, parser.parse), max_steps)
-  io.with_stdout(
-    add => for index, event in expansion.events { add(report.event_line(index, event)) }
-  )
+fn check_script(script: Source, setup_source: Source, max_steps: Steps) -> u8 {
+  setup = parsed(setup_source, setup_parser.parse)
+  expansion = interpreter.expand(parsed(script, parser.parse), max_steps)
+  outcome = checker.check_doses(expansion, setup)
+  io.with_stdout(add => add(report.check_report(outcome, expansion.events, script)))
+  exit_code(outcome.verdict())
+}
+
+fn expand_script(script: Source, max_steps: Steps) -> u8 {
+  expansion = interpreter.expand(parsed(script, parser.parse), max_steps)
+  io.with_stdout(add => {
+    for index, event in expansion.events { add(report.event_line(index, event)) }
+  })
+
   stop = expansion.stop else return exit_ok
-  io.print_error(report.stop(stop, name_of(script_file)).trim_end())
+  io.print_error(report.stop(stop, script).trim_end())
   exit_stopped
 }
 
 fn run(options: Options) -> u8 {
   match options.command {
-    :expand(script) => expand(script, options.max_steps)
+    :check(script, setup) => check_script(load(script), load(setup), options.max_steps)
+    :expand(script) => expand_script(load(script), options.max_steps)
   }
 }
 

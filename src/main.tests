@@ -1,8 +1,16 @@
 // These tests run the real main on a simulated machine.
 import server/scenarios { CommandResult, run_command }
 
+const two_regions = """
+  beam diameter 2 rate 1
+  tilt 0 stretch 1 multiplier 1
+  tilt 60 stretch 2 multiplier 0.5
+  region a circle at 0, 0 radius 0.4 budget 3
+  region b circle at 0, 2 radius 0.4 budget 3
+  """
+
 fn with_script(script: Str, scene: fn()) {
-  scenarios.run(main, autostart: false, files: [("s.tilt", script)], scene)
+  scenarios.run(main, autostart: false, files: [("s.tilt", script), ("setup", two_regions)], scene)
 }
 
 test "expand lists each move and exposure with its statement" with scenarios {
@@ -63,5 +71,112 @@ test "a runaway recursion's calls are shown in brief" with scenarios {
     expect lines[1] == "    in f(n = 2000), called at s.tilt:1:13"
     expect lines[11] == "    ... and 1980 more ..."
     expect lines[21] == "    in f(n = 1), called at s.tilt:1:25"
+  })
+}
+
+test "a safe script gets each region's peak, and exits with 0" with scenarios {
+  with_script("expose 2.5", () => {
+    expect run_command("check s.tilt setup") == CommandResult {
+      stdout: """
+        region  budget  peak  peak at  result
+        a            3   2.5  (0, 0)   within budget
+        b            3     0  -        never dosed
+
+        SAFE: no region exceeds its budget in 1 exposure.
+
+        """,
+    }
+  })
+}
+
+test "an overdose names its statement, its calls and every loop's iteration" with scenarios {
+  script = """
+    proc shoot(seconds) \{
+      repeat 4 \{ expose seconds / 4 }
+    }
+    proc visit(y, is_long) \{
+      move 0, y
+      for pass from 10 to 20 step 10 \{ if is_long \{ shoot(1) } else \{ shoot(0.5) } }
+    }
+    let round_number = 0
+    while round_number < 2 \{
+      for y in 0, 2 \{ visit(y, y > 0) }
+      round_number = round_number + 1
+    }
+    """
+  with_script(script, () => {
+    expect run_command("check s.tilt setup") == CommandResult {
+      exit_code: 1,
+      stdout: """
+        s.tilt:2:14: region b first exceeds its budget of 3 e/Å²
+            2 | repeat 4 \{ expose seconds / 4 }
+            in iteration 1 of `repeat` at s.tilt:2:3
+            in shoot(seconds = 1), called at s.tilt:6:49
+            in iteration 2 of `for` (pass = 20) at s.tilt:6:3
+            in visit(y = 2, is_long = true), called at s.tilt:10:19
+            in iteration 2 of `for` (y = 2) at s.tilt:10:3
+            in iteration 2 of `while` at s.tilt:9:1
+          That's exposure 29, or action 33: expose 0.25 s at (0, 2), tilt 0°.
+          It brings the point (0, 2) to 3.25 e/Å².
+
+        region  budget  peak  peak at  result
+        a            3     2  (0, 0)   within budget
+        b            3     4  (0, 2)   over budget from exposure 29
+
+        OVERDOSE: 1 region goes over budget in 32 exposures.
+
+        """,
+    }
+  })
+}
+
+test "overdoses are reported earliest first, without the loops that have ended" with scenarios {
+  with_script(
+    `proc f() { repeat 2 { return } }; f(); move 0, 2; expose 4; move 0, 0; expose 4`,
+    () => {
+      lines = run_command("check s.tilt setup").stdout.lines()
+      expect lines.filter(line => line.starts_with("s.tilt") or line.starts_with("    in ")) == [
+        "s.tilt:1:51: region b first exceeds its budget of 3 e/Å²",
+        "s.tilt:1:72: region a first exceeds its budget of 3 e/Å²",
+      ]
+    },
+  )
+}
+
+test "an overdose deep in a recursion shows every call" with scenarios {
+  with_script(`proc f() { expose 0.01; f() }; f()`, () => {
+    result = run_command("check s.tilt setup")
+    (overdose, _) = result.stdout.cut_text("\n\n")
+    expect result.exit_code == 1 and overdose.count("in f(), called at") == 301
+    expect result.stdout.ends_with(
+      "over budget, and the script was stopped after 1,999 exposures.\n"
+    )
+  })
+}
+
+test "a stopped script's regions are unknown, and it exits with 3" with scenarios {
+  with_script("expose 1; tilt -1; expose 1", () => {
+    expect run_command("check s.tilt setup") == CommandResult {
+      exit_code: 3,
+      stdout: """
+        s.tilt:1:20: this exposure is at -1°, which the tilt table doesn't reach
+
+        region  budget  peak  peak at  result
+        a            3     1  (0, 0)   unknown
+        b            3     0  -        unknown
+
+        UNFINISHED: the script was stopped after 1 exposure, so the rest of it is unchecked.
+
+        """,
+    }
+  })
+}
+
+test "a mistake in the setup names that file" with scenarios {
+  with_script("expose 1", () => {
+    expect run_command("check setup s.tilt") == CommandResult {
+      exit_code: 2,
+      stderr: "s.tilt:1:1: expected `beam`, `tilt` or `region`, but found `expose`\n",
+    }
   })
 }

@@ -1,6 +1,12 @@
 // Words the results for the user.
+import printf
+import unicode
+import ./checker { Finding, Outcome }
+import ./dose { Dose, Overdose }
+import ./geometry { Point }
 import ./interpreter { Stop }
-import ./numbers { show }
+import ./numbers { Number, show }
+import ./source { Source }
 import ./stage { Event, Stage }
 import ./trails { Binding, Frame }
 
@@ -27,7 +33,7 @@ fn binding(named: Binding) -> Text {
   }
 }
 
-fn frame_line(frame: Frame, script_name: Str) -> Text {
+fn frame_line(frame: Frame, script: Source) -> Text {
   what = match frame.kind {
     :iteration(number, :repeat_loop) => "iteration {number} of `repeat`"
     :iteration(number, :while_loop) => "iteration {number} of `while`"
@@ -35,19 +41,98 @@ fn frame_line(frame: Frame, script_name: Str) -> Text {
     :call(name, arguments) => "{name}({arguments.map(binding).join(", ")}), called"
   }
 
-  "    in {what} at {script_name}:{frame.place}\n"
+  "    in {what} at {script.locate(frame.place)}\n"
 }
 
 // A runaway recursion has thousands of frames, so only those at each end are shown.
 const frames_at_each_end = 10
 
-pub fn stop(stopped: Stop, script_name: Str) -> Text {
-  var lines = stopped.trail.frames().map(frame => frame_line(frame, script_name))
+pub fn stop(stopped: Stop, script: Source) -> Text {
+  var lines = stopped.trail.frames().map(frame => frame_line(frame, script))
   hidden = lines.size - 2 * frames_at_each_end
   if hidden > 1 {
     lines.remove_range(frames_at_each_end, frames_at_each_end + hidden)
     lines.insert(frames_at_each_end, "    ... and {hidden} more ...\n")
   }
 
-  "{script_name}:{stopped.place}: {stopped.reason}\n{lines.join("")}"
+  "{script.locate(stopped.place)}: {stopped.reason}\n{lines.join("")}"
+}
+
+// Rounded up to a budget's six places, so that a dose looks over its budget just when it is.
+fn show_dose(amount: Dose) -> Text {
+  millionths = (amount + 999_999_999_999) / 1_000_000_000_000
+  "{millionths / 1_000_000}.{Int(millionths % 1_000_000).zero_pad(6)}".without_trailing_zeros()
+}
+
+expect show_dose(120_000_000_000_000_000_000) == "120"
+expect show_dose(120_000_000_000_000_000_001) == "120.000001"
+
+fn show_point(point: Point) -> Text {
+  "({show(Number.units(point.x))}, {show(Number.units(point.y))})"
+}
+
+// The whole report of `check`: each overdose, earliest first, then the regions and the verdict.
+pub fn check_report(outcome: Outcome, events: [Event], script: Source) -> Text {
+  var overdosed = outcome.findings.filter_map(finding => (finding, try finding.overdose))
+  overdosed.sort_by(((_, overdose)) => overdose.shot)
+  var sections = overdosed.map(((finding, overdose)) => {
+    overdose_section(finding, overdose, outcome, events, script)
+  })
+
+  if outcome.stop is some(stopped) { sections.push(stop(stopped, script)) }
+  sections.push(region_table(outcome))
+  sections.push(verdict_line(outcome))
+  sections.join("\n")
+}
+
+fn overdose_section(
+  finding: Finding,
+  overdose: Overdose,
+  outcome: Outcome,
+  events: [Event],
+  script: Source,
+) -> Text {
+  region = finding.region
+  index = outcome.event_of_shot[overdose.shot]
+  event = events[index]
+  statement = printf.replace_control_chars(script.line_at(event.place).trim().replace("\t", " "))
+  var text = "{script.locate(event.place)}: region {region.name} first exceeds its budget of "
+  text += "{show(region.budget)} e/Å²\n"
+  text += "    {event.place.line} | {statement}\n"
+  for frame in event.trail.frames() { text += frame_line(frame, script) }
+  text += "  That's exposure {overdose.shot + 1}, or action {index + 1}: {action(event)}.\n"
+  worst = overdose.worst
+  text += "  It brings the point {show_point(worst.point)} to {show_dose(worst.dose)} e/Å².\n"
+  text
+}
+
+fn region_table(outcome: Outcome) -> Text {
+  var rows: List<List<Text>> = [["region", "budget", "peak", "peak at", "result"]]
+  for Finding { region, peak, overdose } in outcome.findings {
+    result = match overdose {
+      some(first) => "over budget from exposure {first.shot + 1}"
+      none if outcome.stop is not none => "unknown"
+      none if peak.dose == 0 => "never dosed"
+      none => "within budget"
+    }
+
+    place = if peak.dose == 0 { "-" } else { show_point(peak.point) }
+    rows.push([region.name, show(region.budget), show_dose(peak.dose), place, result])
+  }
+
+  unicode.format_table(rows, [:left, :right, :right])
+}
+
+fn verdict_line(outcome: Outcome) -> Text {
+  exposures = outcome.shots.size.with_noun("exposure", "exposures")
+  stopped = "the script was stopped after {exposures}"
+  match outcome.verdict() {
+    :safe => "SAFE: no region exceeds its budget in {exposures}.\n"
+    :unfinished => "UNFINISHED: {stopped}, so the rest of it is unchecked.\n"
+    :overdose => {
+      count = outcome.findings.count(finding => finding.overdose is not none)
+      ending = if outcome.stop is none { " in {exposures}" } else { ", and {stopped}" }
+      "OVERDOSE: {count.with_noun("region goes", "regions go")} over budget{ending}.\n"
+    }
+  }
 }

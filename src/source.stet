@@ -8,3 +8,16 @@ pub Place is Shown {
 }
 
 pub data Mistake { place: Place, message: Text }
+
+// An input file, with the name to call it by.
+pub data Source { name: Text, text: Text }
+
+pub fn Source.locate(self, place: Place) -> Text { "{@name}:{place}" }
+
+// Lines end as they do for the tokenizer, at LF, CR LF or CR.
+pub fn Source.line_at(self, place: Place) -> Text {
+  text = @text.trim_prefix("\u{feff}").replace("\r\n", "\n").replace("\r", "\n")
+  text.split('\n').get(place.line - 1) else panic("a place is in its source")
+}
+
+expect Source { name: "s", text: "a\r\nb\rc\nd" }.line_at(Place { line: 3, column: 1 }) == "c"
