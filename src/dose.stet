@@ -120,3 +120,20 @@ fn halves(cell: Cell) -> (Cell, Cell) {
     (Cell { ..cell, top: cut }, Cell { ..cell, bottom: cut + 1 })
   }
 }
+
+// What the shots that were aimed at one point gave to another.
+pub data Share { aim: Point, shots: Int, dose: Dose }
+
+// Breaks a point's dose down by where each shot was aimed. The largest share comes first.
+pub fn shares_of(point: Point, shots: [Shot]) -> List<Share> {
+  var by_aim = Map<Point, Share>()
+  for shot in shots {
+    if not shot.footprint.covers(point) { continue }
+    aim = shot.footprint.center
+    edit share = by_aim.get_or_insert(aim, Share { aim, shots: 0, dose: 0 })
+    share.shots += 1
+    share.dose += shot.dose
+  }
+
+  by_aim.values().sorted_by(share => -share.dose)
+}

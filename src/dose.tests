@@ -116,6 +116,7 @@ test "the search agrees with adding up every point" (seed: u32) {
     expect found?.shot == peaks.find_where(peak => peak > budget)
     Overdose { shot, worst } = found else continue
     expect worst.dose == peaks[shot]
+    expect shares_of(worst.point, shots[..shot + 1]).sum(share => share.dose) == worst.dose
     expect doses[shot].get((worst.point.x, worst.point.y)) == peaks[shot]
   }
 }

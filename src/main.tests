@@ -117,7 +117,8 @@ test "an overdose names its statement, its calls and every loop's iteration" wit
             in iteration 2 of `for` (y = 2) at s.tilt:10:3
             in iteration 2 of `while` at s.tilt:9:1
           That's exposure 29, or action 33: expose 0.25 s at (0, 2), tilt 0°.
-          It brings the point (0, 2) to 3.25 e/Å².
+          It brings the point (0, 2) to 3.25 e/Å²:
+            3.25 from 13 exposures aimed at (0, 2), in b
 
         region  budget  peak  peak at  result
         a            3     2  (0, 0)   within budget
@@ -127,6 +128,31 @@ test "an overdose names its statement, its calls and every loop's iteration" wit
 
         """,
     }
+  })
+}
+
+test "the report says how much came from shots at a neighbor" with scenarios {
+  with_script("expose 2.5; move 0, 2; tilt 60; expose 2", () => {
+    report = run_command("check s.tilt setup").stdout
+    expect report.starts_with("s.tilt:1:33: region a first exceeds")
+    expect report.lines()[4..7] == [
+      "    2.5 from 1 exposure aimed at (0, 0), in a",
+      "    1 from 1 exposure aimed at (0, 2), in b",
+      "",
+    ]
+  })
+}
+
+test "only the largest shares of a dose get a line each" with scenarios {
+  with_script(`for i from 1 to 8 { move i / 10, 0; expose i / 10 }`, () => {
+    expect run_command("check s.tilt setup").stdout.lines()[5..11] == [
+      "    0.8 from 1 exposure aimed at (0.8, 0), in no region",
+      "    0.7 from 1 exposure aimed at (0.7, 0), in no region",
+      "    0.6 from 1 exposure aimed at (0.6, 0), in no region",
+      "    0.5 from 1 exposure aimed at (0.5, 0), in no region",
+      "    0.4 from 1 exposure aimed at (0.4, 0), in a",
+      "    0.6 from 3 exposures aimed elsewhere",
+    ]
   })
 }
 

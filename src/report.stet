@@ -2,7 +2,7 @@
 import printf
 import unicode
 import ./checker { Finding, Outcome }
-import ./dose { Dose, Overdose }
+import ./dose { Dose, Overdose, Share }
 import ./geometry { Point }
 import ./interpreter { Stop }
 import ./numbers { Number, show }
@@ -102,7 +102,27 @@ fn overdose_section(
   for frame in event.trail.frames() { text += frame_line(frame, script) }
   text += "  That's exposure {overdose.shot + 1}, or action {index + 1}: {action(event)}.\n"
   worst = overdose.worst
-  text += "  It brings the point {show_point(worst.point)} to {show_dose(worst.dose)} e/Å².\n"
+  text += "  It brings the point {show_point(worst.point)} to {show_dose(worst.dose)} e/Å²:\n"
+  text + share_lines(dose.shares_of(worst.point, outcome.shots[..overdose.shot + 1]), outcome)
+}
+
+const shares_shown = 5
+
+fn share_lines(shares: [Share], outcome: Outcome) -> Text {
+  var text = ""
+  for share in shares.first_items(shares_shown) {
+    target = outcome.findings.first_where(finding => finding.region.shape.has(share.aim))
+    where_to = if target is some(finding) { "in {finding.region.name}" } else { "in no region" }
+    text += "    {show_dose(share.dose)} from {share.shots.with_noun("exposure", "exposures")} "
+    text += "aimed at {show_point(share.aim)}, {where_to}\n"
+  }
+
+  if shares.size > shares_shown {
+    rest = shares[shares_shown..]
+    exposures = rest.sum(share => share.shots).with_noun("exposure", "exposures")
+    text += "    {show_dose(rest.sum(share => share.dose))} from {exposures} aimed elsewhere\n"
+  }
+
   text
 }
 
