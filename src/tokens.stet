@@ -51,7 +51,10 @@ pub fn Tokens.new(text: Str) -> Tokens {
 fn read_token(edit input: scan.Scanner, place: Place) -> Kind {
   first = input.peek() else panic("the caller has tested for the end")
   if first is '0'..='9' | '.' {
-    digits = input.eat_while(number_bytes)
+    start = input.offset()
+    has_exponent = input.eat_while(number_bytes).lower_ascii().ends_with("e")
+    if has_exponent and (input.eat("-") or input.eat("+")) { input.skip_while(number_bytes) }
+    digits = input.text_since(start)
     number = Number.read(digits) else fail Mistake {
       place,
       message: "`{digits}` isn't a number with at most 12 digits and 6 decimal places",

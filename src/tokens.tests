@@ -30,6 +30,11 @@ test "a number is read exactly or refused" {
     == "1:1: `{bad}` isn't a number with at most 12 digits and 6 decimal places"
 }
 
+test "an exponent may have a sign" {
+  expect Tokens("15e-4").peek().kind == :number(0.0015)
+  expect spelled("1E+2-1") == "1E+2@1:1 -@1:5 1@1:6 @1:7"
+}
+
 test "a stray character is named safely" {
   expect mistake_in("a $") == "1:3: unexpected character `$`"
   expect mistake_in("\u{1b}") == "1:1: unexpected character U+001B"
