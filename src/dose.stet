@@ -18,23 +18,49 @@ pub data Spot { point: Point, dose: Dose }
 pub data Overdose { shot: Size, worst: Spot }
 
 pub fn first_overdose(shape: Shape, budget: Dose, shots: [Shot]) -> Overdose? {
-  var worst = hottest(shape, shots, above: budget)
-  if worst.dose <= budget { return none }
+  // This takes many searches, so the shots that miss the region are set aside once.
+  bounds = shape.bounds()
+  var nearby = List<Shot>(), positions = List<Size>()
+  for position, shot in shots {
+    if not shot.footprint.covers_any_of(bounds) { continue }
+    nearby.push(shot)
+    positions.push(position)
+  }
 
-  // Dose only grows, so bisect between a count of shots that's safe and one that isn't.
-  var safe = 0, unsafe = shots.size
-  while unsafe - safe > 1 {
-    middle = (safe + unsafe) / 2
-    spot = hottest(shape, shots[..middle], above: budget)
-    if spot.dose > budget {
-      unsafe = middle
-      worst = spot
+  found = try gallop(shape, budget, nearby)
+  Overdose { shot: positions[found.shot], worst: found.worst }
+}
+
+// Tries twice as many shots each time, so an early overdose is found quickly even in a runaway.
+fn gallop(shape: Shape, budget: Dose, shots: [Shot]) -> Overdose? {
+  var safe: Size = 0
+  while safe < shots.size {
+    count = min(2 * safe + 1, shots.size)
+    worst = hottest(shape, shots[..count], above: budget)
+    if worst.dose > budget {
+      return bisect(shape, budget, shots, safe, Overdose { shot: count - 1, worst })
+    }
+
+    safe = count
+  }
+
+  none
+}
+
+// The first `known_safe` shots are within the budget, and `late` is some overdose after them.
+fn bisect(shape: Shape, budget: Dose, shots: [Shot], known_safe: Size, late: Overdose) -> Overdose {
+  var safe = known_safe, earliest = late
+  while safe < earliest.shot {
+    middle = (safe + earliest.shot) / 2
+    worst = hottest(shape, shots[..middle + 1], above: budget)
+    if worst.dose > budget {
+      earliest = Overdose { shot: middle, worst }
     } else {
-      safe = middle
+      safe = middle + 1
     }
   }
 
-  Overdose { shot: safe, worst }
+  earliest
 }
 
 // Returns a point of the shape with the highest dose. To save time, it doesn't look for doses of
@@ -96,7 +122,7 @@ fn search(shape: Shape, patch: Patch, above: Dose, edit best: Spot) {
     return
   }
 
-  (low_cell, high_cell) = halves(patch.cell)
+  (low_cell, high_cell) = halves(patch.cell, patch.partial)
   low = patch_of(low_cell, patch.least, patch.partial)
   high = patch_of(high_cell, patch.least, patch.partial)
 
@@ -111,14 +137,26 @@ fn search(shape: Shape, patch: Patch, above: Dose, edit best: Spot) {
 }
 
 // Cuts across the longer side. A cell with a partial shot has more than one point.
-fn halves(cell: Cell) -> (Cell, Cell) {
+fn halves(cell: Cell, partial: [Shot]) -> (Cell, Cell) {
   if cell.right - cell.left >= cell.top - cell.bottom {
-    cut = (cell.left + cell.right).floor_div(2)
+    cut = choose_cut(cell.left, cell.right, partial, footprint => footprint.right())
     (Cell { ..cell, right: cut }, Cell { ..cell, left: cut + 1 })
   } else {
-    cut = (cell.bottom + cell.top).floor_div(2)
+    cut = choose_cut(cell.bottom, cell.top, partial, footprint => footprint.top())
     (Cell { ..cell, top: cut }, Cell { ..cell, bottom: cut + 1 })
   }
+}
+
+// Any cut gives the right answer. But one at a footprint's edge parts it at once from a neighbor
+// that touches it there, which would otherwise take thousands of tiny cells.
+fn choose_cut(low: Int, high: Int, shots: [Shot], edge_of: fn(Footprint) -> Int) -> Int {
+  margin = (high - low) / 4
+  for shot in shots.first_items(8) {
+    edge = edge_of(shot.footprint)
+    if low + margin <= edge < high - margin { return edge }
+  }
+
+  (low + high).floor_div(2)
 }
 
 // What the shots that were aimed at one point gave to another.

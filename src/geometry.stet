@@ -45,6 +45,10 @@ pub fn Footprint.covers(self, point: Point) -> Bool {
 pub fn Footprint.covers_any_of(self, cell: Cell) -> Bool { @covers(cell.nearest_to(@center)) }
 pub fn Footprint.covers_all_of(self, cell: Cell) -> Bool { @covers(cell.farthest_from(@center)) }
 
+// The highest x and the highest y that the footprint covers.
+pub fn Footprint.right(self) -> Int { @center.x + (@diameter - 1) / 2 }
+pub fn Footprint.top(self) -> Int { @center.y + (@diameter * @stretch - 1) / (2 * unstretched) }
+
 pub data Circle { center: Point, radius: Length }
   where max(center.x.abs(), center.y.abs()) + radius <= 20_000_000_000
 
