@@ -7,8 +7,8 @@ import ./stage { Event }
 
 pub type Verdict = safe | overdose | unfinished
 
-// `peak` is the region's hottest point, after all the exposures that were checked.
-pub data Finding { region: Region, peak: Spot, overdose: Overdose? }
+// `peak` is the region's hottest point, at the end of the script, if it was looked for.
+pub data Finding { region: Region, peak: Spot?, overdose: Overdose? }
 
 pub data Outcome {
   shots: List<Shot>,
@@ -17,8 +17,9 @@ pub data Outcome {
   stop: Stop?,
 }
 
-// What a stopped script did before it stopped is still checked.
-pub fn check_doses(expansion: Expansion, setup: Setup) -> Outcome {
+// What a stopped script did before it stopped is still checked. It has no peaks, since it has no
+// end, and finding them can take far longer than testing a budget.
+pub fn check_doses(expansion: Expansion, setup: Setup, wants_peaks: Bool) -> Outcome {
   var shots = List<Shot>(), event_of_shot = List<Size>(), stop = expansion.stop
   for index, event in expansion.events {
     :expose(seconds) = event.action else continue
@@ -31,7 +32,7 @@ pub fn check_doses(expansion: Expansion, setup: Setup) -> Outcome {
     event_of_shot.push(index)
   }
 
-  findings = setup.regions.map(region => finding_for(region, shots))
+  findings = setup.regions.map(region => finding_for(region, shots, wants_peaks and stop is none))
   Outcome { shots, event_of_shot, findings, stop }
 }
 
@@ -40,9 +41,12 @@ fn beyond_table(event: Event) -> Stop {
   Stop { reason, place: event.place, trail: event.trail }
 }
 
-fn finding_for(region: Region, shots: [Shot]) -> Finding {
-  peak = dose.hottest(region.shape, shots)
-  if peak.dose <= region.allowed() { return Finding { region, peak, overdose: none } }
+fn finding_for(region: Region, shots: [Shot], wants_peak: Bool) -> Finding {
+  peak: Spot? = if wants_peak { dose.hottest(region.shape, shots) } else { none }
+  if peak is some(spot) and spot.dose <= region.allowed() {
+    return Finding { region, peak, overdose: none }
+  }
+
   Finding { region, peak, overdose: dose.first_overdose(region.shape, region.allowed(), shots) }
 }
 

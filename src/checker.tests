@@ -11,7 +11,12 @@ const two_regions = """
   """
 
 fn outcome_of(script: Str) -> Outcome {
-  check_doses(interpreter.expand(parser.parse(script), 1000), setup_parser.parse(two_regions))
+  expansion = interpreter.expand(parser.parse(script), 1000)
+  regions = setup_parser.parse(two_regions)
+  outcome = check_doses(expansion, regions, wants_peaks: true)
+  quick = check_doses(expansion, regions, wants_peaks: false)
+  expect quick.findings.map(it => it.overdose) == outcome.findings.map(it => it.overdose)
+  outcome
 }
 
 // For each region, the number of the exposure that was too much, or 0 if none was.

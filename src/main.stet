@@ -12,10 +12,12 @@ import ./source { Mistake, Source }
 // Finds where an electron microscope script first gives a specimen region too much dose.
 data Options {
   max_steps: Steps = interpreter.default_max_steps,  // stop the script as a runaway after N steps
+  no_peaks: Bool,  // don't look for each region's peak dose, which can be slow
   command: Command,
 }
 
-type Steps = Int where 1 <= it <= 1_000_000_000
+// So many of the longest and brightest exposures still add up to a dose that fits in its type.
+type Steps = Int where 1 <= it <= 100_000_000
 
 type Command =
   | check(script: cli.File, setup: cli.File)  // check the script against the setup's budgets
@@ -48,10 +50,10 @@ fn parsed<T: Owned>(input: Source, parse: fn(Str) -> T fails Mistake) -> T {
   }
 }
 
-fn check_script(script: Source, setup_source: Source, max_steps: Steps) -> u8 {
+fn check_script(script: Source, setup_source: Source, options: Options) -> u8 {
   setup = parsed(setup_source, setup_parser.parse)
-  expansion = interpreter.expand(parsed(script, parser.parse), max_steps)
-  outcome = checker.check_doses(expansion, setup)
+  expansion = interpreter.expand(parsed(script, parser.parse), options.max_steps)
+  outcome = checker.check_doses(expansion, setup, wants_peaks: not options.no_peaks)
   io.with_stdout(add => add(report.check_report(outcome, expansion.events, script)))
   exit_code(outcome.verdict())
 }
@@ -69,7 +71,7 @@ fn expand_script(script: Source, max_steps: Steps) -> u8 {
 
 fn run(options: Options) -> u8 {
   match options.command {
-    :check(script, setup) => check_script(load(script), load(setup), options.max_steps)
+    :check(script, setup) => check_script(load(script), load(setup), options)
     :expand(script) => expand_script(load(script), options.max_steps)
   }
 }

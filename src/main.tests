@@ -89,6 +89,18 @@ test "a safe script gets each region's peak, and exits with 0" with scenarios {
   })
 }
 
+test "--no-peaks leaves the peaks out" with scenarios {
+  with_script("expose 4", () => {
+    result = run_command("check s.tilt setup --no-peaks")
+    expect result.exit_code == 1
+    expect result.stdout.lines()[6..9] == [
+      "region  budget  result",
+      "a            3  over budget from exposure 1",
+      "b            3  within budget",
+    ]
+  })
+}
+
 test "an overdose names its statement, its calls and every loop's iteration" with scenarios {
   script = """
     proc shoot(seconds) \{
@@ -187,9 +199,9 @@ test "a stopped script's regions are unknown, and it exits with 3" with scenario
       stdout: """
         s.tilt:1:20: this exposure is at -1°, which the tilt table doesn't reach
 
-        region  budget  peak  peak at  result
-        a            3     1  (0, 0)   unknown
-        b            3     0  -        unknown
+        region  budget  result
+        a            3  unknown
+        b            3  unknown
 
         UNFINISHED: the script was stopped after 1 exposure, so the rest of it is unchecked.
 

@@ -127,20 +127,28 @@ fn share_lines(shares: [Share], outcome: Outcome) -> Text {
 }
 
 fn region_table(outcome: Outcome) -> Text {
-  var rows: List<List<Text>> = [["region", "budget", "peak", "peak at", "result"]]
-  for Finding { region, peak, overdose } in outcome.findings {
-    result = match overdose {
-      some(first) => "over budget from exposure {first.shot + 1}"
-      none if outcome.stop is not none => "unknown"
-      none if peak.dose == 0 => "never dosed"
-      none => "within budget"
+  has_peaks = outcome.findings.any(finding => finding.peak is not none)
+  var heading: List<Text> = ["region", "budget"]
+  if has_peaks { heading += ["peak", "peak at"] }
+  var rows: List<List<Text>> = [heading + ["result"]]
+  for finding in outcome.findings {
+    var row: List<Text> = [finding.region.name, show(finding.region.budget)]
+    if finding.peak is some(peak) {
+      row.push(show_dose(peak.dose))
+      row.push(if peak.dose == 0 { "-" } else { show_point(peak.point) })
     }
 
-    place = if peak.dose == 0 { "-" } else { show_point(peak.point) }
-    rows.push([region.name, show(region.budget), show_dose(peak.dose), place, result])
+    row.push(region_result(finding, is_finished: outcome.stop is none))
+    rows.push(row)
   }
 
-  unicode.format_table(rows, [:left, :right, :right])
+  unicode.format_table(rows, [:left, :right, if has_peaks { :right } else { :left }])
+}
+
+fn region_result(finding: Finding, is_finished: Bool) -> Text {
+  if finding.overdose is some(first) { return "over budget from exposure {first.shot + 1}" }
+  if not is_finished { return "unknown" }
+  if finding.peak?.dose == 0 { "never dosed" } else { "within budget" }
 }
 
 fn verdict_line(outcome: Outcome) -> Text {
