@@ -32,18 +32,80 @@ fn Cell.farthest_from(self, point: Point) -> Point {
 
 fn square(n: Int) -> i128 { i128(n) * i128(n) }
 
+spec fn squared(n: Int) -> Int { n * n }
+
+proof fn squares_grow(a: Int, b: Int, scale: Int) {
+  require a.abs() <= b.abs()
+  claim squared(a) <= squared(b)
+  claim squared(2 * a * scale) <= squared(2 * b * scale)
+}
+
+spec fn is_no_farther(center: Point, near: Point, far: Point) -> Bool {
+  (near.x - center.x).abs() <= (far.x - center.x).abs()
+    and (near.y - center.y).abs() <= (far.y - center.y).abs()
+}
+
 // Where the beam falls: an ellipse that's `diameter` wide along x, which is the tilt axis, and
 // `stretch` times that along y. It leaves out its rim, so that two that only touch don't overlap.
 pub data Footprint { center: Point, diameter: Length, stretch: Stretch }
 
+// The ellipse's equation, (dx / a)² + (dy / b)² < 1, with its fractions cleared.
+pub spec fn is_under(footprint: Footprint, point: Point) -> Bool {
+  dx = point.x - footprint.center.x
+  dy = point.y - footprint.center.y
+  squared(2 * dx * footprint.stretch) + squared(2 * dy * 1_000_000)
+    < squared(footprint.diameter * footprint.stretch)
+}
+
 pub fn Footprint.covers(self, point: Point) -> Bool {
+  claim result == is_under(self, point)
+
   across = 2 * (point.x - @center.x) * @stretch
   along = 2 * (point.y - @center.y) * unstretched
   square(across) + square(along) < square(@diameter * @stretch)
 }
 
-pub fn Footprint.covers_any_of(self, cell: Cell) -> Bool { @covers(cell.nearest_to(@center)) }
-pub fn Footprint.covers_all_of(self, cell: Cell) -> Bool { @covers(cell.farthest_from(@center)) }
+proof fn nearer_is_under(footprint: Footprint, near: Point, far: Point) {
+  claim if is_no_farther(footprint.center, near, far) and is_under(footprint, far) {
+    is_under(footprint, near)
+  }
+
+  center = footprint.center
+  if is_no_farther(center, near, far) {
+    squares_grow(near.x - center.x, far.x - center.x, footprint.stretch)
+    squares_grow(near.y - center.y, far.y - center.y, 1_000_000)
+  }
+}
+
+pub fn Footprint.covers_any_of(self, cell: Cell) -> Bool {
+  claim every point: Point {
+    if cell.has(point) and is_under(self, point) { result }
+  }
+
+  nearest = cell.nearest_to(@center)
+  prove every point: Point {
+    if cell.has(point) and is_under(self, point) { is_under(self, nearest) }
+  } by {
+    nearer_is_under(self, nearest, point)
+  }
+
+  @covers(nearest)
+}
+
+pub fn Footprint.covers_all_of(self, cell: Cell) -> Bool {
+  claim every point: Point {
+    if result and cell.has(point) { is_under(self, point) }
+  }
+
+  farthest = cell.farthest_from(@center)
+  prove every point: Point {
+    if cell.has(point) and is_under(self, farthest) { is_under(self, point) }
+  } by {
+    nearer_is_under(self, point, farthest)
+  }
+
+  @covers(farthest)
+}
 
 // The highest x and the highest y that the footprint covers.
 pub fn Footprint.right(self) -> Int { @center.x + (@diameter - 1) / 2 }
@@ -55,7 +117,17 @@ pub data Circle { center: Point, radius: Length }
 // The shape of a region, with its rim.
 pub type Shape = circle(Circle) | rectangle(Cell)
 
+pub spec fn is_inside(shape: Shape, point: Point) -> Bool {
+  match shape {
+    :circle(Circle { center, radius }) =>
+      squared(point.x - center.x) + squared(point.y - center.y) <= squared(radius)
+    :rectangle(cell) => cell.left <= point.x <= cell.right and cell.bottom <= point.y <= cell.top
+  }
+}
+
 pub fn Shape.has(self, point: Point) -> Bool {
+  claim result == is_inside(self, point)
+
   match self {
     :circle(circle) => {
       center = circle.center
@@ -66,6 +138,8 @@ pub fn Shape.has(self, point: Point) -> Bool {
 }
 
 pub fn Shape.center(self) -> Point {
+  claim is_inside(self, result)
+
   match self {
     :circle(circle) => circle.center
     :rectangle(cell) => Point { x: (cell.left + cell.right) / 2, y: (cell.bottom + cell.top) / 2 }
@@ -73,6 +147,10 @@ pub fn Shape.center(self) -> Point {
 }
 
 pub fn Shape.bounds(self) -> Cell {
+  claim every point: Point {
+    if is_inside(self, point) { result.has(point) }
+  }
+
   match self {
     :circle(Circle { center, radius }) => Cell {
       left: center.x - radius,
@@ -86,6 +164,29 @@ pub fn Shape.bounds(self) -> Cell {
 
 // Returns a point that's in both the shape and the cell, if there is one.
 pub fn Shape.point_in(self, cell: Cell) -> Point? {
+  claim if result is some(point) { cell.has(point) and is_inside(self, point) }
+  claim every point: Point {
+    if cell.has(point) and is_inside(self, point) { result is not none }
+  }
+
   nearest = cell.nearest_to(@center())
+  prove every point: Point {
+    if cell.has(point) and is_inside(self, point) { is_inside(self, nearest) }
+  } by {
+    if self is :circle(circle) { nearer_is_inside(circle, nearest, point) }
+  }
+
   if @has(nearest) { nearest } else { none }
+}
+
+proof fn nearer_is_inside(circle: Circle, near: Point, far: Point) {
+  claim if is_no_farther(circle.center, near, far) and is_inside(:circle(circle), far) {
+    is_inside(:circle(circle), near)
+  }
+
+  center = circle.center
+  if is_no_farther(center, near, far) {
+    squares_grow(near.x - center.x, far.x - center.x, 1)
+    squares_grow(near.y - center.y, far.y - center.y, 1)
+  }
 }
