@@ -3,7 +3,7 @@
 // The search is a branch and bound. It halves the region's rectangle again and again, and drops a
 // cell when even all the shots that touch it can't beat the best point so far. So it gives the
 // answer that trying every point of the lattice would.
-import ./geometry { Cell, Footprint, Point, Shape }
+import ./geometry { Cell, Footprint, Point, Shape, is_inside, is_under }
 
 // In units of 10^-18 e/Å², which holds rate × duration × multiplier with no rounding.
 pub type Dose = i128 where it >= 0
@@ -17,11 +17,48 @@ pub data Spot { point: Point, dose: Dose }
 // `shot` is the position of the first shot that was too much, and `worst` is just after that shot.
 pub data Overdose { shot: Size, worst: Spot }
 
+// What a point receives: the doses of just those shots whose footprints it's under.
+pub spec fn received(point: Point, shots: [Shot]) -> Int {
+  claim result >= 0
+
+  shots.sum(shot => if is_under(shot.footprint, point) { shot.dose } else { 0 })
+}
+
+pub spec fn stays_within(shape: Shape, budget: Int, shots: [Shot]) -> Bool {
+  every point: Point {
+    if is_inside(shape, point) { received(point, shots) <= budget }
+  }
+}
+
+// The point is in the shape, and has the dose that's given, which is too much.
+pub spec fn is_real(overdose: Overdose, shape: Shape, budget: Int, shots: [Shot]) -> Bool {
+  overdose.shot < shots.size
+    and is_inside(shape, overdose.worst.point)
+    and overdose.worst.dose == received(overdose.worst.point, shots[..overdose.shot + 1])
+    and overdose.worst.dose > budget
+}
+
+// Either there's no overdose and none was found, or this one is real and none comes before it.
+pub spec fn is_right(found: Overdose?, shape: Shape, budget: Int, shots: [Shot]) -> Bool {
+  overdose = found else return stays_within(shape, budget, shots)
+  is_real(overdose, shape, budget, shots) and stays_within(shape, budget, shots[..overdose.shot])
+}
+
 pub fn first_overdose(shape: Shape, budget: Dose, shots: [Shot]) -> Overdose? {
+  claim is_right(result, shape, budget, shots)
+
   // This takes many searches, so the shots that miss the region are set aside once.
   bounds = shape.bounds()
   var nearby = List<Shot>(), positions = List<Size>()
   for position, shot in shots {
+    invariant positions.size == nearby.size
+    invariant has_same_doses(shape, nearby, shots[..position])
+    invariant every i in 0..nearby.size {
+      positions[i] < position
+        and has_same_doses(shape, nearby[..i], shots[..positions[i]])
+        and has_same_doses(shape, nearby[..i + 1], shots[..positions[i] + 1])
+    }
+
     if not shot.footprint.covers_any_of(bounds) { continue }
     nearby.push(shot)
     positions.push(position)
@@ -31,10 +68,20 @@ pub fn first_overdose(shape: Shape, budget: Dose, shots: [Shot]) -> Overdose? {
   Overdose { shot: positions[found.shot], worst: found.worst }
 }
 
+spec fn has_same_doses(shape: Shape, a: [Shot], b: [Shot]) -> Bool {
+  every point: Point {
+    if is_inside(shape, point) { received(point, a) == received(point, b) }
+  }
+}
+
 // Tries twice as many shots each time, so an early overdose is found quickly even in a runaway.
 fn gallop(shape: Shape, budget: Dose, shots: [Shot]) -> Overdose? {
+  claim is_right(result, shape, budget, shots)
+
   var safe: Size = 0
   while safe < shots.size {
+    invariant safe <= shots.size and stays_within(shape, budget, shots[..safe])
+
     count = min(2 * safe + 1, shots.size)
     worst = hottest(shape, shots[..count], above: budget)
     if worst.dose > budget {
@@ -49,8 +96,15 @@ fn gallop(shape: Shape, budget: Dose, shots: [Shot]) -> Overdose? {
 
 // The first `known_safe` shots are within the budget, and `late` is some overdose after them.
 fn bisect(shape: Shape, budget: Dose, shots: [Shot], known_safe: Size, late: Overdose) -> Overdose {
+  proved require known_safe <= late.shot and is_real(late, shape, budget, shots)
+  proved require stays_within(shape, budget, shots[..known_safe])
+  claim is_right(result, shape, budget, shots)
+
   var safe = known_safe, earliest = late
   while safe < earliest.shot {
+    invariant safe <= earliest.shot and is_real(earliest, shape, budget, shots)
+    invariant stays_within(shape, budget, shots[..safe])
+
     middle = (safe + earliest.shot) / 2
     worst = hottest(shape, shots[..middle + 1], above: budget)
     if worst.dose > budget {
@@ -66,6 +120,9 @@ fn bisect(shape: Shape, budget: Dose, shots: [Shot], known_safe: Size, late: Ove
 // Returns a point of the shape with the highest dose. To save time, it doesn't look for doses of
 // `above` or less, so if there are no others it may return any point.
 pub fn hottest(shape: Shape, shots: [Shot], above: Dose = 0) -> Spot {
+  claim is_inside(shape, result.point) and result.dose == received(result.point, shots)
+  claim stays_within(shape, max(result.dose, above), shots)
+
   bounds = shape.bounds()
   nearby = combined(shots, bounds)
   center = shape.center()
@@ -75,6 +132,8 @@ pub fn hottest(shape: Shape, shots: [Shot], above: Dose = 0) -> Spot {
 }
 
 fn dose_at(point: Point, shots: [Shot]) -> Dose {
+  claim result == received(point, shots)
+
   var total: Dose = 0
   for shot in shots {
     if shot.footprint.covers(point) { total += shot.dose }
@@ -85,8 +144,22 @@ fn dose_at(point: Point, shots: [Shot]) -> Dose {
 
 // Returns the shots that reach the cell, with all those that share a footprint made into one.
 fn combined(shots: [Shot], cell: Cell) -> List<Shot> {
+  claim every point: Point {
+    if cell.has(point) { received(point, result) == received(point, shots) }
+  }
+
   var distinct_shots = List<Shot>(), positions = Map<Footprint, Size>()
-  for shot in shots {
+  for index, shot in shots {
+    invariant every footprint, position in positions {
+      position < distinct_shots.size and distinct_shots[position].footprint == footprint
+    }
+
+    invariant every point: Point {
+      if cell.has(point) {
+        received(point, distinct_shots) == received(point, shots[..index])
+      }
+    }
+
     if not shot.footprint.covers_any_of(cell) { continue }
     if positions.get(shot.footprint) is some(position) {
       distinct_shots[position].dose += shot.dose
@@ -103,9 +176,30 @@ fn combined(shots: [Shot], cell: Cell) -> List<Shot> {
 // `partial` shots cover that point, and so no more than `most`.
 type Patch { cell: Cell, least: Dose, most: Dose, partial: List<Shot> }
 
+spec fn Patch.dose_at(self, point: Point) -> Int { @least + received(point, @partial) }
+
+spec fn Patch.is_bounded(self) -> Bool {
+  (@least == @most or not @partial.is_empty()) and every point: Point {
+    if @cell.has(point) { @dose_at(point) <= @most }
+  }
+}
+
 fn patch_of(cell: Cell, base: Dose, shots: [Shot]) -> Patch {
+  claim result.cell == cell and result.is_bounded()
+  claim every point: Point {
+    if cell.has(point) { result.dose_at(point) == base + received(point, shots) }
+  }
+
   var least = base, most = base, partial = List<Shot>()
-  for shot in shots {
+  for index, shot in shots {
+    invariant least == most or not partial.is_empty()
+    invariant every point: Point {
+      if cell.has(point) {
+        least + received(point, partial) == base + received(point, shots[..index])
+          and least + received(point, partial) <= most
+      }
+    }
+
     if not shot.footprint.covers_any_of(cell) { continue }
     most += shot.dose
     if shot.footprint.covers_all_of(cell) { least += shot.dose } else { partial.push(shot) }
@@ -115,6 +209,18 @@ fn patch_of(cell: Cell, base: Dose, shots: [Shot]) -> Patch {
 }
 
 fn search(shape: Shape, patch: Patch, above: Dose, edit best: Spot) {
+  proved require patch.is_bounded()
+  claim best.dose >= (old best).dose
+  claim best == old best
+    or (patch.cell.has(best.point)
+      and is_inside(shape, best.point)
+      and best.dose == patch.dose_at(best.point))
+  claim every point: Point {
+    if patch.cell.has(point) and is_inside(shape, point) {
+      patch.dose_at(point) <= max(best.dose, above)
+    }
+  }
+
   if patch.most <= max(best.dose, above) { return }
   point = shape.point_in(patch.cell) else return
   if patch.partial.is_empty() {
@@ -138,6 +244,10 @@ fn search(shape: Shape, patch: Patch, above: Dose, edit best: Spot) {
 
 // Cuts across the longer side. A cell with a partial shot has more than one point.
 fn halves(cell: Cell, partial: [Shot]) -> (Cell, Cell) {
+  claim every point: Point {
+    cell.has(point) == (result.0.has(point) or result.1.has(point))
+  }
+
   if cell.right - cell.left >= cell.top - cell.bottom {
     cut = choose_cut(cell.left, cell.right, partial, footprint => footprint.right())
     (Cell { ..cell, right: cut }, Cell { ..cell, left: cut + 1 })
