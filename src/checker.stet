@@ -1,5 +1,5 @@
 // Checks a script's exposures against the regions' budgets.
-import ./dose { Overdose, Shot, Spot }
+import ./dose { Overdose, Shot, Spot, is_right, stays_within }
 import ./interpreter { Expansion, Stop }
 import ./numbers { show }
 import ./setup { Region, Setup }
@@ -17,9 +17,37 @@ pub data Outcome {
   stop: Stop?,
 }
 
+spec fn shot_of(event: Event, setup: Setup) -> Shot? {
+  if event.action is :expose(seconds) { setup.shot(event.stage, seconds) } else { none }
+}
+
 // What a stopped script did before it stopped is still checked. It has no peaks, since it has no
 // end, and finding them can take far longer than testing a budget.
 pub fn check_doses(expansion: Expansion, setup: Setup, wants_peaks: Bool) -> Outcome {
+  // Each region's finding is right, and each shot is traced to the exposure that made it.
+  claim result.findings.size == setup.regions.size
+  claim every i, region in setup.regions {
+    result.findings[i].region == region
+      and is_right(result.findings[i].overdose, region.shape, region.allowed(), result.shots)
+  }
+
+  claim result.event_of_shot.size == result.shots.size
+  claim every i, index in result.event_of_shot {
+    index < expansion.events.size and shot_of(expansion.events[index], setup) == result.shots[i]
+  }
+
+  // A safe script reached its end, every exposure was counted, and no point got too much.
+  claim if result.verdict() == :safe {
+    expansion.stop is none
+      and result.shots == expansion.events.filter_map(event => shot_of(event, setup))
+      and expansion.events.all(
+        event => event.action is not :expose(_) or shot_of(event, setup) is not none
+      )
+      and every region in setup.regions {
+        stays_within(region.shape, region.allowed(), result.shots)
+      }
+  }
+
   var shots = List<Shot>(), event_of_shot = List<Size>(), stop = expansion.stop
   for index, event in expansion.events {
     :expose(seconds) = event.action else continue
@@ -42,6 +70,8 @@ fn beyond_table(event: Event) -> Stop {
 }
 
 fn finding_for(region: Region, shots: [Shot], wants_peak: Bool) -> Finding {
+  claim result.region == region and is_right(result.overdose, region.shape, region.allowed(), shots)
+
   peak: Spot? = if wants_peak { dose.hottest(region.shape, shots) } else { none }
   if peak is some(spot) and spot.dose <= region.allowed() {
     return Finding { region, peak, overdose: none }
