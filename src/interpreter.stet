@@ -25,10 +25,13 @@ type Machine {
   trail: Trail = Trail(),
   place: Place = Place { line: 1, column: 1 },  // where the latest step was taken
 }
+  claim every method { @steps_left <= old @steps_left }
 
 pub const default_max_steps = 5_000_000
 
 pub fn expand(script: Script, max_steps: Size) -> Expansion {
+  claim terminates
+
   var machine = Machine { procedures: script.procedures, steps_left: max_steps }
   _ = machine.run_block(script.body) catch failure {
     stop = match failure {
@@ -149,6 +152,8 @@ fn Machine.run_repeat(edit self, count: Expression, body: [Statement], place: Pl
 fn Machine.run_while(edit self, condition: Expression, body: [Statement], place: Place) -> Flow {
   var number = 0
   loop {
+    decreases @steps_left
+
     number += 1
 
     // The test belongs to the iteration that it's for.
@@ -171,6 +176,8 @@ fn Machine.run_for(edit self, name: Str, values: Values, body: [Statement], plac
       (end, stride) = (@number(last), @number(step))
       if stride == 0 { fail @error(step.place, "a loop's step can't be 0") }
       while (stride > 0 and value <= end) or (stride < 0 and value >= end) {
+        decreases @steps_left
+
         kind = LoopKind.for_loop(Binding { name, value: :number(value) })
         if @iterate(number, kind, body, place) is some(flow) { return flow }
         value = value.checked_add(stride) else break  // Beyond every number is beyond the end.
@@ -190,6 +197,8 @@ fn Machine.iterate(
   body: [Statement],
   place: Place,
 ) -> Flow? {
+  claim if succeeds { @steps_left < old @steps_left }
+
   outer = @enter(Frame { place, kind: :iteration(number, kind) })
   @step(place)
   outer_variables = @variables.size
