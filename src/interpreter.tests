@@ -1,5 +1,6 @@
 import ./parser
 import ./report
+import ./trails { FrameKind }
 
 fn expansion_of(text: Str) -> Expansion { expand(parser.parse(text), 1_000_000) }
 
@@ -175,4 +176,69 @@ test "runaway recursion is stopped" {
   body = each(`f()`, `return 1 + f()`, `repeat 1 { if true { f() } }`, "return {"-".repeat(90)}f()")
   expect why_stopped("proc f() \{ {body} }; f()").ends_with("its calls are nested too deeply")
   expect why_stopped(`proc f(n) { if n > 0 { f(n - 1); f(n - 1) } }; f(99)`).contains("its steps")
+}
+
+// The model nests some layers around one exposure, and lists by itself the trails that it should
+// get.
+type Layer = repeat_loop | while_loop | for_range | for_list | call | condition
+type Times = Int where 0 <= it <= 3
+type Layers = List<(Layer, Times)> where it.size <= 5
+
+// Wraps a body in a layer, and returns the procedure that this needs, if any, and the statement.
+fn wrapped(layer: Layer, times: Times, name: Str, body: Str) -> (Text, Text) {
+  match layer {
+    :repeat_loop => ("", "repeat {times} \{ {body} }")
+    :while_loop => ("", "let {name} = 0; while {name} < {times} \{ {name} = {name} + 1; {body} }")
+    :for_range => ("", "for {name} from 10 to {times * 10} step 10 \{ {body} }")
+    :for_list => ("", "for {name} in 10, 20, 30 \{ if {name} > {times * 10} \{ break }; {body} }")
+    :call => ("proc {name}(n) \{ {body} }\n", "{name}({times})")
+    :condition => ("", "if {times} > 0 \{ {body} }")
+  }
+}
+
+// What a layer adds to the trail, for each time that it runs its body.
+fn model_frames(layer: Layer, times: Times, name: Str) -> List<List<FrameKind>> {
+  match layer {
+    :repeat_loop => List.filled_by(times, i => [FrameKind.iteration(i + 1, :repeat_loop)])
+    :while_loop => List.filled_by(times, i => [FrameKind.iteration(i + 1, :while_loop)])
+    :for_range | :for_list => List.filled_by(times, i => {
+      counter = Binding { name, value: :number(Number(10 * (i + 1))) }
+      [FrameKind.iteration(i + 1, :for_loop(counter))]
+    })
+    :call => [[:call(name, [Binding { name: "n", value: :number(Number(times)) }])]]
+    :condition => if times > 0 { [[]] } else { [] }
+  }
+}
+
+test "every exposure has the trail of the calls and loops around it" (layers: Layers) {
+  var procedures = "", body = "expose 1"
+  var expected: List<List<FrameKind>> = [[]]
+  for depth, (layer, times) in layers {
+    (procedure, statement) = wrapped(layer, times, "v{depth}", body)
+    procedures += procedure
+    body = statement
+    expected =
+      model_frames(layer, times, "v{depth}").flat_map(outer => expected.map(inner => inner + outer))
+  }
+
+  expansion = expansion_of(procedures + body)
+  expect expansion.stop is none
+  expect expansion.events.map(event => event.trail.frames().map(frame => frame.kind)) == expected
+}
+
+const every_feature = `let a = 1 ; proc f ( n ) { let b = n * 2 ; if b > 4 or not true { return b }`
+  + ` else { a = f ( n + 1 ) } ; return max ( a , - b ) } ; for i from 1 to 3 step 1 { let c = i`
+  + ` ; repeat c { shift c / 2 , f ( c ) % 3 ; continue } ; while a < 9 and c != 2 { a = a + 1`
+  + ` ; for j in a , i { tilt j ; break } ; expose a } }`
+
+test "a script with a word swapped for another ends without a panic" {
+  words = every_feature.words().list()
+  expect expansion_of(every_feature).stop is none
+  for position in 0..words.size {
+    for other in Set.of(words.map(word => Text(word))) {
+      text = (words[..position] + [other[..]] + words[position + 1..]).join(" ")
+      script = parser.parse(text) catch _ { continue }
+      _ = expand(script, 500)
+    }
+  }
 }
