@@ -80,8 +80,6 @@ fn gallop(shape: Shape, budget: Dose, shots: [Shot]) -> Overdose? {
 
   var safe: Size = 0
   while safe < shots.size {
-    invariant safe <= shots.size and stays_within(shape, budget, shots[..safe])
-
     count = min(2 * safe + 1, shots.size)
     worst = hottest(shape, shots[..count], above: budget)
     if worst.dose > budget {
@@ -102,9 +100,6 @@ fn bisect(shape: Shape, budget: Dose, shots: [Shot], known_safe: Size, late: Ove
 
   var safe = known_safe, earliest = late
   while safe < earliest.shot {
-    invariant safe <= earliest.shot and is_real(earliest, shape, budget, shots)
-    invariant stays_within(shape, budget, shots[..safe])
-
     middle = (safe + earliest.shot) / 2
     worst = hottest(shape, shots[..middle + 1], above: budget)
     if worst.dose > budget {

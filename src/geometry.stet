@@ -73,6 +73,8 @@ proof fn nearer_is_under(footprint: Footprint, near: Point, far: Point) {
   center = footprint.center
   if is_no_farther(center, near, far) {
     squares_grow(near.x - center.x, far.x - center.x, footprint.stretch)
+
+    // The same goes for y, at its own scale.
     squares_grow(near.y - center.y, far.y - center.y, 1_000_000)
   }
 }
@@ -187,6 +189,8 @@ proof fn nearer_is_inside(circle: Circle, near: Point, far: Point) {
   center = circle.center
   if is_no_farther(center, near, far) {
     squares_grow(near.x - center.x, far.x - center.x, 1)
+
+    // The same goes for y.
     squares_grow(near.y - center.y, far.y - center.y, 1)
   }
 }
