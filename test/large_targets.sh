@@ -1,0 +1,15 @@
+#!/bin/sh
+# 1,024 targets, each at 120 tilts and then at 121.
+set -e
+. "$(dirname "$0")/large_helpers.sh"
+
+cp beam many
+for x in $(seq 0 31); do
+  for y in $(seq 0 31); do
+    echo "region r${x}_$y circle at $((x * 2)), $((y * 2)) radius 0.45 budget 120" >> many
+  done
+done
+
+targets='tilt a; for x from 0 to 31 { for y from 0 to 31 { move x * 2, y * 2; expose 1 } }'
+expect_report many "for a from -60 to 59 { $targets }" 0 'SAFE'
+expect_report many "for a from -60 to 60 { $targets }" 1 '1,024 regions go over budget'
