@@ -1,5 +1,6 @@
 // Checks a script's exposures against the regions' budgets.
-import ./dose { Overdose, Shot, Spot, is_right, stays_within }
+import ./dose { Overdose, Shot, Spot, is_right, received, stays_within }
+import ./geometry { is_inside }
 import ./interpreter { Expansion, Stop }
 import ./numbers { show }
 import ./setup { Region, Setup }
@@ -21,6 +22,13 @@ spec fn shot_of(event: Event, setup: Setup) -> Shot? {
   if event.action is :expose(seconds) { setup.shot(event.stage, seconds) } else { none }
 }
 
+spec fn Finding.has_true_peak(self, shots: [Shot]) -> Bool {
+  peak = @peak else return true
+  is_inside(@region.shape, peak.point)
+    and peak.dose == received(peak.point, shots)
+    and stays_within(@region.shape, peak.dose, shots)
+}
+
 // What a stopped script did before it stopped is still checked. It has no peaks, since it has no
 // end, and finding them can take far longer than testing a budget.
 pub fn check_doses(expansion: Expansion, setup: Setup, wants_peaks: Bool) -> Outcome {
@@ -28,12 +36,22 @@ pub fn check_doses(expansion: Expansion, setup: Setup, wants_peaks: Bool) -> Out
   claim result.findings.size == setup.regions.size
   claim every i, region in setup.regions {
     result.findings[i].region == region
+      and result.findings[i].has_true_peak(result.shots)
       and is_right(result.findings[i].overdose, region.shape, region.allowed(), result.shots)
   }
 
   claim result.event_of_shot.size == result.shots.size
   claim every i, index in result.event_of_shot {
     index < expansion.events.size and shot_of(expansion.events[index], setup) == result.shots[i]
+  }
+
+  // No exposure is left out before any shot, nor anywhere in a script that reached its end.
+  claim every i, index in result.event_of_shot {
+    expansion.events[..index].count(event => event.action is :expose(_)) == i
+  }
+
+  claim if result.stop is none {
+    result.shots.size == expansion.events.count(event => event.action is :expose(_))
   }
 
   // A safe script reached its end, every exposure was counted, and no point got too much.
@@ -71,6 +89,7 @@ fn beyond_table(event: Event) -> Stop {
 
 fn finding_for(region: Region, shots: [Shot], wants_peak: Bool) -> Finding {
   claim result.region == region and is_right(result.overdose, region.shape, region.allowed(), shots)
+  claim result.has_true_peak(shots)
 
   peak: Spot? = if wants_peak { dose.hottest(region.shape, shots) } else { none }
   if peak is some(spot) and spot.dose <= region.allowed() {
