@@ -17,3 +17,23 @@
    loop around it.
 6. A runaway script is stopped, and a script that didn't reach its end is never called safe.
 7. The moves and exposures are listed in the order that the script makes them, with none left out.
+
+## Other rules that a user would notice
+- A mistake in syntax or in a name refuses the whole script, even in a branch that's never run. A
+  wrong value, such as a division by zero, stops it only when it's reached.
+- `expand` lists what a stopped script did until then, and exits with 3.
+- A stopped script's regions are "unknown" unless they're over budget, and have no peaks.
+- Iterations, exposures and actions are counted from 1. A `while` loop's test belongs to the
+  iteration that it's for.
+- An overdose lists every call and loop around it. A stop lists the ten at each end of a long chain.
+- An overdose shows the region's hottest point just after that exposure, and the five aim points
+  that gave it the most. An aim point is named by the first region that holds it.
+- Regions may overlap, and each is checked by itself.
+- A loop's count, range or list is worked out once. A range that starts past its end runs no times.
+- A procedure's variable may hide a global. No other name may be declared twice in one scope, or
+  hide an outer one.
+- `%` has its divisor's sign, `round` takes a half away from zero, and comparisons take only numbers.
+- Coordinates are within ±10,000 µm, tilts within ±90°, and exposures from 0 to 86,400 s. A diameter
+  or a radius is above 0 and at most 10,000 µm, the rate above 0 and at most 100,000, and a stretch
+  or a multiplier above 0 and at most 100. Blocks and parentheses nest 100 deep in the source.
+- A setup needs one beam, at least one tilt row and at least one region, in any order.

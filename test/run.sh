@@ -27,3 +27,17 @@ expect_text err 'no such file or folder'
 
 expect_exit 0 "$PROGRAM" --help
 expect_text out usage
+
+# The README's example prints what the README shows.
+project=$(dirname "$0")/..
+cp -r "$project/examples" .
+expect_exit 1 "$PROGRAM" check examples/lamella.tilt examples/lamella.setup
+sed -n '/^examples.*first exceeds/,/in vesicle$/p' "$project/README.md" > expected
+head -n 10 out | diff expected -
+
+# With the neighbor's shots left out, or without the steepest tilts, it's safe.
+grep -v 'record(0, 1.3' examples/lamella.tilt > alone.tilt
+expect_exit 0 "$PROGRAM" check alone.tilt examples/lamella.setup
+sed 's/to 60/to 51/' examples/lamella.tilt > shallow.tilt
+expect_exit 0 "$PROGRAM" check shallow.tilt examples/lamella.setup
+expect_text out 'SAFE: no region exceeds its budget in 105 exposures.'
