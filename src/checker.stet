@@ -3,7 +3,7 @@ import ./dose { Overdose, Shot, Spot, is_right, received, stays_within }
 import ./geometry { is_inside }
 import ./interpreter { Expansion, Stop }
 import ./numbers { show }
-import ./setup { Region, Setup }
+import ./setup { Region, Setup, reaches }
 import ./stage { Event }
 
 pub type Verdict = safe | overdose | unfinished
@@ -18,8 +18,8 @@ pub data Outcome {
   stop: Stop?,
 }
 
-spec fn shot_of(event: Event, setup: Setup) -> Shot? {
-  if event.action is :expose(seconds) { setup.shot(event.stage, seconds) } else { none }
+spec fn is_shot_of(shot: Shot, event: Event, setup: Setup) -> Bool {
+  event.action is :expose(seconds) and setup.is_shot_at(event.stage, seconds, shot)
 }
 
 spec fn Finding.has_true_peak(self, shots: [Shot]) -> Bool {
@@ -37,12 +37,12 @@ pub fn check_doses(expansion: Expansion, setup: Setup, wants_peaks: Bool) -> Out
   claim every i, region in setup.regions {
     result.findings[i].region == region
       and result.findings[i].has_true_peak(result.shots)
-      and is_right(result.findings[i].overdose, region.shape, region.allowed(), result.shots)
+      and is_right(result.findings[i].overdose, region.shape, region.exact_budget(), result.shots)
   }
 
   claim result.event_of_shot.size == result.shots.size
   claim every i, index in result.event_of_shot {
-    index < expansion.events.size and shot_of(expansion.events[index], setup) == result.shots[i]
+    index < expansion.events.size and is_shot_of(result.shots[i], expansion.events[index], setup)
   }
 
   // No exposure is left out before any shot, nor anywhere in a script that reached its end.
@@ -57,12 +57,12 @@ pub fn check_doses(expansion: Expansion, setup: Setup, wants_peaks: Bool) -> Out
   // A safe script reached its end, every exposure was counted, and no point got too much.
   claim if result.verdict() == :safe {
     expansion.stop is none
-      and result.shots == expansion.events.filter_map(event => shot_of(event, setup))
+      and result.stop is none
       and expansion.events.all(
-        event => event.action is not :expose(_) or shot_of(event, setup) is not none
+        event => event.action is not :expose(_) or reaches(setup.tilts, event.stage.tilt)
       )
       and every region in setup.regions {
-        stays_within(region.shape, region.allowed(), result.shots)
+        stays_within(region.shape, region.exact_budget(), result.shots)
       }
   }
 
@@ -88,8 +88,8 @@ fn beyond_table(event: Event) -> Stop {
 }
 
 fn finding_for(region: Region, shots: [Shot], wants_peak: Bool) -> Finding {
-  claim result.region == region and is_right(result.overdose, region.shape, region.allowed(), shots)
-  claim result.has_true_peak(shots)
+  claim result.region == region and result.has_true_peak(shots)
+  claim is_right(result.overdose, region.shape, region.exact_budget(), shots)
 
   peak: Spot? = if wants_peak { dose.hottest(region.shape, shots) } else { none }
   if peak is some(spot) and spot.dose <= region.allowed() {

@@ -13,17 +13,78 @@ pub data Beam { diameter: Microns, rate: Rate }
 pub data TiltRow { angle: Degrees, stretch: Factor, multiplier: Factor }
 pub data Region { name: Text, shape: Shape, budget: Budget }
 
-// `tilts` is sorted by angle, and has no angle twice.
 pub data Setup { beam: Beam, tilts: List<TiltRow>, regions: List<Region> }
-  where not tilts.is_empty() and not regions.is_empty()
+  where not tilts.is_empty() and not regions.is_empty(),
+    every i in 1..tilts.size { tilts[i - 1].angle < tilts[i].angle }
+
+// The spec functions say what a setup means. They share no code with the functions below them.
+
+// Rate × duration × multiplier. Each counts millionths, so their product is in a Dose's units.
+spec fn exact_dose(rate: Number, seconds: Number, multiplier: Number) -> Int {
+  rate.units * seconds.units * multiplier.units
+}
+
+// A budget of 5 is what a rate of 5 gives in one second.
+pub spec fn Region.exact_budget(self) -> Int { exact_dose(@budget, 1, 1) }
+
+pub spec fn reaches(rows: [TiltRow], angle: Degrees) -> Bool {
+  rows.any(row => row.angle <= angle) and rows.any(row => row.angle >= angle)
+}
+
+// They're the nearest rows on each side of the angle, so they're the same row if it's listed.
+spec fn are_nearest(rows: [TiltRow], low: TiltRow, high: TiltRow, angle: Degrees) -> Bool {
+  low.angle <= angle <= high.angle and every row in rows {
+    not (low.angle < row.angle <= angle or angle <= row.angle < high.angle)
+  }
+}
+
+// The value is on the straight line from `low` to `high`, or less than a millionth above it. The
+// gaps are the distances to those two ends.
+spec fn is_on_line(value: Int, low: Int, high: Int, low_gap: Int, high_gap: Int) -> Bool {
+  if low_gap == 0 { return value == low }
+  gap = low_gap + high_gap
+  (value - 1) * gap < low * high_gap + high * low_gap <= value * gap
+}
+
+spec fn table_gives(rows: [TiltRow], angle: Degrees, stretch: Int, multiplier: Int) -> Bool {
+  any low in rows {
+    any high in rows {
+      low_gap = angle.units - low.angle.units
+      high_gap = high.angle.units - angle.units
+      are_nearest(rows, low, high, angle)
+        and is_on_line(stretch, low.stretch.units, high.stretch.units, low_gap, high_gap)
+        and is_on_line(multiplier, low.multiplier.units, high.multiplier.units, low_gap, high_gap)
+    }
+  }
+}
+
+// The footprint is the beam's, centered on the stage, and the table gives the rest.
+pub spec fn Setup.is_shot_at(self, stage: Stage, seconds: Seconds, shot: Shot) -> Bool {
+  footprint = shot.footprint
+  footprint.center.x == stage.x.units
+    and footprint.center.y == stage.y.units
+    and footprint.diameter == @beam.diameter.units
+    and any multiplier: Factor {
+      table_gives(@tilts, stage.tilt, footprint.stretch, multiplier.units)
+        and shot.dose == exact_dose(@beam.rate, seconds, multiplier)
+    }
+}
 
 // A Number counts millionths, and a millionth of a µm is one step of the lattice.
 pub fn point_at(x: Coordinate, y: Coordinate) -> Point { Point { x: x.units, y: y.units } }
 
-pub fn Region.allowed(self) -> Dose { i128(@budget.units) * 1_000_000_000_000 }
+pub fn Region.allowed(self) -> Dose {
+  claim result == @exact_budget()
+
+  i128(@budget.units) * 1_000_000_000_000
+}
 
 // Returns none if the table doesn't reach the stage's tilt.
 pub fn Setup.shot(self, stage: Stage, seconds: Seconds) -> Shot? {
+  claim (result is not none) == reaches(@tilts, stage.tilt)
+  claim if result is some(shot) { @is_shot_at(stage, seconds, shot) }
+  claim never panics
+
   row = try row_for(@tilts, stage.tilt)
   footprint = Footprint {
     center: point_at(stage.x, stage.y),
@@ -35,6 +96,12 @@ pub fn Setup.shot(self, stage: Stage, seconds: Seconds) -> Shot? {
 }
 
 fn row_for(rows: [TiltRow], angle: Degrees) -> TiltRow? {
+  proved require every i in 1..rows.size { rows[i - 1].angle < rows[i].angle }
+  claim (result is not none) == reaches(rows, angle)
+  claim if result is some(row) {
+    table_gives(rows, angle, row.stretch.units, row.multiplier.units)
+  }
+
   next = rows.partition_point(row => row.angle < angle)
   after = try rows.get(next)
   if after.angle == angle { return after }
@@ -49,5 +116,9 @@ fn row_for(rows: [TiltRow], angle: Degrees) -> TiltRow? {
 
 // This rounds up, which errs toward a larger footprint and a higher dose.
 fn between(start: Factor, end: Factor, done: Int, whole: Int) -> Factor {
+  require 0 < done < whole <= 180_000_000
+  claim is_on_line(result.units, start.units, end.units, done, whole - done)
+  claim min(start, end) <= result <= max(start, end)
+
   Number.units(start.units + ((end - start).units * done).ceil_div(whole))
 }
