@@ -22,6 +22,10 @@ spec fn is_shot_of(shot: Shot, event: Event, setup: Setup) -> Bool {
   event.action is :expose(seconds) and setup.is_shot_at(event.stage, seconds, shot)
 }
 
+spec fn is_beyond_table(event: Event, setup: Setup) -> Bool {
+  event.action is :expose(_) and not reaches(setup.tilts, event.stage.tilt)
+}
+
 spec fn Finding.has_true_peak(self, shots: [Shot]) -> Bool {
   peak = @peak else return true
   is_inside(@region.shape, peak.point)
@@ -45,26 +49,31 @@ pub fn check_doses(expansion: Expansion, setup: Setup, wants_peaks: Bool) -> Out
     index < expansion.events.size and is_shot_of(result.shots[i], expansion.events[index], setup)
   }
 
-  // No exposure is left out before any shot, nor anywhere in a script that reached its end.
+  // No exposure is left out before any shot, nor anywhere before the check stopped.
   claim every i, index in result.event_of_shot {
     expansion.events[..index].count(event => event.action is :expose(_)) == i
   }
 
-  claim if result.stop is none {
-    result.shots.size == expansion.events.count(event => event.action is :expose(_))
+  spec end =
+    expansion.events.find_where(event => is_beyond_table(event, setup)) else expansion.events.size
+  claim result.shots.size == expansion.events[..end].count(event => event.action is :expose(_))
+
+  // The check stops just where the script did, or else at its first exposure beyond the table.
+  claim if expansion.events.first_where(event => is_beyond_table(event, setup)) is some(event) {
+    result.stop is some(stop) and stop.place == event.place and stop.trail == event.trail
+  } else {
+    result.stop == expansion.stop
   }
 
-  // A safe script reached its end, every exposure was counted, and no point got too much.
-  claim if result.verdict() == :safe {
-    expansion.stop is none
-      and result.stop is none
-      and expansion.events.all(
-        event => event.action is not :expose(_) or reaches(setup.tilts, event.stage.tilt)
-      )
-      and every region in setup.regions {
-        stays_within(region.shape, region.exact_budget(), result.shots)
-      }
+  // A script is safe if it ran to its end and no point got too much, and never otherwise.
+  spec is_whole =
+    expansion.stop is none and not expansion.events.any(event => is_beyond_table(event, setup))
+  spec is_harmless = every region in setup.regions {
+    stays_within(region.shape, region.exact_budget(), result.shots)
   }
+
+  claim (result.verdict() == :safe) == (is_whole and is_harmless)
+  claim (result.verdict() == :overdose) == not is_harmless
 
   var shots = List<Shot>(), event_of_shot = List<Size>(), stop = expansion.stop
   for index, event in expansion.events {
@@ -90,6 +99,7 @@ fn beyond_table(event: Event) -> Stop {
 fn finding_for(region: Region, shots: [Shot], wants_peak: Bool) -> Finding {
   claim result.region == region and result.has_true_peak(shots)
   claim is_right(result.overdose, region.shape, region.exact_budget(), shots)
+  claim (result.overdose is none) == stays_within(region.shape, region.exact_budget(), shots)
 
   peak: Spot? = if wants_peak { dose.hottest(region.shape, shots) } else { none }
   if peak is some(spot) and spot.dose <= region.allowed() {
