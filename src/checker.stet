@@ -1,6 +1,5 @@
 // Checks a script's exposures against the regions' budgets.
-import ./dose { Overdose, Shot, Spot, is_right, received, stays_within }
-import ./geometry { is_inside }
+import ./dose { Overdose, Shot, Spot, is_hottest, is_right, stays_within }
 import ./interpreter { Expansion, Stop }
 import ./numbers { show }
 import ./setup { Region, Setup, reaches }
@@ -28,9 +27,7 @@ spec fn is_beyond_table(event: Event, setup: Setup) -> Bool {
 
 spec fn Finding.has_true_peak(self, shots: [Shot]) -> Bool {
   peak = @peak else return true
-  is_inside(@region.shape, peak.point)
-    and peak.dose == received(peak.point, shots)
-    and stays_within(@region.shape, peak.dose, shots)
+  is_hottest(peak, @region.shape, shots)
 }
 
 // What a stopped script did before it stopped is still checked. It has no peaks, since it has no
@@ -42,6 +39,10 @@ pub fn check_doses(expansion: Expansion, setup: Setup, wants_peaks: Bool) -> Out
     result.findings[i].region == region
       and result.findings[i].has_true_peak(result.shots)
       and is_right(result.findings[i].overdose, region.shape, region.exact_budget(), result.shots)
+  }
+
+  claim every finding in result.findings {
+    (finding.peak is not none) == (wants_peaks and result.stop is none)
   }
 
   claim result.event_of_shot.size == result.shots.size
@@ -98,6 +99,7 @@ fn beyond_table(event: Event) -> Stop {
 
 fn finding_for(region: Region, shots: [Shot], wants_peak: Bool) -> Finding {
   claim result.region == region and result.has_true_peak(shots)
+  claim (result.peak is not none) == wants_peak
   claim is_right(result.overdose, region.shape, region.exact_budget(), shots)
   claim (result.overdose is none) == stays_within(region.shape, region.exact_budget(), shots)
 

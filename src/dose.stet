@@ -30,11 +30,17 @@ pub spec fn stays_within(shape: Shape, budget: Int, shots: [Shot]) -> Bool {
   }
 }
 
-// The point is in the shape, and has the dose that's given, which is too much.
+// The point is in the shape and has the dose that's given, and no other point there has more.
+pub spec fn is_hottest(spot: Spot, shape: Shape, shots: [Shot]) -> Bool {
+  is_inside(shape, spot.point)
+    and spot.dose == received(spot.point, shots)
+    and stays_within(shape, spot.dose, shots)
+}
+
+// It has the shape's hottest point just after its shot, and that point has had too much.
 pub spec fn is_real(overdose: Overdose, shape: Shape, budget: Int, shots: [Shot]) -> Bool {
   overdose.shot < shots.size
-    and is_inside(shape, overdose.worst.point)
-    and overdose.worst.dose == received(overdose.worst.point, shots[..overdose.shot + 1])
+    and is_hottest(overdose.worst, shape, shots[..overdose.shot + 1])
     and overdose.worst.dose > budget
 }
 
@@ -267,10 +273,36 @@ fn choose_cut(low: Int, high: Int, shots: [Shot], edge_of: fn(Footprint) -> Int)
 // What the shots that were aimed at one point gave to another.
 pub data Share { aim: Point, shots: Int, dose: Dose }
 
+spec fn is_aimed_over(shot: Shot, aim: Point, point: Point) -> Bool {
+  shot.footprint.center == aim and is_under(shot.footprint, point)
+}
+
+// It has all the shots that were aimed at its point and cover the other, and there are some.
+spec fn Share.is_share_of(self, point: Point, shots: [Shot]) -> Bool {
+  @shots > 0
+    and @shots == shots.count(shot => is_aimed_over(shot, @aim, point))
+    and @dose == shots.sum(shot => if is_aimed_over(shot, @aim, point) { shot.dose } else { 0 })
+}
+
 // Breaks a point's dose down by where each shot was aimed. The largest share comes first.
 pub fn shares_of(point: Point, shots: [Shot]) -> List<Share> {
+  claim result.sum(share => share.dose) == received(point, shots)
+  claim every share in result { share.is_share_of(point, shots) }
+  claim every i, share in result {
+    every earlier in result[..i] { earlier.dose >= share.dose and earlier.aim != share.aim }
+  }
+
   var by_aim = Map<Point, Share>()
-  for shot in shots {
+  for index, shot in shots {
+    invariant by_aim.values().sum(share => share.dose) == received(point, shots[..index])
+    invariant every aim, share in by_aim {
+      share.aim == aim and share.is_share_of(point, shots[..index])
+    }
+
+    invariant every earlier in shots[..index] {
+      if is_under(earlier.footprint, point) { by_aim.has(earlier.footprint.center) }
+    }
+
     if not shot.footprint.covers(point) { continue }
     aim = shot.footprint.center
     edit share = by_aim.get_or_insert(aim, Share { aim, shots: 0, dose: 0 })

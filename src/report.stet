@@ -2,7 +2,7 @@
 import printf
 import unicode
 import ./checker { Finding, Outcome }
-import ./dose { Dose, Overdose, Share }
+import ./dose { Dose, Overdose, Share, is_real }
 import ./geometry { Point }
 import ./interpreter { Stop }
 import ./numbers { Number, show }
@@ -73,6 +73,12 @@ fn show_point(point: Point) -> Text {
 
 // The whole report of `check`: each overdose, earliest first, then the regions and the verdict.
 pub fn check_report(outcome: Outcome, events: [Event], script: Source) -> Text {
+  proved require every finding in outcome.findings {
+    if finding.overdose is some(overdose) {
+      is_real(overdose, finding.region.shape, finding.region.exact_budget(), outcome.shots)
+    }
+  }
+
   var overdosed = outcome.findings.filter_map(finding => (finding, try finding.overdose))
   overdosed.sort_by(((_, overdose)) => overdose.shot)
   var sections = overdosed.map(((finding, overdose)) => {
@@ -92,6 +98,16 @@ fn overdose_section(
   events: [Event],
   script: Source,
 ) -> Text {
+  proved require is_real(
+    overdose,
+    finding.region.shape,
+    finding.region.exact_budget(),
+    outcome.shots,
+  )
+
+  // The shares that are shown add up to the dose that's shown.
+  claim before share_lines(shares, _) { shares.sum(share => share.dose) == overdose.worst.dose }
+
   region = finding.region
   index = outcome.event_of_shot[overdose.shot]
   event = events[index]
