@@ -1,5 +1,5 @@
 // Expands a script into its moves and exposures.
-import ./arithmetic { Undefined }
+import ./arithmetic { Builtin, Operator, Undefined }
 import ./numbers { Number, show }
 import ./source { Place }
 import ./stage { Action, Coordinate, Degrees, Event, Seconds, Stage }
@@ -27,10 +27,47 @@ type Machine {
 }
   claim every method { @steps_left <= old @steps_left }
 
+  // No method carries on after trouble.
+  claim every method {
+    if succeeds { not has_met_trouble() }
+  }
+
+  // The steps and the events are all accounted for.
+  claim every method except [step] {
+    if succeeds { Machine.step.calls.size == old @steps_left - @steps_left }
+  }
+  claim every method except [step] {
+    if fails {
+      (Machine.step failed _) == (Machine.step.calls.size > old @steps_left)
+    }
+  }
+  claim every method except [record] {
+    @events.size == old @events.size + Machine.record.calls.size
+  }
+
+// `Machine.error` words every error. Going too deep makes `run_block` or `evaluate` fail.
+spec fn has_met_trouble() -> Bool {
+  Machine.error called
+    or Machine.step failed _
+    or Machine.run_block failed _
+    or Machine.evaluate failed _
+    or Operator.apply failed _
+    or Builtin.apply failed _
+}
+
 pub const default_max_steps = 5_000_000
 
 pub fn expand(script: Script, max_steps: Size) -> Expansion {
   claim terminates
+
+  // It has a stop if it met any trouble, and not otherwise.
+  claim (result.stop is not none) == has_met_trouble()
+
+  // It runs out of steps just when it asks for one more than it's allowed.
+  claim (Machine.step failed _) == (Machine.step.calls.size > max_steps)
+
+  // Every action that it took is listed, even if it was then stopped.
+  claim result.events.size == Machine.record.calls.size
 
   var machine = Machine { procedures: script.procedures, steps_left: max_steps }
   _ = machine.run_block(script.body) catch failure {
@@ -49,6 +86,8 @@ fn Machine.error(self, place: Place, reason: Str) -> Stop { Stop { reason, place
 
 // Each statement, iteration and part of an expression takes a step, so steps bound time and memory.
 fn Machine.step(edit self, place: Place) {
+  claim fails == (old @steps_left == 0)
+
   if @steps_left == 0 {
     fail @error(place, "runaway script: it used up its steps (--max-steps allows more)")
   }
