@@ -1,9 +1,13 @@
 // Expands a script into its moves and exposures.
 import ./arithmetic { Builtin, Operator, Undefined }
 import ./numbers { Number, show }
+import ./sites {
+  Site, block_sites, call_sites, choice_sites, expression_sites, is_traced, list_sites, range_sites,
+  sites_at, statement_sites,
+}
 import ./source { Place }
 import ./stage { Action, Coordinate, Degrees, Event, Seconds, Stage }
-import ./syntax { Branch, Call, Expression, Procedure, Script, Statement, Value, Values, Variable }
+import ./syntax { Branch, Call, Expression, Script, Statement, Value, Values, Variable }
 import ./trails { Binding, Frame, LoopKind, Trail }
 
 // Why a script didn't reach its end, and where it had got to.
@@ -16,7 +20,7 @@ pub data Expansion { events: List<Event>, stop: Stop? }
 type Flow = next_statement | next_iteration | leave_loop | leave_procedure(Value?)
 
 type Machine {
-  procedures: [Procedure],
+  script: read Script,
   steps_left: Size,
   stage: Stage = Stage {},
   events: List<Event> = [],
@@ -25,7 +29,11 @@ type Machine {
   trail: Trail = Trail(),
   place: Place = Place { line: 1, column: 1 },  // where the latest step was taken
 }
-  claim every method { @steps_left <= old @steps_left }
+  claim every event in @events { is_traced(@script, event) }
+  claim every method { @script == old @script and @steps_left <= old @steps_left }
+  claim every method {
+    if succeeds { @trail == old @trail }
+  }
 
   // No method carries on after trouble.
   claim every method {
@@ -55,6 +63,11 @@ spec fn has_met_trouble() -> Bool {
     or Builtin.apply failed _
 }
 
+// Whether the trail has just the loops and calls that are around these sites.
+spec fn Machine.leads_to(self, sites: [Site]) -> Bool {
+  every site in sites { sites_at(@script, @trail.path()).has(site) }
+}
+
 pub const default_max_steps = 5_000_000
 
 pub fn expand(script: Script, max_steps: Size) -> Expansion {
@@ -69,7 +82,10 @@ pub fn expand(script: Script, max_steps: Size) -> Expansion {
   // Every action that it took is listed, even if it was then stopped.
   claim result.events.size == Machine.record.calls.size
 
-  var machine = Machine { procedures: script.procedures, steps_left: max_steps }
+  // Each event has its statement's place, and the trail of the loops and calls around that.
+  claim every event in result.events { is_traced(script, event) }
+
+  var machine = Machine { script, steps_left: max_steps }
   _ = machine.run_block(script.body) catch failure {
     stop = match failure {
       Stop(stop) => stop
@@ -97,6 +113,7 @@ fn Machine.step(edit self, place: Place) {
 }
 
 fn Machine.run_block(edit self, block: [Statement]) -> Flow {
+  proved require @leads_to(block_sites(block))
   max_depth 2000
 
   outer_variables = @variables.size
@@ -111,6 +128,8 @@ fn Machine.run_block(edit self, block: [Statement]) -> Flow {
 }
 
 fn Machine.run(edit self, statement: Statement) -> Flow {
+  proved require @leads_to(statement_sites(statement))
+
   place = statement.place
   @step(place)
   match statement.kind {
@@ -149,7 +168,9 @@ fn Machine.position_of(self, variable: Variable) -> Int {
 
 // Returns the procedure's value, if it gave one.
 fn Machine.call(edit self, call: Call, place: Place) -> Value? {
-  procedures = @procedures
+  proved require @leads_to(call_sites(call, place))
+
+  procedures = @script.procedures
   procedure = procedures[call.procedure]
   var arguments = List<Binding>()
   for index, argument in call.arguments {
@@ -159,7 +180,7 @@ fn Machine.call(edit self, call: Call, place: Place) -> Value? {
   callers_first_local = @first_local
   @first_local = @variables.size
   for argument in arguments { @variables.push(argument.value) }
-  outer = @enter(Frame { place, kind: :call(procedure.name, arguments) })
+  outer = @trail.enter(Frame { place, kind: :call(procedure.name, arguments) })
   flow = @run_block(procedure.body)
   @trail = outer
   @variables.truncate(@first_local)
@@ -168,6 +189,8 @@ fn Machine.call(edit self, call: Call, place: Place) -> Value? {
 }
 
 fn Machine.run_choice(edit self, branches: [Branch], otherwise: [Statement]) -> Flow {
+  proved require @leads_to(choice_sites(branches, otherwise))
+
   for branch in branches {
     if @truth(branch.condition) { return @run_block(branch.body) }
   }
@@ -176,6 +199,9 @@ fn Machine.run_choice(edit self, branches: [Branch], otherwise: [Statement]) -> 
 }
 
 fn Machine.run_repeat(edit self, count: Expression, body: [Statement], place: Place) -> Flow {
+  proved require @leads_to([Site { place, kind: :repeat_loop(body) }])
+  proved require @leads_to(expression_sites(count))
+
   times = @number(count)
   if times < 0 or times % 1 != 0 {
     fail @error(count.place, "a count must be whole and at least 0, but this is {show(times)}")
@@ -189,6 +215,8 @@ fn Machine.run_repeat(edit self, count: Expression, body: [Statement], place: Pl
 }
 
 fn Machine.run_while(edit self, condition: Expression, body: [Statement], place: Place) -> Flow {
+  proved require @leads_to([Site { place, kind: :while_loop(condition, body) }])
+
   var number = 0
   loop {
     decreases @steps_left
@@ -196,7 +224,7 @@ fn Machine.run_while(edit self, condition: Expression, body: [Statement], place:
     number += 1
 
     // The test belongs to the iteration that it's for.
-    outer = @enter(Frame { place, kind: :iteration(number, :while_loop) })
+    outer = @trail.enter(Frame { place, kind: :iteration(number, :while_loop) })
     goes_on = @truth(condition)
     @trail = outer
     if not goes_on { return :next_statement }
@@ -205,6 +233,9 @@ fn Machine.run_while(edit self, condition: Expression, body: [Statement], place:
 }
 
 fn Machine.run_for(edit self, name: Str, values: Values, body: [Statement], place: Place) -> Flow {
+  proved require @leads_to([Site { place, kind: :for_loop(name, body) }])
+  proved require @leads_to(range_sites(values))
+
   match values {
     :listed(expressions) => for index, value in @numbers(expressions) {
       kind = LoopKind.for_loop(Binding { name, value: :number(value) })
@@ -236,9 +267,13 @@ fn Machine.iterate(
   body: [Statement],
   place: Place,
 ) -> Flow? {
+  proved require every site in block_sites(body) {
+    sites_at(@script, @trail.path() + [Frame { place, kind: :iteration(number, kind) }]).has(site)
+  }
+
   claim if succeeds { @steps_left < old @steps_left }
 
-  outer = @enter(Frame { place, kind: :iteration(number, kind) })
+  outer = @trail.enter(Frame { place, kind: :iteration(number, kind) })
   @step(place)
   outer_variables = @variables.size
   if kind is :for_loop(counter) { @variables.push(counter.value) }
@@ -252,18 +287,16 @@ fn Machine.iterate(
   }
 }
 
-// Adds a frame to the trail, and returns the trail to go back to.
-fn Machine.enter(edit self, take frame: Frame) -> Trail {
-  inner = @trail.inside(frame)
-  replace(edit @trail, inner)
-}
-
 fn Machine.shift_by(edit self, x: Number, y: Number, place: Place) {
+  proved require @leads_to([Site { place, kind: :move }])
+
   @move_to(@stage.x.checked_add(x), @stage.y.checked_add(y), place)
 }
 
 // A coordinate is none if it's too large even to be a number.
 fn Machine.move_to(edit self, x: Number?, y: Number?, place: Place) {
+  proved require @leads_to([Site { place, kind: :move }])
+
   (some(new_x), some(new_y)) =
     (coordinate(x), coordinate(y)) else fail @error(place, "this takes the stage beyond ±10000 µm")
 
@@ -275,40 +308,53 @@ fn Machine.move_to(edit self, x: Number?, y: Number?, place: Place) {
 fn coordinate(number: Number?) -> Coordinate? { Coordinate.of(try number) }
 
 fn Machine.tilt_to(edit self, angle: Number, place: Place) {
+  proved require @leads_to([Site { place, kind: :tilt }])
+
   @stage.tilt = Degrees.of(angle)
     else fail @error(place, "a tilt must be from -90° to 90°, but this is {show(angle)}°")
   @record(:tilt, place)
 }
 
 fn Machine.expose(edit self, duration: Number, place: Place) {
+  proved require @leads_to([Site { place, kind: :expose }])
+
   seconds = Seconds.of(duration)
     else fail @error(place, "an exposure must last 0 to 86400 s, but this is {show(duration)} s")
   @record(:expose(seconds), place)
 }
 
 fn Machine.record(edit self, action: Action, place: Place) {
+  proved require is_traced(@script, Event { action, stage: @stage, place, trail: @trail })
+
   @events.push(Event { action, stage: @stage, place, trail: @trail })
 }
 
 fn Machine.number(edit self, expression: Expression) -> Number {
+  proved require @leads_to(expression_sites(expression))
+
   :number(number) = @evaluate(expression)
     else fail @error(expression.place, "expected a number, but this is true or false")
   number
 }
 
 fn Machine.numbers(edit self, expressions: [Expression]) -> List<Number> {
+  proved require @leads_to(list_sites(expressions))
+
   var numbers = List<Number>()
   for expression in expressions { numbers.push(@number(expression)) }
   numbers
 }
 
 fn Machine.truth(edit self, expression: Expression) -> Bool {
+  proved require @leads_to(expression_sites(expression))
+
   :truth(truth) = @evaluate(expression)
     else fail @error(expression.place, "expected true or false, but this is a number")
   truth
 }
 
 fn Machine.evaluate(edit self, expression: Expression) -> Value {
+  proved require @leads_to(expression_sites(expression))
   max_depth 4000
 
   place = expression.place
@@ -335,7 +381,7 @@ fn Machine.evaluate(edit self, expression: Expression) -> Value {
       :number(@calculate(place, () => function.apply(numbers)))
     }
     :call(call) => @call(call, place)
-      else fail @error(place, "`{@procedures[call.procedure].name}` didn't return a value")
+      else fail @error(place, "`{@script.procedures[call.procedure].name}` didn't return a value")
     :comparison(relation, left, right) => :truth(relation.holds(@number(left), @number(right)))
     :opposite(operand) => :truth(not @truth(operand))
     :all_of(operands) => :truth(not @is_any(operands, false))
@@ -345,6 +391,8 @@ fn Machine.evaluate(edit self, expression: Expression) -> Value {
 
 // Stops at the first operand that has the wanted value.
 fn Machine.is_any(edit self, operands: [Expression], wanted: Bool) -> Bool {
+  proved require @leads_to(list_sites(operands))
+
   for operand in operands {
     if @truth(operand) == wanted { return true }
   }

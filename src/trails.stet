@@ -17,18 +17,38 @@ pub data Frame { place: Place, kind: FrameKind }
 pub type Trail { innermost: Frozen<Link>? = none }
 type Link { frame: Frame, outer: Trail }
 
-pub fn Trail.new() -> Trail { Trail {} }
+// Its frames, outermost first.
+pub spec fn Trail.path(self) -> [Frame] {
+  link = @innermost else return []
+  link.outer.path() + [link.frame]
+}
 
-pub fn Trail.inside(self, take frame: Frame) -> Trail {
-  Trail { innermost: Frozen.of(Link { frame, outer: self }) }
+pub fn Trail.new() -> Trail {
+  claim result.path() == []
+
+  Trail {}
+}
+
+// Adds a frame, and returns the trail to go back to.
+pub fn Trail.enter(edit self, take frame: Frame) -> Trail {
+  claim @path() == (old self).path() + [frame] and result == old self
+
+  inner = Trail { innermost: Frozen.of(Link { frame, outer: self }) }
+  replace(edit self, inner)
 }
 
 // The innermost comes first.
 pub fn Trail.frames(self) -> List<Frame> {
-  var frames = List<Frame>(), rest = @innermost
-  while rest is some(link) {
+  claim result.reversed() == @path()
+  claim terminates
+
+  var frames = List<Frame>(), rest = self
+  while rest.innermost is some(link) {
+    invariant rest.path() + frames.reversed() == @path()
+    decreases rest.path().size
+
     frames.push(link.frame)
-    rest = link.outer.innermost
+    rest = link.outer
   }
 
   frames
