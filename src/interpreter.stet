@@ -7,7 +7,7 @@ import ./sites {
 }
 import ./source { Place }
 import ./stage { Action, Coordinate, Degrees, Event, Seconds, Stage }
-import ./syntax { Branch, Call, Expression, Script, Statement, Value, Values, Variable }
+import ./syntax { Branch, Call, Expression, Procedure, Script, Statement, Value, Values, Variable }
 import ./trails { Binding, Frame, LoopKind, Trail }
 
 // Why a script didn't reach its end, and where it had got to.
@@ -18,6 +18,9 @@ pub data Expansion { events: List<Event>, stop: Stop? }
 
 // Where the script goes after a statement.
 type Flow = next_statement | next_iteration | leave_loop | leave_procedure(Value?)
+
+// One run of a loop statement, and how many iterations it has begun. Only `iterate` counts them.
+type Loop { place: Place, iterations: Size = 0 }
 
 type Machine {
   script: read Script,
@@ -31,6 +34,9 @@ type Machine {
 }
   claim every event in @events { is_traced(@script, event) }
   claim every method { @script == old @script and @steps_left <= old @steps_left }
+
+  // Events are only added at the end, and a frame stays on the trail until its work is done.
+  claim every method { @has_added_inside(old @events, (old @trail).path()) }
   claim every method {
     if succeeds { @trail == old @trail }
   }
@@ -66,6 +72,12 @@ spec fn has_met_trouble() -> Bool {
 // Whether the trail has just the loops and calls that are around these sites.
 spec fn Machine.leads_to(self, sites: [Site]) -> Bool {
   every site in sites { sites_at(@script, @trail.path()).has(site) }
+}
+
+// It has only added to the earlier events, and each new one's trail begins with the path.
+spec fn Machine.has_added_inside(self, earlier: [Event], path: [Frame]) -> Bool {
+  earlier.is_prefix_of(@events)
+    and every i in earlier.size..@events.size { path.is_prefix_of(@events[i].trail.path()) }
 }
 
 pub const default_max_steps = 5_000_000
@@ -130,6 +142,17 @@ fn Machine.run_block(edit self, block: [Statement]) -> Flow {
 fn Machine.run(edit self, statement: Statement) -> Flow {
   proved require @leads_to(statement_sites(statement))
 
+  // A move, a tilt or an exposure is listed as soon as it's made, with this statement and trail.
+  claim if succeeds and statement.kind is :move(_, _) | :shift(_, _) | :tilt(_) | :expose(_) {
+    @events.size > old @events.size
+      and @events.last() is some(event)
+      and event.place == statement.place
+      and event.trail == old @trail
+      and event.stage == @stage
+      and (event.action is :expose(_)) == (statement.kind is :expose(_))
+      and (event.action is :tilt) == (statement.kind is :tilt(_))
+  }
+
   place = statement.place
   @step(place)
   match statement.kind {
@@ -177,6 +200,24 @@ fn Machine.call(edit self, call: Call, place: Place) -> Value? {
     arguments.push(Binding { name: procedure.parameters[index], value: @evaluate(argument) })
   }
 
+  @run_procedure(procedure, arguments, place)
+}
+
+fn Machine.run_procedure(
+  edit self,
+  procedure: Procedure,
+  take arguments: List<Binding>,
+  place: Place,
+) -> Value? {
+  spec path = (old @trail).path() + [Frame { place, kind: :call(procedure.name, old arguments) }]
+  proved require every site in block_sites(procedure.body) {
+    sites_at(@script, @trail.path() + [Frame { place, kind: :call(procedure.name, arguments) }])
+      .has(site)
+  }
+
+  // All that the procedure does has this call in its trail.
+  claim @has_added_inside(old @events, path)
+
   callers_first_local = @first_local
   @first_local = @variables.size
   for argument in arguments { @variables.push(argument.value) }
@@ -207,8 +248,9 @@ fn Machine.run_repeat(edit self, count: Expression, body: [Statement], place: Pl
     fail @error(count.place, "a count must be whole and at least 0, but this is {show(times)}")
   }
 
-  for number in 1..=times.to_int(:down) {
-    if @iterate(number, :repeat_loop, body, place) is some(flow) { return flow }
+  var current = Loop { place }
+  for _ in 0..times.to_int(:down) {
+    if @iterate(edit current, :repeat_loop, body) is some(flow) { return flow }
   }
 
   :next_statement
@@ -217,41 +259,54 @@ fn Machine.run_repeat(edit self, count: Expression, body: [Statement], place: Pl
 fn Machine.run_while(edit self, condition: Expression, body: [Statement], place: Place) -> Flow {
   proved require @leads_to([Site { place, kind: :while_loop(condition, body) }])
 
-  var number = 0
-  loop {
+  var current = Loop { place }
+  while @passes_test(current, condition) {
     decreases @steps_left
 
-    number += 1
-
-    // The test belongs to the iteration that it's for.
-    outer = @trail.enter(Frame { place, kind: :iteration(number, :while_loop) })
-    goes_on = @truth(condition)
-    @trail = outer
-    if not goes_on { return :next_statement }
-    if @iterate(number, :while_loop, body, place) is some(flow) { return flow }
+    if @iterate(edit current, :while_loop, body) is some(flow) { return flow }
   }
+
+  :next_statement
+}
+
+// A `while` loop's test belongs to the iteration that it's for.
+fn Machine.passes_test(edit self, current: Loop, condition: Expression) -> Bool {
+  proved require every site in expression_sites(condition) {
+    sites_at(@script, @next_path(current, :while_loop)).has(site)
+  }
+
+  claim @has_added_inside(old @events, (old self).next_path(current, :while_loop))
+
+  outer = @trail.enter(Frame {
+    place: current.place,
+    kind: :iteration(current.iterations + 1, :while_loop),
+  })
+
+  passes = @truth(condition)
+  @trail = outer
+  passes
 }
 
 fn Machine.run_for(edit self, name: Str, values: Values, body: [Statement], place: Place) -> Flow {
   proved require @leads_to([Site { place, kind: :for_loop(name, body) }])
   proved require @leads_to(range_sites(values))
 
+  var current = Loop { place }
   match values {
-    :listed(expressions) => for index, value in @numbers(expressions) {
+    :listed(expressions) => for value in @numbers(expressions) {
       kind = LoopKind.for_loop(Binding { name, value: :number(value) })
-      if @iterate(index + 1, kind, body, place) is some(flow) { return flow }
+      if @iterate(edit current, kind, body) is some(flow) { return flow }
     }
     :range(first, last, step) => {
-      var value = @number(first), number = 1
+      var value = @number(first)
       (end, stride) = (@number(last), @number(step))
       if stride == 0 { fail @error(step.place, "a loop's step can't be 0") }
       while (stride > 0 and value <= end) or (stride < 0 and value >= end) {
         decreases @steps_left
 
         kind = LoopKind.for_loop(Binding { name, value: :number(value) })
-        if @iterate(number, kind, body, place) is some(flow) { return flow }
+        if @iterate(edit current, kind, body) is some(flow) { return flow }
         value = value.checked_add(stride) else break  // Beyond every number is beyond the end.
-        number += 1
       }
     }
   }
@@ -259,22 +314,25 @@ fn Machine.run_for(edit self, name: Str, values: Values, body: [Statement], plac
   :next_statement
 }
 
+// The frames that a loop's next iteration runs in.
+spec fn Machine.next_path(self, current: Loop, kind: LoopKind) -> [Frame] {
+  @trail.path() + [Frame { place: current.place, kind: :iteration(current.iterations + 1, kind) }]
+}
+
 // Runs a loop's body once. If that ends the loop, it returns where the script goes next.
-fn Machine.iterate(
-  edit self,
-  number: Int,
-  kind: LoopKind,
-  body: [Statement],
-  place: Place,
-) -> Flow? {
+fn Machine.iterate(edit self, edit current: Loop, kind: LoopKind, body: [Statement]) -> Flow? {
   proved require every site in block_sites(body) {
-    sites_at(@script, @trail.path() + [Frame { place, kind: :iteration(number, kind) }]).has(site)
+    sites_at(@script, @next_path(current, kind)).has(site)
   }
 
+  // All that the body does has this iteration in its trail, and the next one has the next number.
+  claim @has_added_inside(old @events, (old self).next_path(old current, kind))
+  claim current == Loop { ..old current, iterations: old current.iterations + 1 }
   claim if succeeds { @steps_left < old @steps_left }
 
-  outer = @trail.enter(Frame { place, kind: :iteration(number, kind) })
-  @step(place)
+  current.iterations += 1
+  outer = @trail.enter(Frame { place: current.place, kind: :iteration(current.iterations, kind) })
+  @step(current.place)
   outer_variables = @variables.size
   if kind is :for_loop(counter) { @variables.push(counter.value) }
   flow = @run_block(body)
