@@ -33,6 +33,8 @@ spec fn Finding.has_true_peak(self, shots: [Shot]) -> Bool {
 // What a stopped script did before it stopped is still checked. It has no peaks, since it has no
 // end, and finding them can take far longer than testing a budget.
 pub fn check_doses(expansion: Expansion, setup: Setup, wants_peaks: Bool) -> Outcome {
+  claim terminates
+
   // Each region's finding is right, and each shot is traced to the exposure that made it.
   claim result.findings.size == setup.regions.size
   claim every i, region in setup.regions {

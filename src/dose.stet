@@ -185,8 +185,11 @@ spec fn Patch.is_bounded(self) -> Bool {
   }
 }
 
+// A footprint can't cover only a part of a single point.
+spec fn Patch.can_be_split(self) -> Bool { @partial.is_empty() or @cell.span() > 0 }
+
 fn patch_of(cell: Cell, base: Dose, shots: [Shot]) -> Patch {
-  claim result.cell == cell and result.is_bounded()
+  claim result.cell == cell and result.is_bounded() and result.can_be_split()
   claim every point: Point {
     if cell.has(point) { result.dose_at(point) == base + received(point, shots) }
   }
@@ -210,7 +213,7 @@ fn patch_of(cell: Cell, base: Dose, shots: [Shot]) -> Patch {
 }
 
 fn search(shape: Shape, patch: Patch, above: Dose, edit best: Spot) {
-  proved require patch.is_bounded()
+  proved require patch.is_bounded() and patch.can_be_split()
   claim best.dose >= (old best).dose
   claim best == old best
     or (patch.cell.has(best.point)
@@ -221,6 +224,8 @@ fn search(shape: Shape, patch: Patch, above: Dose, edit best: Spot) {
       patch.dose_at(point) <= max(best.dose, above)
     }
   }
+
+  decreases patch.cell.span()
 
   if patch.most <= max(best.dose, above) { return }
   point = shape.point_in(patch.cell) else return
@@ -243,8 +248,11 @@ fn search(shape: Shape, patch: Patch, above: Dose, edit best: Spot) {
   }
 }
 
-// Cuts across the longer side. A cell with a partial shot has more than one point.
+// Cuts across the longer side.
 fn halves(cell: Cell, partial: [Shot]) -> (Cell, Cell) {
+  proved require cell.span() > 0
+  claim never panics
+  claim result.0.span() < cell.span() and result.1.span() < cell.span()
   claim every point: Point {
     cell.has(point) == (result.0.has(point) or result.1.has(point))
   }

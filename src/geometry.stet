@@ -18,6 +18,9 @@ pub fn Cell.has(self, point: Point) -> Bool {
   @left <= point.x <= @right and @bottom <= point.y <= @top
 }
 
+// Its width plus its height, which is 0 for a single point.
+pub spec fn Cell.span(self) -> Int { (@right - @left) + (@top - @bottom) }
+
 // It's the nearest along each axis, so it stays the nearest however the axes are stretched.
 fn Cell.nearest_to(self, point: Point) -> Point {
   Point { x: point.x.clamp(@left, @right), y: point.y.clamp(@bottom, @top) }

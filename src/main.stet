@@ -50,12 +50,25 @@ fn parsed<T: Owned>(input: Source, parse: fn(Str) -> T fails Mistake) -> T {
   }
 }
 
-fn check_script(script: Source, setup_source: Source, options: Options) -> u8 {
+data Answer { report: Text, exit_code: u8 }
+
+// This is all that `check` does between reading its files and printing.
+fn answer_for(script: Source, setup_source: Source, options: Options) -> Answer {
+  claim terminates
+
   setup = parsed(setup_source, setup_parser.parse)
   expansion = interpreter.expand(parsed(script, parser.parse), options.max_steps)
   outcome = checker.check_doses(expansion, setup, wants_peaks: not options.no_peaks)
-  io.with_stdout(add => add(report.check_report(outcome, expansion.events, script)))
-  exit_code(outcome.verdict())
+  Answer {
+    report: report.check_report(outcome, expansion.events, script),
+    exit_code: exit_code(outcome.verdict()),
+  }
+}
+
+fn check_script(script: Source, setup_source: Source, options: Options) -> u8 {
+  answer = answer_for(script, setup_source, options)
+  io.with_stdout(add => add(answer.report))
+  answer.exit_code
 }
 
 fn expand_script(script: Source, max_steps: Steps) -> u8 {

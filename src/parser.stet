@@ -22,6 +22,7 @@ type Parser {
   first_local: Size? = none,       // inside a procedure, where its own variables begin
   open_loops: Int = 0,
 }
+  claim every method { @tokens.remaining() <= (old @tokens).remaining() }
 
 pub fn parse(text: Str) -> Script {
   var parser = Parser { tokens: Tokens(text) }
@@ -34,6 +35,8 @@ fn Parser.script(edit self) -> Script {
   var body = List<Statement>()
   @tokens.skip_separators()
   while not @tokens.is_at_end() {
+    decreases @tokens.remaining()
+
     if @tokens.eat("proc") { @procedure() } else { body.push(@statement()) }
     @tokens.demand_end_of_statement()
     @tokens.skip_separators()
@@ -68,6 +71,8 @@ fn Parser.parameters(edit self) -> List<Text> {
   var names = List<Text>()
   @tokens.demand("(")
   while not @tokens.eat(")") {
+    decreases @tokens.remaining()
+
     if not names.is_empty() and not @tokens.eat(",") { fail @tokens.expected("`,` or `)`") }
     name = @new_variable_name()
     @variables.push(Declared { name })
@@ -85,6 +90,8 @@ fn Parser.block(edit self) -> List<Statement> {
   var body = List<Statement>()
   @tokens.skip_separators()
   while not @tokens.is_at("}") and not @tokens.is_at_end() {
+    decreases @tokens.remaining()
+
     body.push(@statement())
     @tokens.demand_end_of_statement()
     @tokens.skip_separators()
@@ -96,11 +103,15 @@ fn Parser.block(edit self) -> List<Statement> {
 }
 
 fn Parser.statement(edit self) -> Statement {
+  claim if succeeds { @tokens.remaining() < (old @tokens).remaining() }
+
   place = @tokens.place()
   Statement { place, kind: @statement_kind() }
 }
 
 fn Parser.statement_kind(edit self) -> StatementKind {
+  claim if succeeds { @tokens.remaining() < (old @tokens).remaining() }
+
   if @tokens.eat("move") {
     (x, y) = @pair()
     return :move(x, y)
@@ -197,6 +208,8 @@ fn Parser.declaration(edit self) -> StatementKind {
 fn Parser.choice(edit self) -> StatementKind {
   var branches = List<Branch>()
   loop {
+    decreases @tokens.remaining()
+
     condition = @expression()
     branches.push(Branch { condition, body: @block() })
     if not @tokens.eat_on_any_line("else") { return :choice(branches, []) }
@@ -248,7 +261,12 @@ fn Parser.expression(edit self) -> Expression {
   if not @tokens.is_at("or") { return first }
   place = first.place
   var operands: List<Expression> = [first]
-  while @tokens.eat("or") { operands.push(@conjunction()) }
+  while @tokens.eat("or") {
+    decreases @tokens.remaining()
+
+    operands.push(@conjunction())
+  }
+
   Expression { place, kind: :any_of(operands) }
 }
 
@@ -257,7 +275,12 @@ fn Parser.conjunction(edit self) -> Expression {
   if not @tokens.is_at("and") { return first }
   place = first.place
   var operands: List<Expression> = [first]
-  while @tokens.eat("and") { operands.push(@negation()) }
+  while @tokens.eat("and") {
+    decreases @tokens.remaining()
+
+    operands.push(@negation())
+  }
+
   Expression { place, kind: :all_of(operands) }
 }
 
@@ -273,10 +296,10 @@ fn Parser.negation(edit self) -> Expression {
 }
 
 fn Parser.comparison(edit self) -> Expression {
-  left = @calculation(:sum)
+  left = @sum()
   for relation in Relation.all {
     if @tokens.eat(relation.symbol) {
-      right = @calculation(:sum)
+      right = @sum()
       return Expression { place: left.place, kind: :comparison(relation, left, right) }
     }
   }
@@ -295,24 +318,40 @@ table operator_for(precedence: Precedence, symbol: Str) -> Operator? {
   _        | _   => none
 }
 
-fn Parser.calculation(edit self, precedence: Precedence) -> Expression {
-  first = @operand(precedence)
-  var rest = List<Operation>()
-  while operator_for(precedence, @tokens.peek().text) is some(operator) {
-    place = @tokens.place()
-    @tokens.advance()
-    rest.push(Operation { place, operator, operand: @operand(precedence) })
-  }
-
-  if rest.is_empty() { return first }
-  Expression { place: first.place, kind: :calculation(first, rest) }
+fn Parser.eat_operator(edit self, precedence: Precedence) -> (Place, Operator)? {
+  operator = try operator_for(precedence, @tokens.peek().text)
+  place = @tokens.place()
+  @tokens.advance()
+  (place, operator)
 }
 
-fn Parser.operand(edit self, precedence: Precedence) -> Expression {
-  match precedence {
-    :sum => @calculation(:product)
-    :product => @factor()
+fn Parser.sum(edit self) -> Expression {
+  first = @product()
+  var rest = List<Operation>()
+  while @eat_operator(:sum) is some((place, operator)) {
+    decreases @tokens.remaining()
+
+    rest.push(Operation { place, operator, operand: @product() })
   }
+
+  calculation(first, rest)
+}
+
+fn Parser.product(edit self) -> Expression {
+  first = @factor()
+  var rest = List<Operation>()
+  while @eat_operator(:product) is some((place, operator)) {
+    decreases @tokens.remaining()
+
+    rest.push(Operation { place, operator, operand: @factor() })
+  }
+
+  calculation(first, rest)
+}
+
+fn calculation(take first: Expression, take rest: List<Operation>) -> Expression {
+  if rest.is_empty() { return first }
+  Expression { place: first.place, kind: :calculation(first, rest) }
 }
 
 fn Parser.factor(edit self) -> Expression {
@@ -365,6 +404,11 @@ fn Parser.arguments(edit self, name: Str, count: Int, place: Place) -> List<Expr
 // One or more, with commas between them.
 fn Parser.expressions(edit self) -> List<Expression> {
   var list: List<Expression> = [@expression()]
-  while @tokens.eat(",") { list.push(@expression()) }
+  while @tokens.eat(",") {
+    decreases @tokens.remaining()
+
+    list.push(@expression())
+  }
+
   list
 }

@@ -11,6 +11,8 @@ pub fn parse(text: Str) -> Setup {
   var beam: Beam? = none, tilts = Map<Degrees, TiltRow>(), regions = Map<Text, Region>()
   input.skip_separators()
   while not input.is_at_end() {
+    decreases input.remaining()
+
     place = input.place()
     if input.eat("beam") {
       if beam is not none { fail Mistake { place, message: "there's already a beam" } }

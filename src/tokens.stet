@@ -6,8 +6,13 @@ import ./source { Mistake, Place }
 pub type Kind = word | number(Number) | symbol | end_of_line | end_of_file
 pub data Token { kind: Kind, text: Text, place: Place }
 
-// The last token is always the end of the file, and a Tokens never moves past it.
 pub type Tokens { all: List<Token>, at: Size = 0 } where at < all.size
+  // The last token is always the end of the file, and a Tokens never moves past it.
+  claim @all[@all.size - 1].kind is :end_of_file and @all[@all.size - 1].text == ""
+  claim every method { @remaining() <= (old self).remaining() }
+
+// Parsing ends because each of its loops takes a token.
+pub spec fn Tokens.remaining(self) -> Int { @all.size - @at }
 
 const blanks = ascii_set(" \t")
 const line_ends = ascii_set("\r\n")
@@ -21,6 +26,8 @@ pub fn Tokens.new(text: Str) -> Tokens {
   var input = scan.new(text.trim_prefix("\u{feff}")), all = List<Token>()
   var line = 1, line_start = 0, open_parentheses = 0
   loop {
+    decreases input.remaining()
+
     input.skip_while(blanks)
     start = input.offset()
 
@@ -49,6 +56,8 @@ pub fn Tokens.new(text: Str) -> Tokens {
 }
 
 fn read_token(edit input: scan.Scanner, place: Place) -> Kind {
+  claim if succeeds { input.remaining() < (old input).remaining() }
+
   first = input.peek() else panic("the caller has tested for the end")
   if first is '0'..='9' | '.' {
     start = input.offset()
@@ -91,7 +100,12 @@ pub fn Tokens.eat(edit self, text: Str) -> Bool {
 // Like `eat`, but it also looks past the ends of lines.
 pub fn Tokens.eat_on_any_line(edit self, text: Str) -> Bool {
   start = @at
-  while @peek().kind is :end_of_line { @advance() }
+  while @peek().kind is :end_of_line {
+    decreases @remaining()
+
+    @advance()
+  }
+
   if @eat(text) { return true }
   @at = start
   false
@@ -104,7 +118,11 @@ pub fn Tokens.demand(edit self, text: Str) {
 fn Tokens.is_at_separator(self) -> Bool { @peek().kind is :end_of_line or @is_at(";") }
 
 pub fn Tokens.skip_separators(edit self) {
-  while @is_at_separator() { @advance() }
+  while @is_at_separator() {
+    decreases @remaining()
+
+    @advance()
+  }
 }
 
 pub fn Tokens.is_at_end_of_statement(self) -> Bool {
