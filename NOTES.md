@@ -7,6 +7,9 @@
   table an exposure is an error, since a guess could be too low. Negative angles aren't mirrored.
 - **Is a dose equal to the budget too much?** No. The spec says "exceeds".
 - **Do footprints that only touch overlap?** No. A footprint leaves out its rim.
+- **How long may the search for an overdose take?** The spec only says that a runaway is stopped. So
+  a stopped script's search is limited, since it can't be safe anyway. A script that reaches its end
+  gets the exact answer, even if that takes many minutes.
 
 ## Rules that must always hold
 1. If any point of a region gets more than its budget, my script isn't called safe.
@@ -23,6 +26,8 @@
   wrong value, such as a division by zero, stops it only when it's reached.
 - `expand` lists what a stopped script did until then, and exits with 3.
 - A stopped script's regions are "unknown" unless they're over budget, and have no peaks.
+- The regions of a stopped script share `--max-search` equally, whatever their order. Then those
+  that needed more share the same amount again.
 - Iterations, exposures and actions are counted from 1. A `while` loop's test belongs to the
   iteration that it's for.
 - An overdose lists every call and loop around it. A stop lists the ten at each end of a long chain.

@@ -34,7 +34,7 @@ regions with their peak doses, and the verdict.
 | 0 | SAFE: the script reached its end, and no region exceeds its budget |
 | 1 | OVERDOSE: a region exceeds its budget, whether or not the script reached its end |
 | 2 | A file can't be read or has a mistake in it, or the command line is wrong |
-| 3 | UNFINISHED: a runaway or an error stopped the script, with no overdose until then |
+| 3 | UNFINISHED: a runaway or an error stopped the script, and no overdose was found |
 
 ## Scripts
 
@@ -69,6 +69,12 @@ while seconds < 9 { seconds = seconds * 2; if seconds == 4 { break } }
 **A runaway is stopped** after 5,000,000 steps, or when its calls and blocks are 2,000 deep, or its
 expressions 4,000 deep. Each statement, iteration and part of an expression is a step.
 `--max-steps N` allows up to 100,000,000, and a million steps take up to about 100 MB.
+
+What a stopped script did until then is still checked, but that search is limited too, to about ten
+seconds' work. `--max-search N` changes the limit from 1,000,000,000 tests. If it's cut short, the
+table says how many exposures each region was searched through, all of which are within its budget.
+If a later overdose was seen, the region is "over budget by" that exposure, and no statement is
+blamed. A script that reaches its end is always searched in full.
 
 ## Setup files
 

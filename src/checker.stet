@@ -1,5 +1,5 @@
 // Checks a script's exposures against the regions' budgets.
-import ./dose { Overdose, Shot, Spot, is_hottest, is_right, stays_within }
+import ./dose { CutShort, Effort, Overdose, Shot, Spot, is_hottest, is_right, stays_within }
 import ./interpreter { Expansion, Stop }
 import ./numbers { show }
 import ./setup { Region, Setup, reaches }
@@ -8,7 +8,9 @@ import ./stage { Event }
 pub type Verdict = safe | overdose | unfinished
 
 // `peak` is the region's hottest point, at the end of the script, if it was looked for.
-pub data Finding { region: Region, peak: Spot?, overdose: Overdose? }
+// A search that was cut short has no `overdose`, since it doesn't know which exposure was the
+// first.
+pub data Finding { region: Region, peak: Spot?, overdose: Overdose?, cut_short: CutShort? = none }
 
 pub data Outcome {
   shots: List<Shot>,
@@ -25,22 +27,34 @@ spec fn is_beyond_table(event: Event, setup: Setup) -> Bool {
   event.action is :expose(_) and not reaches(setup.tilts, event.stage.tilt)
 }
 
-spec fn Finding.has_true_peak(self, shots: [Shot]) -> Bool {
-  peak = @peak else return true
-  is_hottest(peak, @region.shape, shots)
+spec fn Finding.is_right(self, shots: [Shot]) -> Bool {
+  (shape, budget) = (@region.shape, @region.exact_budget())
+  if @peak is some(peak) and not is_hottest(peak, shape, shots) { return false }
+  if @cut_short is some(cut) {
+    return @overdose is none and cut.is_right(shape, budget, shots)
+  }
+
+  is_right(@overdose, shape, budget, shots)
 }
 
+// About ten seconds of searching.
+pub const default_max_search = 1_000_000_000
+
 // What a stopped script did before it stopped is still checked. It has no peaks, since it has no
-// end, and finding them can take far longer than testing a budget.
-pub fn check_doses(expansion: Expansion, setup: Setup, wants_peaks: Bool) -> Outcome {
+// end, and finding them can take far longer than testing a budget. Testing one can take hours too,
+// so `max_search` limits the effort. A script that reached its end always gets the exact answer.
+pub fn check_doses(
+  expansion: Expansion,
+  setup: Setup,
+  wants_peaks: Bool,
+  max_search: Size,
+) -> Outcome {
   claim terminates
 
   // Each region's finding is right, and each shot is traced to the exposure that made it.
   claim result.findings.size == setup.regions.size
   claim every i, region in setup.regions {
-    result.findings[i].region == region
-      and result.findings[i].has_true_peak(result.shots)
-      and is_right(result.findings[i].overdose, region.shape, region.exact_budget(), result.shots)
+    result.findings[i].region == region and result.findings[i].is_right(result.shots)
   }
 
   claim every finding in result.findings {
@@ -76,7 +90,13 @@ pub fn check_doses(expansion: Expansion, setup: Setup, wants_peaks: Bool) -> Out
   }
 
   claim (result.verdict() == :safe) == (is_whole and is_harmless)
-  claim (result.verdict() == :overdose) == not is_harmless
+
+  // An overdose is never invented. Only a search that was cut short can miss one, and only a
+  // stopped script's can be cut short.
+  spec is_settled = every finding in result.findings { finding.cut_short is none }
+  claim if result.verdict() == :overdose { not is_harmless }
+  claim if is_settled and not is_harmless { result.verdict() == :overdose }
+  claim if is_whole { is_settled }
 
   var shots = List<Shot>(), event_of_shot = List<Size>(), stop = expansion.stop
   for index, event in expansion.events {
@@ -90,7 +110,20 @@ pub fn check_doses(expansion: Expansion, setup: Setup, wants_peaks: Bool) -> Out
     event_of_shot.push(index)
   }
 
-  findings = setup.regions.map(region => finding_for(region, shots, wants_peaks and stop is none))
+  findings = if stop is none {
+    setup.regions.map(region => exact_finding(region, shots, wants_peaks))
+  } else {
+    limited_findings(setup.regions, shots, max_search)
+  }
+
+  prove every finding in findings {
+    if finding.is_over_budget() {
+      not stays_within(finding.region.shape, finding.region.exact_budget(), shots)
+    }
+  } by {
+    over_budget_stays_over(finding, shots)
+  }
+
   Outcome { shots, event_of_shot, findings, stop }
 }
 
@@ -99,21 +132,61 @@ fn beyond_table(event: Event) -> Stop {
   Stop { reason, place: event.place, trail: event.trail }
 }
 
-fn finding_for(region: Region, shots: [Shot], wants_peak: Bool) -> Finding {
-  claim result.region == region and result.has_true_peak(shots)
+fn exact_finding(region: Region, shots: [Shot], wants_peak: Bool) -> Finding {
+  claim result.region == region and result.is_right(shots) and result.cut_short is none
   claim (result.peak is not none) == wants_peak
-  claim is_right(result.overdose, region.shape, region.exact_budget(), shots)
-  claim (result.overdose is none) == stays_within(region.shape, region.exact_budget(), shots)
 
   peak: Spot? = if wants_peak { dose.hottest(region.shape, shots) } else { none }
   if peak is some(spot) and spot.dose <= region.allowed() {
     return Finding { region, peak, overdose: none }
   }
 
-  Finding { region, peak, overdose: dose.first_overdose(region.shape, region.allowed(), shots) }
+  Finding { ..searched(region, shots, :unlimited), peak }
+}
+
+// Each region gets an equal share of the effort, so that a hard one can't hide another's overdose.
+// Then those that need more share it again, so that easy ones don't starve a hard one.
+fn limited_findings(regions: [Region], shots: [Shot], max_search: Size) -> List<Finding> {
+  claim result.size == regions.size
+  claim every i, finding in result {
+    finding.region == regions[i] and finding.is_right(shots) and finding.peak is none
+  }
+
+  findings = regions.map(region => searched(region, shots, :left(max_search / regions.size)))
+  hard = findings.count(finding => finding.cut_short is not none)
+  if hard == 0 or hard == regions.size { return findings }
+  findings.map(finding => {
+    if finding.cut_short is none { return finding }
+    searched(finding.region, shots, :left(max_search / hard))
+  })
+}
+
+fn searched(region: Region, shots: [Shot], effort: Effort) -> Finding {
+  claim result.region == region and result.is_right(shots) and result.peak is none
+  claim if effort is :unlimited { result.cut_short is none }
+
+  overdose = dose.first_overdose(region.shape, region.allowed(), shots, effort) catch cut_short {
+    return Finding { region, peak: none, overdose: none, cut_short }
+  }
+
+  Finding { region, peak: none, overdose }
+}
+
+pub fn Finding.is_over_budget(self) -> Bool {
+  @overdose is not none or (@cut_short is some(cut) and cut.too_many is not none)
+}
+
+// Later shots can't take dose away.
+proof fn over_budget_stays_over(finding: Finding, shots: [Shot]) {
+  require finding.is_right(shots) and finding.is_over_budget()
+  claim not stays_within(finding.region.shape, finding.region.exact_budget(), shots)
 }
 
 pub fn Outcome.verdict(self) -> Verdict {
-  if @findings.any(finding => finding.overdose is not none) { return :overdose }
+  if @findings.any(finding => finding.is_over_budget()) { return :overdose }
   if @stop is none { :safe } else { :unfinished }
+}
+
+pub fn Outcome.is_cut_short(self) -> Bool {
+  @findings.any(finding => finding.cut_short is not none)
 }

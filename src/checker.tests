@@ -13,8 +13,8 @@ const two_regions = """
 fn outcome_of(script: Str) -> Outcome {
   expansion = interpreter.expand(parser.parse(script), 1000)
   regions = setup_parser.parse(two_regions)
-  outcome = check_doses(expansion, regions, wants_peaks: true)
-  quick = check_doses(expansion, regions, wants_peaks: false)
+  outcome = check_doses(expansion, regions, wants_peaks: true, max_search: default_max_search)
+  quick = check_doses(expansion, regions, wants_peaks: false, max_search: default_max_search)
   expect quick.findings.map(it => it.overdose) == outcome.findings.map(it => it.overdose)
   outcome
 }
@@ -52,4 +52,41 @@ test "a script that's stopped isn't safe, however little dose it gave" {
 
 test "only an exposure needs the table to reach its tilt" {
   expect outcome_of("tilt -5; tilt 0; expose 1").verdict() == :safe
+}
+
+// The first two footprints touch on a slant, so it takes some 50,000 tests to see that they don't
+// add up. The last two overlap.
+const touch_then_overlap = "expose 1; move 0.6, 0.8; expose 1; move 9, 9; expose 1; expose 1"
+const hard_region = "region hard rectangle from -1, -1 to 2, 2 budget 1\n"
+const easy_region = "region easy circle at 9, 9 radius 0.1 budget 1\n"
+
+fn limited_outcome(script: Str, regions: Str, max_search: Size) -> Outcome {
+  check_doses(
+    interpreter.expand(parser.parse(script), 1000),
+    setup_parser.parse("beam diameter 1 rate 1; tilt 0 stretch 1 multiplier 1\n{regions}"),
+    wants_peaks: false,
+    max_search,
+  )
+}
+
+test "only a stopped script's search is cut short" {
+  expect limited_outcome(touch_then_overlap, hard_region, 0).verdict() == :safe
+  ending = each(`while true {}`, "tilt 1 / 0", "tilt 1; expose 1")
+  outcome = limited_outcome("{touch_then_overlap}; {ending}", hard_region, 10_000)
+  expect outcome.verdict() == :unfinished
+  expect outcome.findings[0].cut_short == CutShort { safe: 1, too_many: none }
+}
+
+test "a hard region doesn't hide another's overdose, in either order" {
+  regions = each(hard_region + easy_region, easy_region + hard_region)
+  outcome = limited_outcome(touch_then_overlap + `; while true {}`, regions, 10_000)
+  expect outcome.is_cut_short() and outcome.verdict() == :overdose
+  expect outcome.findings.filter_map(finding => finding.overdose?.shot) == [3]
+}
+
+test "a hard region gets the effort that easy ones don't need" {
+  idle = List.filled_by(99, i => "region idle{i} circle at 50, 50 radius 1 budget 1\n").join("")
+  script = touch_then_overlap + `; while true {}`
+  expect limited_outcome(script, hard_region, 2000).is_cut_short()
+  expect not limited_outcome(script, hard_region + idle, 200_000).is_cut_short()
 }

@@ -3,6 +3,7 @@
 // The search is a branch and bound. It halves the region's rectangle again and again, and drops a
 // cell when even all the shots that touch it can't beat the best point so far. So it gives the
 // answer that trying every point of the lattice would.
+import cost
 import ./geometry { Cell, Footprint, Point, Shape, is_inside, is_under }
 
 // In units of 10^-18 e/Å², which holds rate × duration × multiplier with no rounding.
@@ -16,6 +17,13 @@ pub data Spot { point: Point, dose: Dose }
 
 // `shot` is the position of the first shot that was too much, and `worst` is just after that shot.
 pub data Overdose { shot: Size, worst: Spot }
+
+// How much more a search may do. Testing one shot against one cell is a unit of effort.
+pub type Effort = unlimited | left(Size) | used_up
+
+// A search used up its effort before it found a first overdose or ruled one out. The first `safe`
+// shots are within the budget. If there's a `too_many`, that many shots are over it.
+pub data CutShort { safe: Size, too_many: Size? }
 
 // What a point receives: the doses of just those shots whose footprints it's under.
 pub spec fn received(point: Point, shots: [Shot]) -> Int {
@@ -50,8 +58,17 @@ pub spec fn is_right(found: Overdose?, shape: Shape, budget: Int, shots: [Shot])
   is_real(overdose, shape, budget, shots) and stays_within(shape, budget, shots[..overdose.shot])
 }
 
-pub fn first_overdose(shape: Shape, budget: Dose, shots: [Shot]) -> Overdose? {
-  claim is_right(result, shape, budget, shots)
+pub spec fn CutShort.is_right(self, shape: Shape, budget: Int, shots: [Shot]) -> Bool {
+  if @safe >= shots.size or not stays_within(shape, budget, shots[..@safe]) { return false }
+  count = @too_many else return true
+  @safe < count <= shots.size and not stays_within(shape, budget, shots[..count])
+}
+
+pub fn first_overdose(shape: Shape, budget: Dose, shots: [Shot], effort: Effort) -> Overdose? {
+  claim if succeeds { is_right(result, shape, budget, shots) }
+  claim if fails CutShort(cut) {
+    effort is not :unlimited and cut.is_right(shape, budget, shots)
+  }
 
   // This takes many searches, so the shots that miss the region are set aside once.
   bounds = shape.bounds()
@@ -70,7 +87,14 @@ pub fn first_overdose(shape: Shape, budget: Dose, shots: [Shot]) -> Overdose? {
     positions.push(position)
   }
 
-  found = try gallop(shape, budget, nearby)
+  answer = gallop(shape, budget, nearby, effort) catch cut {
+    fail CutShort {
+      safe: positions[cut.safe],
+      too_many: cut.too_many.map(count => positions[count - 1] + 1),
+    }
+  }
+
+  found = try answer
   Overdose { shot: positions[found.shot], worst: found.worst }
 }
 
@@ -81,15 +105,22 @@ spec fn has_same_doses(shape: Shape, a: [Shot], b: [Shot]) -> Bool {
 }
 
 // Tries twice as many shots each time, so an early overdose is found quickly even in a runaway.
-fn gallop(shape: Shape, budget: Dose, shots: [Shot]) -> Overdose? {
-  claim is_right(result, shape, budget, shots)
+fn gallop(shape: Shape, budget: Dose, shots: [Shot], allowed: Effort) -> Overdose? {
+  claim if succeeds { is_right(result, shape, budget, shots) }
+  claim if fails CutShort(cut) {
+    allowed is not :unlimited and cut.is_right(shape, budget, shots)
+  }
 
-  var safe: Size = 0
+  var safe: Size = 0, effort = allowed
   while safe < shots.size {
     count = min(2 * safe + 1, shots.size)
-    worst = hottest(shape, shots[..count], above: budget)
+    worst = hottest_above(shape, shots[..count], budget, edit effort)
+    if effort is :used_up {
+      fail CutShort { safe, too_many: if worst.dose > budget { count } else { none } }
+    }
+
     if worst.dose > budget {
-      return bisect(shape, budget, shots, safe, Overdose { shot: count - 1, worst })
+      return bisect(shape, budget, shots, safe, Overdose { shot: count - 1, worst }, effort)
     }
 
     safe = count
@@ -99,15 +130,26 @@ fn gallop(shape: Shape, budget: Dose, shots: [Shot]) -> Overdose? {
 }
 
 // The first `known_safe` shots are within the budget, and `late` is some overdose after them.
-fn bisect(shape: Shape, budget: Dose, shots: [Shot], known_safe: Size, late: Overdose) -> Overdose {
+fn bisect(
+  shape: Shape,
+  budget: Dose,
+  shots: [Shot],
+  known_safe: Size,
+  late: Overdose,
+  allowed: Effort,
+) -> Overdose {
   proved require known_safe <= late.shot and is_real(late, shape, budget, shots)
   proved require stays_within(shape, budget, shots[..known_safe])
-  claim is_right(result, shape, budget, shots)
+  claim if succeeds { is_right(result, shape, budget, shots) }
+  claim if fails CutShort(cut) {
+    allowed is not :unlimited and cut.is_right(shape, budget, shots) and cut.too_many is not none
+  }
 
-  var safe = known_safe, earliest = late
+  var safe = known_safe, earliest = late, effort = allowed
   while safe < earliest.shot {
     middle = (safe + earliest.shot) / 2
-    worst = hottest(shape, shots[..middle + 1], above: budget)
+    worst = hottest_above(shape, shots[..middle + 1], budget, edit effort)
+    if effort is :used_up { fail CutShort { safe, too_many: earliest.shot + 1 } }
     if worst.dose > budget {
       earliest = Overdose { shot: middle, worst }
     } else {
@@ -118,18 +160,46 @@ fn bisect(shape: Shape, budget: Dose, shots: [Shot], known_safe: Size, late: Ove
   earliest
 }
 
+pub fn hottest(shape: Shape, shots: [Shot]) -> Spot {
+  claim is_hottest(result, shape, shots)
+
+  var effort = Effort.unlimited
+  hottest_above(shape, shots, 0, edit effort)
+}
+
 // Returns a point of the shape with the highest dose. To save time, it doesn't look for doses of
-// `above` or less, so if there are no others it may return any point.
-pub fn hottest(shape: Shape, shots: [Shot], above: Dose = 0) -> Spot {
+// `above` or less, so if there are no others it may return any point. If the effort is used up, it
+// returns the best so far.
+fn hottest_above(shape: Shape, shots: [Shot], above: Dose, edit effort: Effort) -> Spot {
   claim is_inside(shape, result.point) and result.dose == received(result.point, shots)
-  claim stays_within(shape, max(result.dose, above), shots)
+  claim effort is :used_up or stays_within(shape, max(result.dose, above), shots)
+  claim effort.follows(old effort)
 
   bounds = shape.bounds()
   nearby = combined(shots, bounds)
   center = shape.center()
   var best = Spot { point: center, dose: dose_at(center, nearby) }
-  search(shape, patch_of(bounds, 0, nearby), above, edit best)
+  search(shape, patch_of(bounds, 0, nearby), above, edit best, edit effort)
   best
+}
+
+spec fn Effort.amount(self) -> Int {
+  if self is :left(left) { left } else { 0 }
+}
+
+// Effort never comes back, and only a limited one runs out.
+spec fn Effort.follows(self, earlier: Effort) -> Bool {
+  match earlier {
+    :unlimited | :used_up => self == earlier
+    :left(before) => self is :used_up or (self is :left(now) and now <= before)
+  }
+}
+
+// Returns false if there isn't that much left.
+fn Effort.spend(edit self, amount: Int) -> Bool {
+  if self is :unlimited { return true }
+  self = if self is :left(left) and left >= amount { :left(left - amount) } else { :used_up }
+  self is not :used_up
 }
 
 fn dose_at(point: Point, shots: [Shot]) -> Dose {
@@ -212,14 +282,24 @@ fn patch_of(cell: Cell, base: Dose, shots: [Shot]) -> Patch {
   Patch { cell, least, most, partial }
 }
 
-fn search(shape: Shape, patch: Patch, above: Dose, edit best: Spot) {
+// Splitting a cell takes about as long as this many tests, beside those of its shots.
+const effort_per_split = 8
+
+fn search(shape: Shape, patch: Patch, above: Dose, edit best: Spot, edit effort: Effort) {
   proved require patch.is_bounded() and patch.can_be_split()
   claim best.dose >= (old best).dose
   claim best == old best
     or (patch.cell.has(best.point)
       and is_inside(shape, best.point)
       and best.dose == patch.dose_at(best.point))
-  claim every point: Point {
+  claim effort.follows(old effort)
+
+  // All of its work is paid for, so a limit on the effort is a limit on its time.
+  claim if old effort is not :unlimited {
+    cost.steps() <= 2 * ((old effort).amount() - effort.amount()) + 2
+  }
+
+  claim effort is :used_up or every point: Point {
     if patch.cell.has(point) and is_inside(shape, point) {
       patch.dose_at(point) <= max(best.dose, above)
     }
@@ -234,17 +314,18 @@ fn search(shape: Shape, patch: Patch, above: Dose, edit best: Spot) {
     return
   }
 
+  if not effort.spend(effort_per_split + 2 * patch.partial.size) { return }
   (low_cell, high_cell) = halves(patch.cell, patch.partial)
   low = patch_of(low_cell, patch.least, patch.partial)
   high = patch_of(high_cell, patch.least, patch.partial)
 
   // The more promising half goes first, since what it finds may rule out the other.
   if low.most >= high.most {
-    search(shape, low, above, edit best)
-    search(shape, high, above, edit best)
+    search(shape, low, above, edit best, edit effort)
+    search(shape, high, above, edit best, edit effort)
   } else {
-    search(shape, high, above, edit best)
-    search(shape, low, above, edit best)
+    search(shape, high, above, edit best, edit effort)
+    search(shape, low, above, edit best, edit effort)
   }
 }
 

@@ -16,10 +16,10 @@ fn round_shot(x: Picometers, y: Picometers, diameter: Length, dose: Dose) -> Sho
 
 test "a dose equal to the budget is safe, and the least bit more isn't" {
   shots = [round_shot(0, 0, micron, 5), round_shot(0, 0, micron, 5), round_shot(0, 0, micron, 1)]
-  expect first_overdose(field, 10, shots[..2]) is none
-  expect first_overdose(field, 10, shots)?.shot == 2
-  expect first_overdose(field, 0, shots)?.shot == 0
-  expect first_overdose(field, 0, []) is none
+  expect first_overdose(field, 10, shots[..2], :unlimited) is none
+  expect first_overdose(field, 10, shots, :unlimited)?.shot == 2
+  expect first_overdose(field, 0, shots, :unlimited)?.shot == 0
+  expect first_overdose(field, 0, [], :unlimited) is none
 }
 
 test "footprints that touch don't add, but an overlap of 2 pm does" {
@@ -112,8 +112,17 @@ test "the search agrees with adding up every point" (seed: u32) {
   peaks = doses.map(by_point => by_point.values().max() else panic("a region has points"))
   expect hottest(shape_of(region), shots).dose == (peaks.last() else 0)
   for budget in 0..15 {
-    found = first_overdose(shape_of(region), budget, shots)
+    found = first_overdose(shape_of(region), budget, shots, :unlimited)
     expect found?.shot == peaks.find_where(peak => peak > budget)
+
+    // With little effort it gives the same answer, or else a range that the answer is in.
+    limited = first_overdose(shape_of(region), budget, shots, :left(rng.below(400))) catch cut {
+      first = found?.shot else shots.size
+      expect cut.safe <= first and first < (cut.too_many else shots.size + 1)
+      found
+    }
+
+    expect limited == found
     Overdose { shot, worst } = found else continue
     expect worst.dose == peaks[shot]
     expect shares_of(worst.point, shots[..shot + 1]).sum(share => share.dose) == worst.dose

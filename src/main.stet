@@ -12,6 +12,7 @@ import ./source { Mistake, Source }
 // Finds where an electron microscope script first gives a specimen region too much dose.
 data Options {
   max_steps: Steps = interpreter.default_max_steps,  // stop the script as a runaway after N steps
+  max_search: Size = checker.default_max_search,  // limit a stopped script's search to N tests
   no_peaks: Bool,  // don't look for each region's peak dose, which can be slow
   command: Command,
 }
@@ -23,7 +24,9 @@ type Command =
   | check(script: cli.File, setup: cli.File)  // check the script against the setup's budgets
   | expand(script: cli.File)                  // list the script's moves and exposures, in order
 
-Options is cli.Cli { max_steps as "--max-steps N", command as "COMMAND" }
+Options is cli.Cli {
+  max_steps as "--max-steps N", max_search as "--max-search N", command as "COMMAND"
+}
 
 const exit_ok: u8 = 0
 const exit_overdose: u8 = 1
@@ -58,7 +61,12 @@ fn answer_for(script: Source, setup_source: Source, options: Options) -> Answer 
 
   setup = parsed(setup_source, setup_parser.parse)
   expansion = interpreter.expand(parsed(script, parser.parse), options.max_steps)
-  outcome = checker.check_doses(expansion, setup, wants_peaks: not options.no_peaks)
+  outcome = checker.check_doses(
+    expansion,
+    setup,
+    wants_peaks: not options.no_peaks,
+    max_search: options.max_search,
+  )
   Answer {
     report: report.check_report(outcome, expansion.events, script),
     exit_code: exit_code(outcome.verdict()),

@@ -218,3 +218,40 @@ test "a mistake in the setup names that file" with scenarios {
     }
   })
 }
+
+// Footprints at the first two of these touch in region a, which takes a long search to rule out.
+const touching = "move -0.6, -0.8; expose 3; move 0.6, 0.8; expose 3"
+
+test "a runaway whose search is cut short says how far it got" with scenarios {
+  with_script(touching + `; while true {}`, () => {
+    expect run_command("check s.tilt setup --max-steps 99 --max-search 1000") == CommandResult {
+      exit_code: 3,
+      stdout: """
+        s.tilt:1:59: runaway script: it used up its steps (--max-steps allows more)
+            in iteration 44 of `while` at s.tilt:1:53
+
+        The search for overdoses was cut short (--max-search allows more).
+
+        region  budget  result
+        a            3  unknown, searched through 1 exposure
+        b            3  unknown
+
+        UNFINISHED: the script was stopped after 2 exposures, and not all of those were checked.
+
+        """,
+    }
+  })
+}
+
+test "an overdose is still reported if the search for the first one is cut short" with scenarios {
+  with_script(touching + "; move 0, 0; expose 4; tilt 1 / 0", () => {
+    result = run_command("check s.tilt setup --max-search 1000")
+    expect result.exit_code == 1
+    expect result.stdout.lines()[5..] == [
+      "a            3  over budget by exposure 3, searched through 1 exposure",
+      "b            3  unknown",
+      "",
+      "OVERDOSE: 1 region goes over budget, and the script was stopped after 3 exposures.",
+    ]
+  })
+}

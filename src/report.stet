@@ -2,7 +2,7 @@
 import printf
 import unicode
 import ./checker { Finding, Outcome }
-import ./dose { Dose, Overdose, Share, is_real }
+import ./dose { CutShort, Dose, Overdose, Share, is_real }
 import ./geometry { Point }
 import ./interpreter { Stop }
 import ./numbers { Number, show }
@@ -86,6 +86,10 @@ pub fn check_report(outcome: Outcome, events: [Event], script: Source) -> Text {
   })
 
   if outcome.stop is some(stopped) { sections.push(stop(stopped, script)) }
+  if outcome.is_cut_short() {
+    sections.push("The search for overdoses was cut short (--max-search allows more).\n")
+  }
+
   sections.push(region_table(outcome))
   sections.push(verdict_line(outcome))
   sections.join("\n")
@@ -163,8 +167,18 @@ fn region_table(outcome: Outcome) -> Text {
 
 fn region_result(finding: Finding, is_finished: Bool) -> Text {
   if finding.overdose is some(first) { return "over budget from exposure {first.shot + 1}" }
+  if finding.cut_short is some(cut) { return partial_result(cut) }
   if not is_finished { return "unknown" }
   if finding.peak?.dose == 0 { "never dosed" } else { "within budget" }
+}
+
+fn partial_result(cut: CutShort) -> Text {
+  searched = "searched through {cut.safe.with_noun("exposure", "exposures")}"
+  if cut.too_many is some(count) {
+    "over budget by exposure {count}, {searched}"
+  } else {
+    "unknown, {searched}"
+  }
 }
 
 fn verdict_line(outcome: Outcome) -> Text {
@@ -172,9 +186,11 @@ fn verdict_line(outcome: Outcome) -> Text {
   stopped = "the script was stopped after {exposures}"
   match outcome.verdict() {
     :safe => "SAFE: no region exceeds its budget in {exposures}.\n"
+    :unfinished if outcome.is_cut_short() =>
+      "UNFINISHED: {stopped}, and not all of those were checked.\n"
     :unfinished => "UNFINISHED: {stopped}, so the rest of it is unchecked.\n"
     :overdose => {
-      count = outcome.findings.count(finding => finding.overdose is not none)
+      count = outcome.findings.count(finding => finding.is_over_budget())
       ending = if outcome.stop is none { " in {exposures}" } else { ", and {stopped}" }
       "OVERDOSE: {count.with_noun("region goes", "regions go")} over budget{ending}.\n"
     }
