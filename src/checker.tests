@@ -54,7 +54,7 @@ test "only an exposure needs the table to reach its tilt" {
   expect outcome_of("tilt -5; tilt 0; expose 1").verdict() == :safe
 }
 
-// The first two footprints touch on a slant, so it takes some 50,000 tests to see that they don't
+// The first two footprints touch on a slant, so it takes some 70,000 tests to see that they don't
 // add up. The last two overlap.
 const touch_then_overlap = "expose 1; move 0.6, 0.8; expose 1; move 9, 9; expose 1; expose 1"
 const hard_region = "region hard rectangle from -1, -1 to 2, 2 budget 1\n"

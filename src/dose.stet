@@ -114,7 +114,7 @@ fn gallop(shape: Shape, budget: Dose, shots: [Shot], allowed: Effort) -> Overdos
   var safe: Size = 0, effort = allowed
   while safe < shots.size {
     count = min(2 * safe + 1, shots.size)
-    worst = hottest_above(shape, shots[..count], budget, edit effort)
+    worst = hottest_since(shape, shots[..count], safe, budget, edit effort)
     if effort is :used_up {
       fail CutShort { safe, too_many: if worst.dose > budget { count } else { none } }
     }
@@ -148,7 +148,7 @@ fn bisect(
   var safe = known_safe, earliest = late, effort = allowed
   while safe < earliest.shot {
     middle = (safe + earliest.shot) / 2
-    worst = hottest_above(shape, shots[..middle + 1], budget, edit effort)
+    worst = hottest_since(shape, shots[..middle + 1], safe, budget, edit effort)
     if effort is :used_up { fail CutShort { safe, too_many: earliest.shot + 1 } }
     if worst.dose > budget {
       earliest = Overdose { shot: middle, worst }
@@ -164,22 +164,59 @@ pub fn hottest(shape: Shape, shots: [Shot]) -> Spot {
   claim is_hottest(result, shape, shots)
 
   var effort = Effort.unlimited
-  hottest_above(shape, shots, 0, edit effort)
+  hottest_above(shape, shape.bounds(), shots, 0, edit effort)
 }
 
-// Returns a point of the shape with the highest dose. To save time, it doesn't look for doses of
-// `above` or less, so if there are no others it may return any point. If the effort is used up, it
-// returns the best so far.
-fn hottest_above(shape: Shape, shots: [Shot], above: Dose, edit effort: Effort) -> Spot {
+// Returns the hottest point, if any is over the budget. The first `safe` shots are within it, so
+// such a point can only be under the later ones. This keeps each search from repeating the last.
+fn hottest_since(
+  shape: Shape,
+  shots: [Shot],
+  safe: Size,
+  budget: Dose,
+  edit effort: Effort,
+) -> Spot {
+  proved require safe < shots.size and stays_within(shape, budget, shots[..safe])
   claim is_inside(shape, result.point) and result.dose == received(result.point, shots)
-  claim effort is :used_up or stays_within(shape, max(result.dose, above), shots)
+  claim effort is :used_up or stays_within(shape, max(result.dose, budget), shots)
+  claim effort.follows(old effort)
+
+  var focus = shots[safe].footprint.bounds()
+  for index in safe..shots.size {
+    invariant every point: Point {
+      focus.has(point) or received(point, shots[..index]) == received(point, shots[..safe])
+    }
+
+    focus = focus.joined(shots[index].footprint.bounds())
+  }
+
+  hottest_above(shape, focus, shots, budget, edit effort)
+}
+
+// Returns a point of the shape that's as hot as any in the focus. To save time, it doesn't look for
+// doses of `above` or less, so if there are no others it may return any point. If the effort is
+// used up, it returns the best so far.
+fn hottest_above(
+  shape: Shape,
+  focus: Cell,
+  shots: [Shot],
+  above: Dose,
+  edit effort: Effort,
+) -> Spot {
+  claim is_inside(shape, result.point) and result.dose == received(result.point, shots)
+  claim effort is :used_up or every point: Point {
+    if focus.has(point) and is_inside(shape, point) {
+      received(point, shots) <= max(result.dose, above)
+    }
+  }
+
   claim effort.follows(old effort)
 
   bounds = shape.bounds()
   nearby = combined(shots, bounds)
   center = shape.center()
   var best = Spot { point: center, dose: dose_at(center, nearby) }
-  search(shape, patch_of(bounds, 0, nearby), above, edit best, edit effort)
+  search(shape, focus, patch_of(bounds, 0, nearby), above, edit best, edit effort)
   best
 }
 
@@ -285,7 +322,14 @@ fn patch_of(cell: Cell, base: Dose, shots: [Shot]) -> Patch {
 // Splitting a cell takes about as long as this many tests, beside those of its shots.
 const effort_per_split = 8
 
-fn search(shape: Shape, patch: Patch, above: Dose, edit best: Spot, edit effort: Effort) {
+fn search(
+  shape: Shape,
+  focus: Cell,
+  patch: Patch,
+  above: Dose,
+  edit best: Spot,
+  edit effort: Effort,
+) {
   proved require patch.is_bounded() and patch.can_be_split()
   claim best.dose >= (old best).dose
   claim best == old best
@@ -300,14 +344,14 @@ fn search(shape: Shape, patch: Patch, above: Dose, edit best: Spot, edit effort:
   }
 
   claim effort is :used_up or every point: Point {
-    if patch.cell.has(point) and is_inside(shape, point) {
+    if patch.cell.has(point) and focus.has(point) and is_inside(shape, point) {
       patch.dose_at(point) <= max(best.dose, above)
     }
   }
 
   decreases patch.cell.span()
 
-  if patch.most <= max(best.dose, above) { return }
+  if patch.most <= max(best.dose, above) or not patch.cell.meets(focus) { return }
   point = shape.point_in(patch.cell) else return
   if patch.partial.is_empty() {
     best = Spot { point, dose: patch.least }
@@ -321,11 +365,11 @@ fn search(shape: Shape, patch: Patch, above: Dose, edit best: Spot, edit effort:
 
   // The more promising half goes first, since what it finds may rule out the other.
   if low.most >= high.most {
-    search(shape, low, above, edit best, edit effort)
-    search(shape, high, above, edit best, edit effort)
+    search(shape, focus, low, above, edit best, edit effort)
+    search(shape, focus, high, above, edit best, edit effort)
   } else {
-    search(shape, high, above, edit best, edit effort)
-    search(shape, low, above, edit best, edit effort)
+    search(shape, focus, high, above, edit best, edit effort)
+    search(shape, focus, low, above, edit best, edit effort)
   }
 }
 

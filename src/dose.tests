@@ -129,3 +129,10 @@ test "the search agrees with adding up every point" (seed: u32) {
     expect doses[shot].get((worst.point.x, worst.point.y)) == peaks[shot]
   }
 }
+
+test "a search doesn't go back over shots that it has found safe" {
+  // These two touch on a slant, which takes some 70,000 tests to rule out.
+  touching = [round_shot(0, 0, micron, 99), round_shot(600_000, 800_000, micron, 99)]
+  shots = touching + List.filled(100, round_shot(5 * micron, 5 * micron, micron, 1))
+  expect first_overdose(field, 99, shots, :left(100_000))?.shot == 101
+}

@@ -1,7 +1,9 @@
 // The specimen's plane, as a lattice of points 1 pm apart. Every test here is exact, in integers.
 
 // The stage's range, plus the largest radius.
-pub type Picometers = Int where -20_000_000_000 <= it <= 20_000_000_000
+const lattice_edge = 20_000_000_000
+
+pub type Picometers = Int where -lattice_edge <= it <= lattice_edge
 pub type Length = Int where 1 <= it <= 10_000_000_000
 
 // In millionths.
@@ -16,6 +18,20 @@ pub data Cell { left: Picometers, right: Picometers, bottom: Picometers, top: Pi
 
 pub fn Cell.has(self, point: Point) -> Bool {
   @left <= point.x <= @right and @bottom <= point.y <= @top
+}
+
+pub fn Cell.meets(self, other: Cell) -> Bool {
+  @left <= other.right and other.left <= @right and @bottom <= other.top and other.bottom <= @top
+}
+
+// The smallest cell that holds both.
+pub fn Cell.joined(self, other: Cell) -> Cell {
+  Cell {
+    left: min(@left, other.left),
+    right: max(@right, other.right),
+    bottom: min(@bottom, other.bottom),
+    top: max(@top, other.top),
+  }
 }
 
 // Its width plus its height, which is 0 for a single point.
@@ -116,8 +132,49 @@ pub fn Footprint.covers_all_of(self, cell: Cell) -> Bool {
 pub fn Footprint.right(self) -> Int { @center.x + (@diameter - 1) / 2 }
 pub fn Footprint.top(self) -> Int { @center.y + (@diameter * @stretch - 1) / (2 * unstretched) }
 
+proof fn roots_grow(a: Int, b: Int) {
+  require b >= 0 and squared(a) < squared(b)
+  claim a.abs() < b
+}
+
+proof fn under_is_within_axes(footprint: Footprint, point: Point) {
+  require is_under(footprint, point)
+
+  spec dx = point.x - footprint.center.x
+  spec dy = point.y - footprint.center.y
+  claim 2 * dx.abs() < footprint.diameter
+  claim 2 * dy.abs() * 1_000_000 < footprint.diameter * footprint.stretch
+
+  roots_grow(2 * dx * footprint.stretch, footprint.diameter * footprint.stretch)
+  roots_grow(2 * dy * 1_000_000, footprint.diameter * footprint.stretch)
+}
+
+// A long footprint can reach past the lattice's edge, where there are no points to cover.
+pub fn Footprint.bounds(self) -> Cell {
+  claim every point: Point {
+    if is_under(self, point) { result.has(point) }
+  }
+
+  (right, top) = (@right(), @top())
+  prove every point: Point {
+    if is_under(self, point) {
+      (point.x - @center.x).abs() <= right - @center.x
+        and (point.y - @center.y).abs() <= top - @center.y
+    }
+  } by {
+    under_is_within_axes(self, point)
+  }
+
+  Cell {
+    left: max(2 * @center.x - right, -lattice_edge),
+    right: min(right, lattice_edge),
+    bottom: max(2 * @center.y - top, -lattice_edge),
+    top: min(top, lattice_edge),
+  }
+}
+
 pub data Circle { center: Point, radius: Length }
-  where max(center.x.abs(), center.y.abs()) + radius <= 20_000_000_000
+  where max(center.x.abs(), center.y.abs()) + radius <= lattice_edge
 
 // The shape of a region, with its rim.
 pub type Shape = circle(Circle) | rectangle(Cell)
