@@ -59,6 +59,25 @@ data Answer { report: Text, exit_code: u8 }
 fn answer_for(script: Source, setup_source: Source, options: Options) -> Answer {
   claim terminates
 
+  // What's checked is this script's whole expansion, against this setup.
+  claim before interpreter.expand(program, steps) {
+    steps == options.max_steps and parser.parse(script.text) returned program
+  }
+
+  claim before checker.check_doses(expansion, setup, _, _) {
+    interpreter.expand returned expansion and setup_parser.parse(setup_source.text) returned setup
+  }
+
+  // The exit code is the one that README.md gives for the verdict.
+  claim if succeeds {
+    last checker.check_doses returned outcome
+      and result.exit_code == match outcome.verdict() {
+        :safe => 0
+        :overdose => 1
+        :unfinished => 3
+      }
+  }
+
   setup = parsed(setup_source, setup_parser.parse)
   expansion = interpreter.expand(parsed(script, parser.parse), options.max_steps)
   outcome = checker.check_doses(
