@@ -255,3 +255,10 @@ test "an overdose is still reported if the search for the first one is cut short
     ]
   })
 }
+
+test "a wrong command line exits with 2, and not as a verdict" with scenarios {
+  with_script("expose 1", () => {
+    result = run_command("check s.tilt {each("", "setup --max-steps 0", "setup --max-search -1")}")
+    expect result.exit_code == 2 and result.stdout == ""
+  })
+}
