@@ -108,21 +108,55 @@ The approximations are:
 - **The beam is even and has a sharp edge,** and the specimen is flat and stays centered as it
   tilts. To allow for fringes or drift, give a larger diameter.
 
-A session of 1,024 targets at 121 tilts is checked in a second or two. Hundreds of thousands of
-different, overlapping footprints in one region can take over five minutes. `--no-peaks` avoids
-that, unless the dose also stays close to the budget over a wide area.
+A session of 1,024 targets at 121 tilts is checked in a second or two. A script that reaches its
+end with hundreds of thousands of different, overlapping footprints in one region can take over ten
+minutes. `--no-peaks` avoids that, unless the dose also stays close to the budget over a wide area.
 
 ## What's proved, and what's tested
 
-Proved, for every input, with "point" meaning a point of the lattice:
-- A verdict is safe only if the script wasn't stopped, every exposure in its expansion was counted,
-  and no point of any region got more than its budget from the footprints that cover it.
-- An overdose is real: its point is in the region, and has just the dose that was found.
-- The exposure that's blamed is the first that was too much, and a peak is the region's highest dose.
-- Expanding a script always comes to an end.
+The proofs hold for every input, with "point" meaning a point of the lattice. Each is followed by
+where it stops.
 
-Only tested: reading scripts and setups; what a script expands to, with its calls and iterations;
-turning the beam, the table and the budgets into footprints and doses; and the report's words and
-exit codes. The search is also tested against a model that adds up every point. That the search
-ends, and that nothing overflows, isn't proved. Overflow is checked at run time, and would end the
-program with exit code 101.
+**Shots and budgets** (src/setup.stet). An exposure's footprint is the beam's, centered on the stage.
+Its stretch and multiplier are the table's, or on the line between the nearest two rows, rounded up.
+Its dose is exactly rate × duration × multiplier, in the same units as a budget. It's refused just
+when the table doesn't reach its tilt. Reading those numbers and the regions from the setup file is
+only tested.
+
+**The verdict** (src/checker.stet, src/main.stet). A script is called safe if it wasn't stopped, the
+table reaches all its exposures, and no point of any region gets more than its budget from the
+footprints that cover it. Otherwise it's never called safe. No exposure is skipped, and an overdose
+is never invented. The exit code that `check` works out is the verdict's. Returning that from the
+command is only tested.
+
+**An overdose** (src/dose.stet). The exposure that's blamed is the first that was too much. The
+point that's shown is the region's hottest just after it, and has just the dose that was found. Each
+share is all that the shots at one aim point gave it, the largest comes first, and they add up to
+its dose. A peak is the region's highest dose. Putting all this into words is only tested, as is the
+line that totals the smaller shares.
+
+**A stopped script** has the same overdoses, unless a search is cut short. Then the exposures that
+it was searched through are within the budget, and it's really over budget by any exposure that's
+named. That a search gives up only at its limit, and how regions share the limit, is only tested.
+
+**Stops** (src/interpreter.stet). An expansion has a stop just when it raised an error, went too deep
+or asked for more steps than it's allowed. Which values are errors, and the stop's own place and
+trail, are only tested.
+
+**Statements and trails** (src/interpreter.stet, src/sites.stet). Each move, tilt and exposure is
+listed as it's made, with its statement's place, and is never removed or changed. Its trail has one
+frame for each loop and call that leads from the top level to that statement, with their places and
+names, and no others. All that's done in an iteration has that iteration's number, which is one more
+than the one before. The rest of what a script means is only tested, partly against a model on
+generated scripts: parsing, arithmetic, variables, which branches run, how often a loop runs and
+that it counts from 1, and the values that frames show.
+
+**Ending.** All that `check` does between reading its files and printing comes to an end. That
+doesn't say how soon. The work of subdividing a region is proved to be within a constant factor of
+the tests that it counts toward `--max-search`. The limit leaves out up to some 50 passes over the
+exposures for each region, twice for a hard one. Real times are only measured, on the large sessions
+in test/.
+
+The search is also tested against a model that adds up every point. That a setup's table is sorted,
+and that nothing overflows, is checked at run time, where a failure would end the program with exit
+code 101.
