@@ -39,6 +39,7 @@ test "arithmetic has the usual precedence, and runs from left to right" {
 }
 
 test "a very long sum is no trouble" {
+  set_time_limit(120s)  // It's slow under --coverage, which also runs the claims.
   expect actions("expose 0{" + 1".repeat(20_000)}") == ["expose 20000 s at (0, 0), tilt 0°"]
 }
 
@@ -126,6 +127,7 @@ test "a loop's count and step are checked" {
 }
 
 test "every kind of runaway loop is stopped" {
+  set_time_limit(120s)  // It's slow under --coverage, which also runs the claims.
   script = each(`while true {}`, `repeat 1e12 {}`, `for a from 0 to 1e12 { continue }`)
   expect why_stopped(script).contains("runaway script")
 }
