@@ -125,9 +125,9 @@ only tested.
 
 **The verdict** (src/checker.stet, src/main.stet). A script is called safe if it wasn't stopped, the
 table reaches all its exposures, and no point of any region gets more than its budget from the
-footprints that cover it. Otherwise it's never called safe. No exposure is skipped, and an overdose
-is never invented. The exit code that `check` works out is the verdict's. Returning that from the
-command is only tested.
+footprints that cover it. Otherwise it's never called safe. No exposure is skipped before the
+check stops, and an overdose is never invented. The exit code that `check` works out is the
+verdict's. Returning that from the command is only tested.
 
 **An overdose** (src/dose.stet). The exposure that's blamed is the first that was too much. The
 point that's shown is the region's hottest just after it, and has just the dose that was found. Each
@@ -146,16 +146,16 @@ trail, are only tested.
 **Statements and trails** (src/interpreter.stet, src/sites.stet). Each move, tilt and exposure is
 listed as it's made, with its statement's place, and is never removed or changed. Its trail has one
 frame for each loop and call that leads from the top level to that statement, with their places and
-names, and no others. All that's done in an iteration has that iteration's number, which is one more
-than the one before. The rest of what a script means is only tested, partly against a model on
-generated scripts: parsing, arithmetic, variables, which branches run, how often a loop runs and
-that it counts from 1, and the values that frames show.
+names, and no others. Each iteration adds one to its loop's count, and all that's done in it has that
+number. The rest of what a script means is only tested, partly against a model on generated scripts:
+parsing, arithmetic, variables, which statements run and how often, that a loop keeps one count from
+its start, and the values that events and frames show.
 
 **Ending.** All that `check` does between reading its files and printing comes to an end. That
 doesn't say how soon. The work of subdividing a region is proved to be within a constant factor of
-the tests that it counts toward `--max-search`. The limit leaves out up to some 50 passes over the
-exposures for each region, twice for a hard one. Real times are only measured, on the large sessions
-in test/.
+the tests that it counts toward `--max-search`. The limit leaves out the plain passes over the
+exposures that set up each region's searches, so time also grows with regions × exposures. Real
+times are only measured, on the large sessions in test/.
 
 The search is also tested against a model that adds up every point. That a setup's table is sorted,
 and that nothing overflows, is checked at run time, where a failure would end the program with exit
