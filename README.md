@@ -152,10 +152,10 @@ parsing, arithmetic, variables, which statements run and how often, that a loop 
 its start, and the values that events and frames show.
 
 **Ending.** All that `check` does between reading its files and printing comes to an end. That
-doesn't say how soon. The work of subdividing a region is proved to be within a constant factor of
-the tests that it counts toward `--max-search`. The limit leaves out the plain passes over the
-exposures that set up each region's searches, so time also grows with regions × exposures. Real
-times are only measured, on the large sessions in test/.
+doesn't say how soon. In subdividing a region, each split and each test of a shot counts toward
+`--max-search`. The limit leaves out the plain passes over the exposures that set up each region's
+searches, so time also grows with regions × exposures. Real times are only measured, on the large
+sessions in test/.
 
 The search is also tested against a model that adds up every point. That a setup's table is sorted,
 and that nothing overflows, is checked at run time, where a failure would end the program with exit

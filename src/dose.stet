@@ -3,7 +3,6 @@
 // The search is a branch and bound. It halves the region's rectangle again and again, and drops a
 // cell when even all the shots that touch it can't beat the best point so far. So it gives the
 // answer that trying every point of the lattice would.
-import cost
 import ./geometry { Cell, Footprint, Point, Shape, is_inside, is_under }
 
 // In units of 10^-18 e/Å², which holds rate × duration × multiplier with no rounding.
@@ -297,6 +296,7 @@ spec fn Patch.can_be_split(self) -> Bool { @partial.is_empty() or @cell.span() >
 
 fn patch_of(cell: Cell, base: Dose, shots: [Shot]) -> Patch {
   claim result.cell == cell and result.is_bounded() and result.can_be_split()
+  claim if succeeds { Footprint.covers_any_of.calls.size == shots.size }
   claim every point: Point {
     if cell.has(point) { result.dose_at(point) == base + received(point, shots) }
   }
@@ -338,9 +338,10 @@ fn search(
       and best.dose == patch.dose_at(best.point))
   claim effort.follows(old effort)
 
-  // All of its work is paid for, so a limit on the effort is a limit on its time.
-  claim if old effort is not :unlimited {
-    cost.steps() <= 2 * ((old effort).amount() - effort.amount()) + 2
+  // It pays for every cell that it splits, and for every shot that it tests against one.
+  claim if succeeds and old effort is not :unlimited {
+    effort_per_split * halves.calls.size + Footprint.covers_any_of.calls.size
+      <= (old effort).amount() - effort.amount()
   }
 
   claim effort is :used_up or every point: Point {
