@@ -136,3 +136,9 @@ test "a search doesn't go back over shots that it has found safe" {
   shots = touching + List.filled(100, round_shot(5 * micron, 5 * micron, micron, 1))
   expect first_overdose(field, 99, shots, :left(100_000))?.shot == 101
 }
+
+test "a search's limit covers shots that need no subdividing" {
+  // Each of these covers all of the region, so no cell is ever split.
+  shots = List.filled_by(10_000, i => round_shot(i, 0, 100 * micron, 1))
+  expect first_overdose(field, 9_999, shots, :left(100)) fails CutShort { .. }
+}
