@@ -69,6 +69,9 @@ pub fn first_overdose(shape: Shape, budget: Dose, shots: [Shot], effort: Effort)
     effort is not :unlimited and cut.is_right(shape, budget, shots)
   }
 
+  // One look at each shot is free. Every other test has to fit in the limit, however it ends.
+  claim if effort is :left(limit) { Footprint.covers_any_of.calls.size <= shots.size + limit }
+
   // This takes many searches, so the shots that miss the region are set aside once.
   bounds = shape.bounds()
   var nearby = List<Shot>(), positions = List<Size>()
