@@ -74,7 +74,8 @@ What a stopped script did until then is still checked, but that search is limite
 seconds' work. `--max-search N` changes the limit from 1,000,000,000 tests. If it's cut short, the
 table says how many exposures each region was searched through, all of which are within its budget.
 If a later overdose was seen, the region is "over budget by" that exposure, and no statement is
-blamed. A script that reaches its end is always searched in full.
+blamed. Picking out each region's exposures comes on top of the limit, and takes about 15 seconds for
+1,000 regions and a million exposures. A script that reaches its end is always searched in full.
 
 ## Setup files
 
@@ -152,10 +153,9 @@ parsing, arithmetic, variables, which statements run and how often, that a loop 
 its start, and the values that events and frames show.
 
 **Ending.** All that `check` does between reading its files and printing comes to an end. That
-doesn't say how soon. In subdividing a region, each split and each test of a shot counts toward
-`--max-search`. The limit leaves out the plain passes over the exposures that set up each region's
-searches, so time also grows with regions × exposures. Real times are only measured, on the large
-sessions in test/.
+doesn't say how soon. A region's search gets one free look at each exposure, to see whether it's
+near. Every other test of an exposure, and every subdivision, counts toward its limit. Real times
+are only measured, on the large sessions in test/.
 
 The search is also tested against a model that adds up every point. That a setup's table is sorted,
 and that nothing overflows, is checked at run time, where a failure would end the program with exit

@@ -63,18 +63,20 @@ pub spec fn CutShort.is_right(self, shape: Shape, budget: Int, shots: [Shot]) ->
   @safe < count <= shots.size and not stays_within(shape, budget, shots[..count])
 }
 
-pub fn first_overdose(shape: Shape, budget: Dose, shots: [Shot], effort: Effort) -> Overdose? {
+// Tries twice as many shots each time, so an early overdose is found quickly even in a runaway.
+pub fn first_overdose(shape: Shape, budget: Dose, shots: [Shot], allowed: Effort) -> Overdose? {
   claim if succeeds { is_right(result, shape, budget, shots) }
   claim if fails CutShort(cut) {
-    effort is not :unlimited and cut.is_right(shape, budget, shots)
+    allowed is not :unlimited and cut.is_right(shape, budget, shots)
   }
 
-  // One look at each shot is free. Every other test has to fit in the limit, however it ends.
-  claim if effort is :left(limit) { Footprint.covers_any_of.calls.size <= shots.size + limit }
+  // One look at each shot is free. All other work has to fit in the limit.
+  claim if succeeds and allowed is :left(limit) { work_done() <= shots.size + limit }
+  claim if fails and allowed is :left(limit) { work_done() <= shots.size + limit }
 
-  // This takes many searches, so the shots that miss the region are set aside once.
+  // The shots that miss the region are set aside as they're met, and never looked at again.
   bounds = shape.bounds()
-  var nearby = List<Shot>(), positions = List<Size>()
+  var nearby = List<Shot>(), positions = List<Size>(), safe = Tally {}, effort = allowed
   for position, shot in shots {
     invariant positions.size == nearby.size
     invariant has_same_doses(shape, nearby, shots[..position])
@@ -84,20 +86,36 @@ pub fn first_overdose(shape: Shape, budget: Dose, shots: [Shot], effort: Effort)
         and has_same_doses(shape, nearby[..i + 1], shots[..positions[i] + 1])
     }
 
-    if not shot.footprint.covers_any_of(bounds) { continue }
-    nearby.push(shot)
-    positions.push(position)
-  }
+    invariant safe.is_safe_start_of(shape, budget, nearby)
+    invariant position < shots.size or safe.count == nearby.size
+    invariant effort.follows(allowed)
+    invariant if allowed is :left(limit) { work_done() <= position + limit - effort.amount() }
 
-  answer = gallop(shape, budget, nearby, effort) catch cut {
-    fail CutShort {
-      safe: positions[cut.safe],
-      too_many: cut.too_many.map(count => positions[count - 1] + 1),
+    if shot.footprint.covers_any_of(bounds) {
+      nearby.push(shot)
+      positions.push(position)
+    }
+
+    is_last = position == shots.size - 1
+    if nearby.size <= (if is_last { safe.count } else { 2 * safe.count }) { continue }
+    answer = first_since(shape, budget, nearby, edit safe, edit effort) catch cut {
+      fail CutShort {
+        safe: positions[cut.safe],
+        too_many: cut.too_many.map(count => positions[count - 1] + 1),
+      }
+    }
+
+    if answer is some(found) {
+      return Overdose { shot: positions[found.shot], worst: found.worst }
     }
   }
 
-  found = try answer
-  Overdose { shot: positions[found.shot], worst: found.worst }
+  none
+}
+
+// Each cell that's split, each test of a shot against a cell, and each shot that's tallied.
+spec fn work_done() -> Int {
+  halves.calls.size + Footprint.covers_any_of.calls.size + Tally.add.calls.size
 }
 
 spec fn has_same_doses(shape: Shape, a: [Shot], b: [Shot]) -> Bool {
@@ -106,57 +124,71 @@ spec fn has_same_doses(shape: Shape, a: [Shot], b: [Shot]) -> Bool {
   }
 }
 
-// Tries twice as many shots each time, so an early overdose is found quickly even in a runaway.
-fn gallop(shape: Shape, budget: Dose, shots: [Shot], allowed: Effort) -> Overdose? {
-  claim if succeeds { is_right(result, shape, budget, shots) }
-  claim if fails CutShort(cut) {
-    allowed is not :unlimited and cut.is_right(shape, budget, shots)
+// `count` shots, with all those that share a footprint made into one.
+type Tally { count: Size = 0, shots: List<Shot> = [], positions: Map<Footprint, Size> = Map() }
+  claim every footprint, position in @positions {
+    position < @shots.size and @shots[position].footprint == footprint
   }
 
-  var safe: Size = 0, effort = allowed
-  while safe < shots.size {
-    count = min(2 * safe + 1, shots.size)
-    worst = hottest_since(shape, shots[..count], safe, budget, edit effort)
-    if effort is :used_up {
-      fail CutShort { safe, too_many: if worst.dose > budget { count } else { none } }
-    }
-
-    if worst.dose > budget {
-      return bisect(shape, budget, shots, safe, Overdose { shot: count - 1, worst }, effort)
-    }
-
-    safe = count
+// Returns whether the shot's footprint is new.
+fn Tally.add(edit self, shot: Shot) -> Bool {
+  claim @count == old @count + 1
+  claim @shots.size == old @shots.size + (if result { 1 } else { 0 })
+  claim every point: Point {
+    received(point, @shots) == received(point, old @shots) + received(point, [shot])
   }
 
-  none
+  @count += 1
+  if @positions.get(shot.footprint) is some(position) {
+    @shots[position].dose += shot.dose
+    return false
+  }
+
+  @positions[shot.footprint] = @shots.size
+  @shots.push(shot)
+  true
 }
 
-// The first `known_safe` shots are within the budget, and `late` is some overdose after them.
-fn bisect(
+// It holds the first of the shots, and those are within the budget.
+spec fn Tally.is_safe_start_of(self, shape: Shape, budget: Int, shots: [Shot]) -> Bool {
+  @count <= shots.size
+    and has_same_doses(shape, @shots, shots[..@count])
+    and stays_within(shape, budget, shots[..@count])
+}
+
+// Finds the first overdose after the safe shots, by bisection. If there's none, they're all safe.
+fn first_since(
   shape: Shape,
   budget: Dose,
   shots: [Shot],
-  known_safe: Size,
-  late: Overdose,
-  allowed: Effort,
-) -> Overdose {
-  proved require known_safe <= late.shot and is_real(late, shape, budget, shots)
-  proved require stays_within(shape, budget, shots[..known_safe])
+  edit safe: Tally,
+  edit effort: Effort,
+) -> Overdose? {
+  proved require safe.count < shots.size and safe.is_safe_start_of(shape, budget, shots)
   claim if succeeds { is_right(result, shape, budget, shots) }
-  claim if fails CutShort(cut) {
-    allowed is not :unlimited and cut.is_right(shape, budget, shots) and cut.too_many is not none
+  claim if succeeds and result is none {
+    safe.count == shots.size and safe.is_safe_start_of(shape, budget, shots)
   }
 
-  var safe = known_safe, earliest = late, effort = allowed
-  while safe < earliest.shot {
-    middle = (safe + earliest.shot) / 2
-    worst = hottest_since(shape, shots[..middle + 1], safe, budget, edit effort)
-    if effort is :used_up { fail CutShort { safe, too_many: earliest.shot + 1 } }
-    if worst.dose > budget {
-      earliest = Overdose { shot: middle, worst }
-    } else {
-      safe = middle + 1
+  claim if fails CutShort(cut) { effort is :used_up and cut.is_right(shape, budget, shots) }
+  claim effort.follows(old effort)
+  claim if succeeds { effort.has_paid(work_done(), old effort) }
+  claim if fails { effort.has_paid(work_done(), old effort) }
+
+  over = hottest_since(shape, budget, shots, edit safe, edit effort)
+  if effort is :used_up {
+    fail CutShort { safe: safe.count, too_many: over.map(_ => shots.size) }
+  }
+
+  var earliest = Overdose { shot: shots.size - 1, worst: try over }
+  while safe.count < earliest.shot {
+    middle = (safe.count + earliest.shot) / 2
+    earlier = hottest_since(shape, budget, shots[..middle + 1], edit safe, edit effort)
+    if effort is :used_up {
+      fail CutShort { safe: safe.count, too_many: earliest.shot + 1 }
     }
+
+    if earlier is some(worst) { earliest = Overdose { shot: middle, worst } }
   }
 
   earliest
@@ -165,34 +197,62 @@ fn bisect(
 pub fn hottest(shape: Shape, shots: [Shot]) -> Spot {
   claim is_hottest(result, shape, shots)
 
-  var effort = Effort.unlimited
-  hottest_above(shape, shape.bounds(), shots, 0, edit effort)
+  bounds = shape.bounds()
+  var nearby = Tally {}, effort = Effort.unlimited
+  for index, shot in shots {
+    invariant has_same_doses(shape, nearby.shots, shots[..index])
+
+    if shot.footprint.covers_any_of(bounds) { _ = nearby.add(shot) }
+  }
+
+  hottest_above(shape, bounds, nearby.shots, 0, edit effort)
 }
 
-// Returns the hottest point, if any is over the budget. The first `safe` shots are within it, so
-// such a point can only be under the later ones. This keeps each search from repeating the last.
+// Copying or tallying a shot takes about as long as this many tests, and a new footprint adds more.
+const effort_per_shot = 4
+const effort_per_footprint = 16
+
+// Returns the hottest point, if any is over the budget, and otherwise the shots are all safe. Such
+// a point can only be under the shots after the safe ones, so no search repeats the last. If the
+// effort is used up, the point may be missed, or not be the hottest.
 fn hottest_since(
   shape: Shape,
-  shots: [Shot],
-  safe: Size,
   budget: Dose,
+  shots: [Shot],
+  edit safe: Tally,
   edit effort: Effort,
-) -> Spot {
-  proved require safe < shots.size and stays_within(shape, budget, shots[..safe])
-  claim is_inside(shape, result.point) and result.dose == received(result.point, shots)
-  claim effort is :used_up or stays_within(shape, max(result.dose, budget), shots)
-  claim effort.follows(old effort)
+) -> Spot? {
+  proved require safe.count < shots.size and safe.is_safe_start_of(shape, budget, shots)
+  claim safe.is_safe_start_of(shape, budget, shots)
+  claim safe.count
+    == if result is none and effort is not :used_up { shots.size } else { old safe.count }
+  claim if result is some(spot) {
+    is_inside(shape, spot.point)
+      and spot.dose == received(spot.point, shots)
+      and spot.dose > budget
+      and (effort is :used_up or stays_within(shape, spot.dose, shots))
+  }
 
-  var focus = shots[safe].footprint.bounds()
-  for index in safe..shots.size {
+  claim effort.follows(old effort)
+  claim if succeeds { effort.has_paid(work_done(), old effort) }
+
+  if not effort.spend(effort_per_shot * (safe.shots.size + shots.size - safe.count)) { return none }
+  var all = copy safe, focus = shots[safe.count].footprint.bounds()
+  for index in safe.count..shots.size {
+    invariant all.count == index and has_same_doses(shape, all.shots, shots[..index])
+    invariant effort.has_paid(work_done() + all.shots.size + 2 * (shots.size - index), old effort)
     invariant every point: Point {
-      focus.has(point) or received(point, shots[..index]) == received(point, shots[..safe])
+      focus.has(point) or received(point, shots[..index]) == received(point, shots[..safe.count])
     }
 
+    if all.add(shots[index]) and not effort.spend(effort_per_footprint) { return none }
     focus = focus.joined(shots[index].footprint.bounds())
   }
 
-  hottest_above(shape, focus, shots, budget, edit effort)
+  worst = hottest_above(shape, focus, all.shots, budget, edit effort)
+  if worst.dose > budget { return worst }
+  if effort is not :used_up { safe = all }
+  none
 }
 
 // Returns a point of the shape that's as hot as any in the focus. To save time, it doesn't look for
@@ -214,16 +274,21 @@ fn hottest_above(
 
   claim effort.follows(old effort)
 
-  bounds = shape.bounds()
-  nearby = combined(shots, bounds)
+  // The caller pays for the first test of each shot.
+  claim if succeeds { effort.has_paid(work_done() - shots.size, old effort) }
+
   center = shape.center()
-  var best = Spot { point: center, dose: dose_at(center, nearby) }
-  search(shape, focus, patch_of(bounds, 0, nearby), above, edit best, edit effort)
+  var best = Spot { point: center, dose: dose_at(center, shots) }
+  search(shape, focus, patch_of(shape.bounds(), 0, shots), above, edit best, edit effort)
   best
 }
 
 spec fn Effort.amount(self) -> Int {
   if self is :left(left) { left } else { 0 }
+}
+
+spec fn Effort.has_paid(self, work: Int, earlier: Effort) -> Bool {
+  earlier is :unlimited or work <= earlier.amount() - @amount()
 }
 
 // Effort never comes back, and only a limited one runs out.
@@ -250,36 +315,6 @@ fn dose_at(point: Point, shots: [Shot]) -> Dose {
   }
 
   total
-}
-
-// Returns the shots that reach the cell, with all those that share a footprint made into one.
-fn combined(shots: [Shot], cell: Cell) -> List<Shot> {
-  claim every point: Point {
-    if cell.has(point) { received(point, result) == received(point, shots) }
-  }
-
-  var distinct_shots = List<Shot>(), positions = Map<Footprint, Size>()
-  for index, shot in shots {
-    invariant every footprint, position in positions {
-      position < distinct_shots.size and distinct_shots[position].footprint == footprint
-    }
-
-    invariant every point: Point {
-      if cell.has(point) {
-        received(point, distinct_shots) == received(point, shots[..index])
-      }
-    }
-
-    if not shot.footprint.covers_any_of(cell) { continue }
-    if positions.get(shot.footprint) is some(position) {
-      distinct_shots[position].dose += shot.dose
-    } else {
-      positions[shot.footprint] = distinct_shots.size
-      distinct_shots.push(shot)
-    }
-  }
-
-  distinct_shots
 }
 
 // A cell, and what's known of its dose. Every point of it has had `least`, plus whichever of the

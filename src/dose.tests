@@ -142,3 +142,10 @@ test "a search's limit covers shots that need no subdividing" {
   shots = List.filled_by(10_000, i => round_shot(i, 0, 100 * micron, 1))
   expect first_overdose(field, 9_999, shots, :left(100)) fails CutShort { .. }
 }
+
+test "shots that miss the region use up none of a search's limit" {
+  far = List.filled(10_000, round_shot(50 * micron, 0, micron, 1))
+  near = List.filled(10_000, round_shot(0, 0, micron, 1))
+  expect first_overdose(field, 0, far, :left(0)) is none
+  expect first_overdose(field, 2, far + near, :left(100))?.shot == 10_002
+}

@@ -12,3 +12,6 @@ done
 
 # Searching all of this one would take minutes.
 expect_report wide 'while true { shift 0.000001, 0; expose 0.0002 }' 3 'search for overdoses was cut short'
+
+# This one stands still, so the limit is enough to find each region's first overdose.
+expect_report wide 'while true { expose 0.0001 }' 1 'region r9_9 first exceeds'
