@@ -1,21 +1,32 @@
 #!/bin/sh
-# A long script that takes many regions over budget, so that the report quotes many of its lines.
+# Long scripts that take many regions over budget, so that the report quotes many of their lines.
 set -e
 . "$(dirname "$0")/large_helpers.sh"
 
 cp beam many
-awk 'BEGIN { for (i = 0; i < 4000; i++) print "region r" i " circle at " 2 * i ", 0 radius 0.4 budget 1" }' >> many
+for i in $(seq 0 3999); do
+  echo "region r$i circle at $((i * 2)), 0 radius 0.4 budget 1"
+done >> many
 
-# Each target has a line of its own, and then 400 lines of comments.
-awk 'BEGIN {
-  for (i = 0; i < 4000; i++) {
-    print "move " 2 * i ", 0; expose 2"
-    for (j = 0; j < 400; j++) print "# Nothing to do here."
-  }
-}' > script
+# Writes a line for each target, with 400 lines of padding after it, and checks every quoted line.
+expect_quotes() {
+  awk -v padding="$1" -v ORS="$2" 'BEGIN {
+    for (i = 0; i < 4000; i++) {
+      print "move " 2 * i ", 0; expose 2"
+      printf "    %d | move %d, 0; expose 2\n", 401 * i + 1, 2 * i > "expected"
+      for (j = 0; j < 400; j++) print padding
+    }
+  }' > script
 
-# This needs a second or so. Reading the script again for each region takes minutes.
-code=0
-timeout 30 "$PROGRAM" check script many > out || code=$?
-[ "$code" = 1 ] || { echo "expected exit code 1, but got $code"; exit 1; }
-grep -qxF '    1603600 | move 7998, 0; expose 2' out
+  # This needs a second or two. Going through the script again for each region takes minutes.
+  code=0
+  timeout 30 "$PROGRAM" check script many > out || code=$?
+  [ "$code" = 1 ] || { echo "'$1$2': expected exit code 1, but got $code"; exit 1; }
+  grep -F ' | ' out | cmp - expected
+}
+
+for ending in '\n' '\r\n' '\r'; do
+  for padding in '# Nothing to do here.' '' 'tilt 0'; do
+    expect_quotes "$padding" "$ending"
+  done
+done
