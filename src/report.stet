@@ -81,8 +81,9 @@ pub fn check_report(outcome: Outcome, events: [Event], script: Source) -> Text {
 
   var overdosed = outcome.findings.filter_map(finding => (finding, try finding.overdose))
   overdosed.sort_by(((_, overdose)) => overdose.shot)
+  script_lines = script.lines()
   var sections = overdosed.map(((finding, overdose)) => {
-    overdose_section(finding, overdose, outcome, events, script)
+    overdose_section(finding, overdose, outcome, events, script, script_lines)
   })
 
   if outcome.stop is some(stopped) { sections.push(stop(stopped, script)) }
@@ -101,6 +102,7 @@ fn overdose_section(
   outcome: Outcome,
   events: [Event],
   script: Source,
+  script_lines: [Text],
 ) -> Text {
   proved require is_real(
     overdose,
@@ -115,7 +117,8 @@ fn overdose_section(
   region = finding.region
   index = outcome.event_of_shot[overdose.shot]
   event = events[index]
-  statement = printf.replace_control_chars(script.line_at(event.place).trim().replace("\t", " "))
+  line = script_lines[event.place.line - 1]
+  statement = printf.replace_control_chars(line.trim().replace("\t", " "))
   var text = "{script.locate(event.place)}: region {region.name} first exceeds its budget of "
   text += "{show(region.budget)} e/Å²\n"
   text += "    {event.place.line} | {statement}\n"

@@ -15,9 +15,9 @@ pub data Source { name: Text, text: Text }
 pub fn Source.locate(self, place: Place) -> Text { "{@name}:{place}" }
 
 // Lines end as they do for the tokenizer, at LF, CR LF or CR.
-pub fn Source.line_at(self, place: Place) -> Text {
+pub fn Source.lines(self) -> List<Text> {
   text = @text.trim_prefix("\u{feff}").replace("\r\n", "\n").replace("\r", "\n")
-  text.split('\n').get(place.line - 1) else panic("a place is in its source")
+  text.split('\n').map(line => Text(line))
 }
 
-expect Source { name: "s", text: "a\r\nb\rc\nd" }.line_at(Place { line: 3, column: 1 }) == "c"
+expect Source { name: "s", text: "a\r\nb\rc\nd" }.lines() == ["a", "b", "c", "d"]
