@@ -9,7 +9,11 @@
 - **Do footprints that only touch overlap?** No. A footprint leaves out its rim.
 - **How long may the search for an overdose take?** The spec only says that a runaway is stopped. So
   a stopped script's search is limited, since it can't be safe anyway. A script that reaches its end
-  gets the exact answer, even if that takes many minutes.
+  gets the exact answer, even if that takes many minutes. Picking out each region's exposures isn't
+  limited, since that would hide late overdoses. So a runaway over 4,000 regions takes over a minute.
+- **Should a range that misses its end be an error?** We let it pass. So `from 60 to -60` runs no
+  times, and `from -60 to 60 step 120 / 45` leaves out 60, since its step is rounded up. Either can
+  make a script SAFE with fewer exposures than its author meant.
 
 ## Rules that must always hold
 1. If any point of a region gets more than its budget, my script isn't called safe.
@@ -30,6 +34,7 @@
   that needed more share the same amount again.
 - Iterations, exposures and actions are counted from 1. A `while` loop's test belongs to the
   iteration that it's for.
+- An overdose quotes its statement's whole line, however long that is.
 - An overdose lists every call and loop around it. A stop lists the ten at each end of a long chain.
 - An overdose shows the region's hottest point just after that exposure, and the five aim points
   that gave it the most. An aim point is named by the first region that holds it.
@@ -40,5 +45,5 @@
 - `%` has its divisor's sign, `round` takes a half away from zero, and comparisons take only numbers.
 - Coordinates are within ±10,000 µm, tilts within ±90°, and exposures from 0 to 86,400 s. A diameter
   or a radius is above 0 and at most 10,000 µm, the rate above 0 and at most 100,000, and a stretch
-  or a multiplier above 0 and at most 100. Blocks and parentheses nest 100 deep in the source.
+  or a multiplier above 0 and at most 100. Blocks nest 100 deep in the source, and parentheses 99.
 - A setup needs one beam, at least one tilt row and at least one region, in any order.

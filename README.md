@@ -33,7 +33,7 @@ regions with their peak doses, and the verdict.
 |-|-|
 | 0 | SAFE: the script reached its end, and no region exceeds its budget |
 | 1 | OVERDOSE: a region exceeds its budget, whether or not the script reached its end |
-| 2 | A file can't be read or has a mistake in it, or the command line is wrong |
+| 2 | A file can't be read or has a mistake in it, the command line is wrong, or output was lost |
 | 3 | UNFINISHED: a runaway or an error stopped the script, and no overdose was found |
 
 ## Scripts
@@ -48,7 +48,7 @@ proc record(x, y) {                # Define a procedure above its calls. It may 
 }
 proc is_steep(angle) { return abs(angle) > 45 }
 
-for angle from -60 to 60 step 30 { # Both ends are included. The step is 1 if it's left out.
+for angle from -60 to 60 step 30 { # It includes 60 if a step lands on it. The default step is 1.
   tilt angle                       # Tilt to this angle, in degrees.
   if is_steep(angle) { continue } else if angle == 0 { record(2, 0) } else { record(0, 0) }
 }
@@ -65,6 +65,7 @@ while seconds < 9 { seconds = seconds * 2; if seconds == 4 { break } }
   of degrees.
 - A variable lasts until its block ends. A procedure can read and change the variables that are
   declared above it. A `for` loop's counter can't be changed.
+- A range that counts down needs a negative step. Without one, `from 60 to -60` runs no times.
 
 **A runaway is stopped** after 5,000,000 steps, or when its calls and blocks are 2,000 deep, or its
 expressions 4,000 deep. Each statement, iteration and part of an expression is a step.
@@ -104,14 +105,20 @@ The approximations are:
   found by subdividing each region only where that could matter. An overlap too thin to hold a disc
   1.5 pm across, which is far smaller than an atom, may be missed. One is never invented.
 - **Numbers have six decimal places.** A script's products, quotients and functions are rounded to
-  the nearest, so `3 * (1 / 3)` is 0.999999. Interpolated factors are rounded up. Doses are
-  multiplied and added with no rounding, and are shown rounded up.
+  the nearest, so `3 * (1 / 3)` is 0.999999. `sqrt`, `sin`, `cos` and `tan` go through floating point
+  first. Interpolated factors are rounded up. Doses are multiplied and added with no rounding, and
+  are shown rounded up.
+- **A rounded step can miss the end of its range.** `from -60 to 60 step 120 / 45` steps by 2.666667,
+  so it stops at 57.333348. To be sure of the last tilt, count `for i from 0 to 45`, and
+  `tilt -60 + i * 120 / 45`.
 - **The beam is even and has a sharp edge,** and the specimen is flat and stays centered as it
   tilts. To allow for fringes or drift, give a larger diameter.
 
-A session of 1,024 targets at 121 tilts is checked in a second or two. A script that reaches its
-end with hundreds of thousands of different, overlapping footprints in one region can take over ten
-minutes. `--no-peaks` avoids that, unless the dose also stays close to the budget over a wide area.
+A session of 1,024 targets at 121 tilts is checked in a second or two. Footprints that just touch on
+a slant are slow to tell apart, and a honeycomb of 40,000 takes about 45 seconds. A script that
+reaches its end with hundreds of thousands of different, overlapping footprints in one region can
+take over ten minutes. `--no-peaks` avoids both, unless the dose also stays close to the budget over
+a wide area.
 
 ## What's proved, and what's tested
 

@@ -101,6 +101,8 @@ test "a range includes its end if a step lands on it" {
   expect angles(`for a from 0 to 0.3 step 0.1 { tilt a }`) == [0, 0.1, 0.2, 0.3]
   expect angles(`for a from 6 to -1 step -3 { tilt a }`) == [6, 3, 0]
   expect angles(`for a from 1 to 0 { tilt a }`) == []
+  expect angles(`for a from -60 to 60 step 120 / 45 { tilt a }`).last() == 57.333348
+  expect angles(`for i from 0 to 45 { tilt -60 + i * 120 / 45 }`).last() == 60
   expect angles(`for a from 9223372036854 to 9223372036854 { tilt 1 }`) == [1]
 }
 
