@@ -122,14 +122,14 @@ a wide area.
 
 ## What's proved, and what's tested
 
-The proofs hold for every input, with "point" meaning a point of the lattice. Each is followed by
-where it stops.
+The proofs hold for every input, with "point" meaning a point of the lattice. They're about the
+exposures that a script was expanded into, and the setup as it was read. Reading the two files, most
+of what a script means, and all the text that's printed, even the word SAFE, are only tested.
 
 **Shots and budgets** (src/setup.stet). An exposure's footprint is the beam's, centered on the stage.
 Its stretch and multiplier are the table's, or on the line between the nearest two rows, rounded up.
 Its dose is exactly rate × duration × multiplier, in the same units as a budget. It's refused just
-when the table doesn't reach its tilt. Reading those numbers and the regions from the setup file is
-only tested.
+when the table doesn't reach its tilt.
 
 **The verdict** (src/checker.stet, src/main.stet). A script is called safe if it wasn't stopped, the
 table reaches all its exposures, and no point of any region gets more than its budget from the
@@ -140,12 +140,13 @@ verdict's. Returning that from the command is only tested.
 **An overdose** (src/dose.stet). The exposure that's blamed is the first that was too much. The
 point that's shown is the region's hottest just after it, and has just the dose that was found. Each
 share is all that the shots at one aim point gave it, the largest comes first, and they add up to
-its dose. A peak is the region's highest dose. Putting all this into words is only tested, as is the
-line that totals the smaller shares.
+its dose. A peak is the region's highest dose. The line that totals the smaller shares is only
+tested.
 
-**A stopped script** has the same overdoses, unless a search is cut short. Then the exposures that
-it was searched through are within the budget, and it's really over budget by any exposure that's
-named. That a search gives up only at its limit, and how regions share the limit, is only tested.
+**A stopped script's** overdoses are found just as exactly, unless a region's search is cut short.
+Then the region is within its budget as far as it was searched, and if it's called "over budget by"
+an exposure, it really is. That a search gives up only at its limit, and how regions share the limit,
+is only tested.
 
 **Stops** (src/interpreter.stet). An expansion has a stop just when it raised an error, went too deep
 or asked for more steps than it's allowed. Which values are errors, and the stop's own place and
@@ -161,8 +162,8 @@ its start, and the values that events and frames show.
 
 **Ending.** All that `check` does between reading its files and printing comes to an end. That
 doesn't say how soon. A region's search gets one free look at each exposure, to see whether it's
-near. Every other test of an exposure, and every subdivision, counts toward its limit. Real times
-are only measured, on the large sessions in test/.
+near. Each later test of an exposure against a part of the region, and each subdivision, counts
+toward its limit. Real times are only measured, on the large sessions in test/.
 
 The search is also tested against a model that adds up every point. That a setup's table is sorted,
 and that nothing overflows, is checked at run time, where a failure would end the program with exit
