@@ -10,7 +10,7 @@
 - **How long may the search for an overdose take?** The spec only says that a runaway is stopped. So
   a stopped script's search is limited, since it can't be safe anyway. A script that reaches its end
   gets the exact answer, even if that takes many minutes. Picking out each region's exposures isn't
-  limited, since that would hide late overdoses. So a runaway over 4,000 regions takes over a minute.
+  limited, since that would hide late overdoses. So a runaway over 4,000 regions takes about a minute.
 - **Should a range that misses its end be an error?** We let it pass. So `from 60 to -60` runs no
   times, and `from -60 to 60 step 120 / 45` leaves out 60, since its step is rounded up. Either can
   make a script SAFE with fewer exposures than its author meant.

@@ -115,7 +115,7 @@ The approximations are:
   tilts. To allow for fringes or drift, give a larger diameter.
 
 A session of 1,024 targets at 121 tilts is checked in a second or two. Footprints that just touch on
-a slant are slow to tell apart, and a honeycomb of 40,000 takes about 45 seconds. A script that
+a slant are slow to tell apart, and a honeycomb of 40,000 takes 30 to 45 seconds. A script that
 reaches its end with hundreds of thousands of different, overlapping footprints in one region can
 take over ten minutes. `--no-peaks` avoids both, unless the dose also stays close to the budget over
 a wide area.
