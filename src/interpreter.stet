@@ -1,6 +1,7 @@
 // Expands a script into its moves and exposures.
 import ./arithmetic { Builtin, Operator, Undefined }
 import ./numbers { Number, show }
+import ./ranges { Range }
 import ./sites {
   Site, block_sites, call_sites, choice_sites, expression_sites, is_traced, list_sites, range_sites,
   sites_at, statement_sites,
@@ -298,15 +299,13 @@ fn Machine.run_for(edit self, name: Str, values: Values, body: [Statement], plac
       if @iterate(edit current, kind, body) is some(flow) { return flow }
     }
     :range(first, last, step) => {
-      var value = @number(first)
-      (end, stride) = (@number(last), @number(step))
-      if stride == 0 { fail @error(step.place, "a loop's step can't be 0") }
-      while (stride > 0 and value <= end) or (stride < 0 and value >= end) {
+      (start, end, stride) = (@number(first), @number(last), @number(step))
+      range = Range(start, end, stride) catch bad { fail @error(step.place, bad.message) }
+      while range.value(current.iterations) is some(value) {
         decreases @steps_left
 
         kind = LoopKind.for_loop(Binding { name, value: :number(value) })
         if @iterate(edit current, kind, body) is some(flow) { return flow }
-        value = value.checked_add(stride) else break  // Beyond every number is beyond the end.
       }
     }
   }
