@@ -101,9 +101,38 @@ test "a range includes its end if a step lands on it" {
   expect angles(`for a from 0 to 0.3 step 0.1 { tilt a }`) == [0, 0.1, 0.2, 0.3]
   expect angles(`for a from 6 to -1 step -3 { tilt a }`) == [6, 3, 0]
   expect angles(`for a from 1 to 0 { tilt a }`) == []
-  expect angles(`for a from -60 to 60 step 120 / 45 { tilt a }`).last() == 57.333348
   expect angles(`for i from 0 to 45 { tilt -60 + i * 120 / 45 }`).last() == 60
   expect angles(`for a from 9223372036854 to 9223372036854 { tilt 1 }`) == [1]
+}
+
+test "a range whose step was rounded up still has its last iteration, at its end" {
+  expect angles(`for a from -60 to 60 step 120 / 45 { tilt a }`)[44..] == [57.333348, 60]
+  expect angles(`for a from 0 to -60 step -60 / 9 { tilt a }`) == [
+    0, -6.666667, -13.333334, -20.000001, -26.666668, -33.333335, -40.000002, -46.666669,
+    -53.333336, -60,
+  ]
+}
+
+test "a range that stops short of its end gains no value" {
+  expect angles(`for a from 0 to 10 step 10 / 3 { tilt a }`) == [0, 3.333333, 6.666666, 9.999999]
+  expect angles(`for a from 0 to 10 step 3 { tilt a }`) == [0, 3, 6, 9]
+}
+
+test "a range may pass its end by a millionth for each step" {
+  expect angles(`for a from 0 to 2.999997 { tilt a }`) == [0, 1, 2, 2.999997]
+  expect angles(`for a from 0 to 2.999996 { tilt a }`) == [0, 1, 2]
+}
+
+test "a range has to pass its end by less than half a step" {
+  expect angles(`for a from 0 to 0.00001 step 0.000004 { tilt a }`) == [0, 0.000004, 0.000008]
+  expect angles(`for a from 0 to 0.000011 step 0.000004 { tilt a }`)
+    == [0, 0.000004, 0.000008, 0.000011]
+  expect angles(`for a from 0 to 0.000002 step 0.000001 { tilt a }`) == [0, 0.000001, 0.000002]
+}
+
+test "a range may pass its end by a value that's too large to be a number" {
+  script = `let end = 9223372036854.775807; for a from end - 2 to end step 2 / 3 { tilt a - end }`
+  expect angles(script) == [-2, -1.333333, -0.666666, 0]
 }
 
 test "a loop's limits are worked out once" {

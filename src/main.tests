@@ -210,6 +210,36 @@ test "a stopped script's regions are unknown, and it exits with 3" with scenario
   })
 }
 
+const one_cell = """
+  beam diameter 1 rate 2
+  tilt -60 stretch 1 multiplier 1
+  tilt 60 stretch 1 multiplier 1
+  region cell circle at 0, 0 radius 0.2 budget 91
+  """
+
+test "the last tilt of a range with a rounded step can be the one to blame" with scenarios {
+  with_script(`for a from -60 to 60 step 120 / 45 { tilt a; expose 1 }`, () => {
+    scenarios.write_file("setup", one_cell)
+    expect run_command("check s.tilt setup --no-peaks") == CommandResult {
+      exit_code: 1,
+      stdout: """
+        s.tilt:1:46: region cell first exceeds its budget of 91 e/Å²
+            1 | for a from -60 to 60 step 120 / 45 \{ tilt a; expose 1 }
+            in iteration 46 of `for` (a = 60) at s.tilt:1:1
+          That's exposure 46, or action 92: expose 1 s at (0, 0), tilt 60°.
+          It brings the point (0, 0) to 92 e/Å²:
+            92 from 46 exposures aimed at (0, 0), in cell
+
+        region  budget  result
+        cell        91  over budget from exposure 46
+
+        OVERDOSE: 1 region goes over budget in 46 exposures.
+
+        """,
+    }
+  })
+}
+
 test "a mistake in the setup names that file" with scenarios {
   with_script("expose 1", () => {
     expect run_command("check setup s.tilt") == CommandResult {
