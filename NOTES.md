@@ -11,9 +11,8 @@
   a stopped script's search is limited, since it can't be safe anyway. A script that reaches its end
   gets the exact answer, even if that takes many minutes. Picking out each region's exposures isn't
   limited, since that would hide late overdoses. So a runaway over 4,000 regions takes about a minute.
-- **Should a range that misses its end be an error?** We let it pass. So `from 60 to -60` runs no
-  times, and `from -60 to 60 step 120 / 45` leaves out 60, since its step is rounded up. Either can
-  make a script SAFE with fewer exposures than its author meant.
+- **Should a range that steps the wrong way be an error?** We let it pass. So `from 60 to -60` runs no
+  times, which can make a script SAFE with fewer exposures than its author meant.
 
 ## Rules that must always hold
 1. If any point of a region gets more than its budget, my script isn't called safe.
@@ -24,6 +23,9 @@
    loop around it.
 6. A runaway script is stopped, and a script that didn't reach its end is never called safe.
 7. The moves and exposures are listed in the order that the script makes them, with none left out.
+8. A range never gives a value beyond its end, and never gives a value twice.
+9. If my step is the span divided by a whole number from 1 to 1,000, and the span is at least 10, I
+   get that many iterations plus one.
 
 ## Other rules that a user would notice
 - A mistake in syntax or in a name refuses the whole script, even in a branch that's never run. A

@@ -108,9 +108,18 @@ The approximations are:
   the nearest, so `3 * (1 / 3)` is 0.999999. `sqrt`, `sin`, `cos` and `tan` go through floating point
   first. Interpolated factors are rounded up. Doses are multiplied and added with no rounding, and
   are shown rounded up.
-- **A rounded step can miss the end of its range.** `from -60 to 60 step 120 / 45` steps by 2.666667,
-  so it stops at 57.333348. To be sure of the last tilt, count `for i from 0 to 45`, and
-  `tilt -60 + i * 120 / 45`.
+- **A range allows for a rounded step.** Take the first value that would pass the range's end,
+  counting up or down. The loop runs one last iteration, with its counter exactly at the end, if
+  that value passes the end by at most 0.000001 for each step taken to it, and by less than half a
+  step. So `from -60 to 60 step 120 / 45`, which steps by 2.666667, has 46 values and ends at 60. No
+  other value is added or changed: `0 to 10 step 3` stops at 9, and `0 to 10 step 10 / 3` at
+  9.999999.
+- **That rule can't always tell what was meant.** A step that's the span divided by a whole number
+  from 1 to 1,000 gives that many iterations plus one, if the span is at least 10. But a step whose
+  rounding was multiplied, as in `0 to 60 step 60 * (1 / 6)`, or a very fine one, as in
+  `0 to 1 step 1 / 6000`, can still lose iterations, and a `while` loop gets no allowance. To be
+  sure of the count, write `for i from 0 to 6`, and `tilt i * 60 / 6`. The rule can also add a value
+  that wasn't meant: `0 to 2.999997` ends with 2.999997.
 - **The beam is even and has a sharp edge,** and the specimen is flat and stays centered as it
   tilts. To allow for fringes or drift, give a larger diameter.
 
@@ -151,6 +160,12 @@ is only tested.
 **Stops** (src/interpreter.stet). An expansion has a stop just when it raised an error, went too deep
 or asked for more steps than it's allowed. Which values are errors, and the stop's own place and
 trail, are only tested.
+
+**Ranges** (src/ranges.stet). A range's values are its start and each whole step up to its end, and
+then the end itself just when the rule for a rounded step says so. None is beyond the end, and none
+comes twice. If the step is a span of at least 10 divided by a whole number from 1 to 1,000, there
+are that many values plus one. That a loop runs once with each of them is only tested, against a
+model.
 
 **Statements and trails** (src/interpreter.stet, src/sites.stet). Each move, tilt and exposure is
 listed as it's made, with its statement's place, and is never removed or changed. Its trail has one

@@ -40,11 +40,19 @@ pub fn Range.value(self, steps: Size) -> Number? {
   claim if result is some(value) { not is_past(value.units, @last.units, @step) }
 
   position = i128(@first.units) + i128(steps) * @step.units  // This may be too large for a Number.
-  if @overshoot(position) <= 0 { Number.units(Int(position)) } else { none }
+  overshoot = @overshoot(position)
+  if overshoot <= 0 { return Number.units(Int(position)) }
+
+  // A rounded step's error adds up, so it can just pass an end that it was meant to land on. Only
+  // the first position past the end can be within half a step of it.
+  if overshoot <= steps and 2 * overshoot < @stride() { @last } else { none }
 }
 
 // How far a position is past the end, in millionths. It's negative if the end is still ahead.
 fn Range.overshoot(self, position: i128) -> i128 { (position - @last.units) * @step.units.sign() }
+
+// The size of a step, in millionths.
+fn Range.stride(self) -> i128 { i128(@step.units).abs() }
 
 // Each value is past all the earlier ones, so none comes twice. Nor does one follow a gap.
 pub proof fn values_move_on(range: Range, earlier: Size, later: Size) {
