@@ -135,6 +135,29 @@ test "a range may pass its end by a value that's too large to be a number" {
   expect angles(script) == [-2, -1.333333, -0.666666, 0]
 }
 
+test "a range that starts more than a step past its end stops the script" {
+  range = each(
+    "60 to -60 step 3",
+    "-60 to 60 step -3",
+    "1 to -1",
+    "-3.000001 to 0 step -3",
+    "9223372036854 to -9223372036854 step 9223372036854",
+  )
+  script = "tilt 1\nfor a from {range} \{ tilt a }\ntilt 2"
+  expect why_stopped(script) == "2:1: this range steps away from its end"
+  expect expansion_of(script).events.size == 1
+}
+
+test "a range that starts past its end by a step or less runs no times" {
+  range = each("1 to 0", "-3 to 0 step -3", "0.000001 to 0")
+  expect angles("for a from {range} \{ tilt 1 }; tilt 2") == [2]
+}
+
+test "a range doesn't step away if it starts at its end, or is never reached" {
+  expect angles(`for a from 5 to 5 step -2 { tilt a }`) == [5]
+  expect angles(`if false { for a from 60 to -60 { tilt 4 } }`) == []
+}
+
 test "a loop's limits are worked out once" {
   expect angles(`let n = 2; for a from 1 to n { n = 9; tilt a }`) == [1, 2]
   expect angles(`let n = 2; repeat n { n = 9; tilt 1 }`) == [1, 1]

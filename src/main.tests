@@ -240,6 +240,33 @@ test "the last tilt of a range with a rounded step can be the one to blame" with
   })
 }
 
+test "a range that steps away is an error, with the calls and loops around it" with scenarios {
+  script = """
+    proc sweep(first, last) \{
+      for a from first to last step 3 \{ tilt a; expose 100 }
+    }
+    expose 1
+    repeat 2 \{ sweep(60, -60) }
+    """
+  with_script(script, () => {
+    scenarios.write_file("setup", one_cell)
+    expect run_command("check s.tilt setup") == CommandResult {
+      exit_code: 3,
+      stdout: """
+        s.tilt:2:3: this range steps away from its end
+            in sweep(first = 60, last = -60), called at s.tilt:5:12
+            in iteration 1 of `repeat` at s.tilt:5:1
+
+        region  budget  result
+        cell        91  unknown
+
+        UNFINISHED: the script was stopped after 1 exposure, so the rest of it is unchecked.
+
+        """,
+    }
+  })
+}
+
 test "a mistake in the setup names that file" with scenarios {
   with_script("expose 1", () => {
     expect run_command("check setup s.tilt") == CommandResult {
