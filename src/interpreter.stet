@@ -68,6 +68,7 @@ spec fn has_met_trouble() -> Bool {
     or Machine.evaluate failed _
     or Operator.apply failed _
     or Builtin.apply failed _
+    or Range.new failed _
 }
 
 // Whether the trail has just the loops and calls that are around these sites.

@@ -12,6 +12,9 @@ pub type Range { first: Number, last: Number, step: Number }
 pub fn Range.new(first: Number, last: Number, step: Number) -> Range {
   claim if succeeds { result == Range { first, last, step } }
 
+  // It's refused just if its step is 0, or if even one step back from its start is past its end.
+  claim fails == (step == 0 or is_past(first.units - step.units, last.units, step))
+
   if step == 0 { fail BadRange.zero_step }
   Range { first, last, step }
 }

@@ -25,6 +25,7 @@ fn model_counters(first: Number, last: Number, step: Number) -> List<Number>? {
   }
 
   excess = (value - last).abs()
+  if values.is_empty() and excess > step.abs() { return none }
   if excess <= Number.units(values.size) and excess * 2 < step.abs() { values.push(last) }
   values
 }
