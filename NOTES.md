@@ -11,8 +11,6 @@
   a stopped script's search is limited, since it can't be safe anyway. A script that reaches its end
   gets the exact answer, even if that takes many minutes. Picking out each region's exposures isn't
   limited, since that would hide late overdoses. So a runaway over 4,000 regions takes about a minute.
-- **Should a range that steps the wrong way be an error?** We let it pass. So `from 60 to -60` runs no
-  times, which can make a script SAFE with fewer exposures than its author meant.
 
 ## Rules that must always hold
 1. If any point of a region gets more than its budget, my script isn't called safe.
@@ -26,6 +24,7 @@
 8. A range never gives a value beyond its end, and never gives a value twice.
 9. If my step is the span divided by a whole number from 1 to 1,000, and the span is at least 10, I
    get that many iterations plus one.
+10. A script that reaches a range which starts more than one step past its end is never called safe.
 
 ## Other rules that a user would notice
 - A mistake in syntax or in a name refuses the whole script, even in a branch that's never run. A
@@ -41,7 +40,9 @@
 - An overdose shows the region's hottest point just after that exposure, and the five aim points
   that gave it the most. An aim point is named by the first region that holds it.
 - Regions may overlap, and each is checked by itself.
-- A loop's count, range or list is worked out once. A range that starts past its end runs no times.
+- A loop's count, range or list is worked out once.
+- The error for a range that steps away from its end is at the loop's `for`. It has the calls and
+  loops around it, but no iteration of its own.
 - A procedure's variable may hide a global. No other name may be declared twice in one scope, or
   hide an outer one.
 - `%` has its divisor's sign, `round` takes a half away from zero, and comparisons take only numbers.

@@ -65,7 +65,10 @@ while seconds < 9 { seconds = seconds * 2; if seconds == 4 { break } }
   of degrees.
 - A variable lasts until its block ends. A procedure can read and change the variables that are
   declared above it. A `for` loop's counter can't be changed.
-- A range that counts down needs a negative step. Without one, `from 60 to -60` runs no times.
+- A range that counts down needs a negative step. One that starts more than a whole step past its
+  end, such as `from 60 to -60 step 3`, is an error, which stops the script when it's reached. One
+  that starts past its end by a step or less runs no times, as `from 1 to n` does when n is 0. So a
+  forgotten minus sign isn't caught in `from 60 to -60 step 120`.
 
 **A runaway is stopped** after 5,000,000 steps, or when its calls and blocks are 2,000 deep, or its
 expressions 4,000 deep. Each statement, iteration and part of an expression is a step.
@@ -158,13 +161,15 @@ an exposure, it really is. That a search gives up only at its limit, and how reg
 is only tested.
 
 **Stops** (src/interpreter.stet). An expansion has a stop just when it raised an error, went too deep
-or asked for more steps than it's allowed. Which values are errors, and the stop's own place and
-trail, are only tested.
+or asked for more steps than it's allowed. Which values are errors, apart from ranges, and the stop's
+own words, place and trail, are only tested.
 
 **Ranges** (src/ranges.stet). A range's values are its start and each whole step up to its end, and
 then the end itself just when the rule for a rounded step says so. None is beyond the end, and none
 comes twice. If the step is a span of at least 10 divided by a whole number from 1 to 1,000, there
-are that many values plus one. That a loop runs once with each of them is only tested, against a
+are that many values plus one. A range is refused just when its step is 0, or it starts more than one
+step past its end, and a script whose range was refused is never called safe. That a loop makes its
+range from the three numbers in the script, and runs once with each value, is only tested, against a
 model.
 
 **Statements and trails** (src/interpreter.stet, src/sites.stet). Each move, tilt and exposure is

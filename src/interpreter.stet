@@ -301,7 +301,10 @@ fn Machine.run_for(edit self, name: Str, values: Values, body: [Statement], plac
     }
     :range(first, last, step) => {
       (start, end, stride) = (@number(first), @number(last), @number(step))
-      range = Range(start, end, stride) catch bad { fail @error(step.place, bad.message) }
+      range = Range(start, end, stride) catch bad {
+        fail @error(if bad is :zero_step { step.place } else { place }, bad.message)
+      }
+
       while range.value(current.iterations) is some(value) {
         decreases @steps_left
 

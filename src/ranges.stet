@@ -4,6 +4,7 @@ import ./numbers { Number }
 
 pub table BadRange | message: Str {
   zero_step        | "a loop's step can't be 0"
+  steps_away       | "this range steps away from its end"
 }
 
 pub type Range { first: Number, last: Number, step: Number }
@@ -16,7 +17,11 @@ pub fn Range.new(first: Number, last: Number, step: Number) -> Range {
   claim fails == (step == 0 or is_past(first.units - step.units, last.units, step))
 
   if step == 0 { fail BadRange.zero_step }
-  Range { first, last, step }
+  range = Range { first, last, step }
+
+  // It may start one step past its end, since `from 1 to n` with n = 0 is ordinary.
+  if range.overshoot(first.units) > range.stride() { fail BadRange.steps_away }
+  range
 }
 
 // Whether a count that goes the step's way comes to `a` after `b`. Both are in millionths.
