@@ -1,24 +1,13 @@
 # Notes
 
-## Open questions about the spec
-- **Does the multiplier already allow for the stretch?** We assume so. A point under the beam gets
-  rate × duration × multiplier, and that isn't divided by the stretch as well.
-- **What about an angle that the table doesn't list?** Between two rows it's interpolated. Beyond the
-  table an exposure is an error, since a guess could be too low. Negative angles aren't mirrored.
-- **Is a dose equal to the budget too much?** No. The spec says "exceeds".
-- **Do footprints that only touch overlap?** No. A footprint leaves out its rim.
-- **How long may the search for an overdose take?** The spec only says that a runaway is stopped. So
-  a stopped script's search is limited, since it can't be safe anyway. A script that reaches its end
-  gets the exact answer, even if that takes many minutes. Picking out each region's exposures isn't
-  limited, since that would hide late overdoses. So a runaway over 4,000 regions takes about a minute.
-
 ## Rules that must always hold
 1. If any point of a region gets more than its budget, my script isn't called safe.
 2. Dose adds up wherever footprints overlap, whichever region each shot was aimed at.
 3. Exposures on separate spots never add together, so an overdose that's reported is real.
-4. The exposure that's blamed is the first to take the region over its budget.
+4. The exposure that's blamed is the first to take the region over its budget. A search that's cut
+   short blames no statement.
 5. The report names that exposure's statement, the calls that led there, and the iteration of every
-   loop around it.
+   loop around it. A search that's cut short blames no statement, so it names none of these.
 6. A runaway script is stopped, and a script that didn't reach its end is never called safe.
 7. The moves and exposures are listed in the order that the script makes them, with none left out.
 8. A range never gives a value beyond its end, and never gives a value twice.
@@ -27,6 +16,15 @@
 10. A script that reaches a range which starts more than one step past its end is never called safe.
 
 ## Other rules that a user would notice
+- The multiplier already allows for the stretch. A point under the beam gets
+  rate × duration × multiplier, and that isn't divided by the stretch as well.
+- An angle between two rows of the table is interpolated. Beyond the table an exposure is an error,
+  since a guess could be too low. Negative angles aren't mirrored.
+- A dose equal to the budget isn't too much.
+- Footprints that only touch don't overlap, since a footprint leaves out its rim.
+- A script that reaches its end gets the exact answer, however long that takes. A stopped script's
+  search is limited, since it can't be safe anyway. Picking out each region's exposures is outside
+  that limit, which would otherwise hide late overdoses.
 - A mistake in syntax or in a name refuses the whole script, even in a branch that's never run. A
   wrong value, such as a division by zero, stops it only when it's reached.
 - `expand` lists what a stopped script did until then, and exits with 3.
