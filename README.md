@@ -122,7 +122,8 @@ The approximations are:
   rounding was multiplied, as in `0 to 60 step 60 * (1 / 6)`, or a very fine one, as in
   `0 to 1 step 1 / 6000`, can still lose iterations, and a `while` loop gets no allowance. To be
   sure of the count, write `for i from 0 to 6`, and `tilt i * 60 / 6`. The rule can also add a value
-  that wasn't meant: `0 to 2.999997` ends with 2.999997.
+  that wasn't meant: `0 to 2.999997` ends with 2.999997, and since the allowance grows with each
+  step, `0 to 99999.9` ends with 99999.9.
 - **The beam is even and has a sharp edge,** and the specimen is flat and stays centered as it
   tilts. To allow for fringes or drift, give a larger diameter.
 
