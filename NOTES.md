@@ -1,5 +1,9 @@
 # Notes
 
+## Open questions
+- Should `expand` accept `beam diameter`? It accepts any name, but `diameter` isn't one, and no setup
+  could have that beam. For now it's a mistake in the script, for both commands.
+
 ## Rules that must always hold
 1. If any point of a region gets more than its budget, my script isn't called safe.
 2. Dose adds up wherever footprints overlap, whichever region each shot was aimed at.
@@ -9,11 +13,17 @@
 5. The report names that exposure's statement, the calls that led there, and the iteration of every
    loop around it. A search that's cut short blames no statement, so it names none of these.
 6. A runaway script is stopped, and a script that didn't reach its end is never called safe.
-7. The moves and exposures are listed in the order that the script makes them, with none left out.
+7. The moves, switches and exposures are listed in the order that the script makes them, with none
+   left out.
 8. A range never gives a value beyond its end, and never gives a value twice.
 9. If my step is the span divided by a whole number from 1 to 1,000, and the span is at least 10, I
    get that many iterations plus one.
 10. A script that reaches a range which starts more than one step past its end is never called safe.
+11. Every exposure has the diameter, rate and offset of the beam that my script chose last before it.
+    One with no named beam chosen is never given a guess.
+12. Dose from different beams adds up wherever their footprints overlap, and nowhere else.
+13. Each beam's figure is all that it gave that point, and before rounding the figures add up to the
+    point's dose.
 
 ## Other rules that a user would notice
 - The multiplier already allows for the stretch. A point under the beam gets
@@ -35,8 +45,14 @@
   iteration that it's for.
 - An overdose quotes its statement's whole line, however long that is.
 - An overdose lists every call and loop around it. A stop lists the ten at each end of a long chain.
-- An overdose shows the region's hottest point just after that exposure, and the five aim points
-  that gave it the most. An aim point is named by the first region that holds it.
+- An overdose shows the region's hottest point just after that exposure, and the five largest shares
+  of its dose. There's a share for each aim point and beam, and of equals the one that first covered
+  the point leads. An aim point includes the offset, and is named by the first region that holds it.
+- Shares and beams are put in order by their exact doses, and not by the rounded ones.
+- An exposure of 0 s needs a beam like any other. It has a share, but a beam that gave the point no
+  dose isn't in the `By beam` line.
+- A beam's name may be a keyword, such as `tilt`. A script's other mistakes are reported before a
+  beam that the setup lacks.
 - Regions may overlap, and each is checked by itself.
 - A loop's count, range or list is worked out once.
 - The error for a range that steps away from its end is at the loop's `for`. It has the calls and
@@ -47,4 +63,4 @@
 - Coordinates are within ±10,000 µm, tilts within ±90°, and exposures from 0 to 86,400 s. A diameter
   or a radius is above 0 and at most 10,000 µm, the rate above 0 and at most 100,000, and a stretch
   or a multiplier above 0 and at most 100. Blocks nest 100 deep in the source, and parentheses 99.
-- A setup needs one beam, at least one tilt row and at least one region, in any order.
+- A setup needs at least one beam, one tilt row and one region, in any order.
