@@ -1,4 +1,4 @@
-// Expands a script into its moves and exposures.
+// Expands a script into its moves, switches and exposures.
 import ./arithmetic { Builtin, Operator, Undefined }
 import ./numbers { Number, show }
 import ./ranges { Range }
@@ -7,7 +7,7 @@ import ./sites {
   sites_at, statement_sites,
 }
 import ./source { Place }
-import ./stage { Action, Coordinate, Degrees, Event, Seconds, Stage }
+import ./stage { Action, BeamName, Coordinate, Degrees, Event, Seconds, Stage }
 import ./syntax { Branch, Call, Expression, Procedure, Script, Statement, Value, Values, Variable }
 import ./trails { Binding, Frame, LoopKind, Trail }
 
@@ -27,6 +27,7 @@ type Machine {
   script: read Script,
   steps_left: Size,
   stage: Stage = Stage {},
+  beam: BeamName? = none,
   events: List<Event> = [],
   variables: List<Value> = [],
   first_local: Size = 0,
@@ -161,6 +162,7 @@ fn Machine.run(edit self, statement: Statement) -> Flow {
     :move(x, y) => @move_to(@number(x), @number(y), place)
     :shift(x, y) => @shift_by(@number(x), @number(y), place)
     :tilt(angle) => @tilt_to(@number(angle), place)
+    :switch_beam(name) => @record(:switch_beam(name), place)
     :expose(seconds) => @expose(@number(seconds), place)
     :declare(expression) => {
       value = @evaluate(expression)
@@ -385,9 +387,16 @@ fn Machine.expose(edit self, duration: Number, place: Place) {
 }
 
 fn Machine.record(edit self, action: Action, place: Place) {
-  proved require is_traced(@script, Event { action, stage: @stage, place, trail: @trail })
+  proved require is_traced(@script, Event {
+    action,
+    stage: @stage,
+    beam: @beam,
+    place,
+    trail: @trail,
+  })
 
-  @events.push(Event { action, stage: @stage, place, trail: @trail })
+  if action is :switch_beam(name) { @beam = name }
+  @events.push(Event { action, stage: @stage, beam: @beam, place, trail: @trail })
 }
 
 fn Machine.number(edit self, expression: Expression) -> Number {

@@ -24,6 +24,16 @@ test "move is absolute, shift is relative, and neither changes the tilt" {
     == ["tilt to -3°", "move to (1, 2)", "move to (1.5, -1)", "expose 1 s at (1.5, -1), tilt -3°"]
 }
 
+test "a beam's name doesn't clash with a variable or a procedure" {
+  script = `let a = 2; proc beam(beam) { beam a; expose beam; beam beam }; beam(a); expose 1`
+  expect actions(script) == [
+    "switch to beam a",
+    "expose 2 s at (0, 0), tilt 0°, beam a",
+    "switch to beam beam",
+    "expose 1 s at (0, 0), tilt 0°, beam beam",
+  ]
+}
+
 test "the stage can't do the impossible" {
   expect why_stopped("expose -1") == "1:1: an exposure must last 0 to 86400 s, but this is -1 s"
   expect why_stopped("move 0, 10000; shift 0, 0.000001")
@@ -285,7 +295,7 @@ test "every exposure has the trail of the calls and loops around it" (layers: La
 const every_feature = `let a = 1 ; proc f ( n ) { let b = n * 2 ; if b > 4 or not true { return b }`
   + ` else { a = f ( n + 1 ) } ; return max ( a , - b ) } ; for i from 1 to 3 step 1 { let c = i`
   + ` ; repeat c { shift c / 2 , f ( c ) % 3 ; continue } ; while a < 9 and c != 2 { a = a + 1`
-  + ` ; for j in a , i { tilt j ; break } ; expose a } }`
+  + ` ; for j in a , i { tilt j ; beam a ; break } ; expose a } }`
 
 test "a script with a word swapped for another ends without a panic" {
   words = every_feature.words().list()

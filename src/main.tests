@@ -26,6 +26,35 @@ test "expand lists each move and exposure with its statement" with scenarios {
   })
 }
 
+test "expand lists each switch, and the beam of each exposure after the first" with scenarios {
+  script = """
+    let beam = 2
+    proc aim() \{ beam focus }
+    expose 1
+    aim()
+    expose beam
+    beam = 3
+    if true \{ beam view }
+    beam view
+    shift 1, 0
+    expose beam
+    """
+  with_script(script, () => {
+    expect run_command("expand s.tilt") == CommandResult {
+      stdout: """
+             1  3:1     expose 1 s at (0, 0), tilt 0°
+             2  2:14    switch to beam focus
+             3  5:1     expose 2 s at (0, 0), tilt 0°, beam focus
+             4  7:11    switch to beam view
+             5  8:1     switch to beam view
+             6  9:1     move to (1, 0)
+             7  10:1    expose 3 s at (1, 0), tilt 0°, beam view
+
+        """,
+    }
+  })
+}
+
 test "expand lists what came before an error, and exits with 3" with scenarios {
   with_script("tilt 1\ntilt 91\ntilt 2", () => {
     expect run_command("expand s.tilt") == CommandResult {

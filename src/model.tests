@@ -12,6 +12,7 @@ import ./trails { Frame }
 type Kind =
   | expose
   | shift
+  | switch_beam(name: Text)
   | divide_by_zero
   | leave(Exit)
   | call(procedure: Size, is_value: Bool)
@@ -51,7 +52,7 @@ fn Writer.nested(edit self, heading: Str, scope: Scope) -> List<Node> {
 }
 
 fn Writer.statement(edit self, scope: Scope) -> Kind {
-  match @rng.below(14) {
+  match @rng.below(16) {
     0 => @simple("shift 1, n % 2", :shift)
     1 if scope.in_loop => @simple("break", :leave(:broke))
     2 if scope.in_loop => @simple("continue", :leave(:continued))
@@ -66,6 +67,10 @@ fn Writer.statement(edit self, scope: Scope) -> Kind {
       :when(divisor, @nested("if n % {divisor} == 0 \{", scope))
     }
     9..=11 if scope.depth < 2 => @looped(scope)
+    12 | 13 => {
+      name = ["n", "p0", "view"][@rng.below(3)]
+      @simple("beam {name}", :switch_beam(name))
+    }
     else => @simple("expose n; n = n + 1", :expose)
   }
 }
@@ -109,11 +114,12 @@ type Model {
   x: Int = 0,
   y: Int = 0,
   tilt: Int = 0,
+  beam: Text = "-",
   events: List<Text> = [],
 }
 
 fn Model.record(edit self, action: Str, at: Str) {
-  @events.push("{action} ({@x}, {@y}, {@tilt}) at {at}")
+  @events.push("{action} ({@x}, {@y}, {@tilt}) with {@beam} at {at}")
 }
 
 fn Model.call(edit self, procedure: Size, at: Str) {
@@ -132,6 +138,10 @@ fn Model.run(edit self, block: [Node], trail: Str) -> Exit? {
         @x += 1
         @y += @n % 2
         @record("move", at)
+      }
+      :switch_beam(name) => {
+        @beam = name
+        @record("switch {name}", at)
       }
       :divide_by_zero => fail DividedByZero { at }
       :leave(exit) => return exit
@@ -189,11 +199,13 @@ fn event_text(event: Event) -> Text {
   action = match event.action {
     :move => "move"
     :tilt => "tilt"
+    :switch_beam(name) => "switch {name.value}"
     :expose(seconds) => "expose {show(seconds)}"
   }
 
   stage = [event.stage.x, event.stage.y, Number(event.stage.tilt)].map(show).join(", ")
-  "{action} ({stage}) at {where_text(event.place.line, event.trail.frames())}"
+  beam = event.beam?.value else "-"
+  "{action} ({stage}) with {beam} at {where_text(event.place.line, event.trail.frames())}"
 }
 
 test "a script's events, their lines and their trails are the model's" (seed: u32) {

@@ -140,11 +140,16 @@ fn Parser.statement_kind(edit self) -> StatementKind {
 
   name = @name("a statement")
   if @tokens.is_at("(") { return :call(@call(name, place)) }
-  if not @tokens.eat("=") {
-    fail Mistake { place, message: "`{name}` isn't a statement" }
-  }
+  if @tokens.eat("=") { return @assignment(name, place) }
 
-  @assignment(name, place)
+  // `beam` isn't a keyword, so that a variable or a procedure can have that name.
+  if name == "beam" { return @switch_beam() }
+  fail Mistake { place, message: "`{name}` isn't a statement" }
+}
+
+fn Parser.switch_beam(edit self) -> StatementKind {
+  name = @tokens.eat_beam_name() else fail @tokens.expected("a beam's name")
+  :switch_beam(Frozen.of(name))
 }
 
 fn Parser.return_statement(edit self, place: Place) -> StatementKind {

@@ -43,6 +43,14 @@ test "loops are checked" {
   expect mistake_in(`for a = 1`) == "1:7: expected `from` or `in`, but found `=`"
 }
 
+test "a switch needs one name, which is any word but `diameter`" {
+  expect mistake_in("beam {each("focus", "beam", "tilt", "else", "rate", "abs")}") == "none"
+  expect mistake_in("beam\nfocus") == "1:5: expected a beam's name, but found the end of the line"
+  expect mistake_in("beam 1") == "1:6: expected a beam's name, but found `1`"
+  expect mistake_in("beam diameter") == "1:6: expected a beam's name, but found `diameter`"
+  expect mistake_in("beam a b") == "1:8: expected the end of the line, but found `b`"
+}
+
 test "procedures are checked" {
   expect mistake_in(`f(); proc f() {}`) == "1:1: no procedure `f` is defined above this line"
   expect mistake_in(`proc f() {}; proc f() {}`) == "1:19: `f` is already defined"

@@ -17,7 +17,11 @@ pub fn action(event: Event) -> Text {
   match event.action {
     :move => "move to {position(stage)}"
     :tilt => "tilt to {show(stage.tilt)}°"
-    :expose(seconds) => "expose {show(seconds)} s at {position(stage)}, tilt {show(stage.tilt)}°"
+    :switch_beam(name) => "switch to beam {name.value}"
+    :expose(seconds) => {
+      text = "expose {show(seconds)} s at {position(stage)}, tilt {show(stage.tilt)}°"
+      if event.beam is some(name) { "{text}, beam {name.value}" } else { text }
+    }
   }
 }
 

@@ -1,7 +1,7 @@
 // Says which trails and statements a script's text allows, for the interpreter's claims. A trail is
 // right only if its frames are the loops and calls that lead from the top level to the statement.
 import ./source { Place }
-import ./stage { Event }
+import ./stage { BeamName, Event }
 import ./syntax { Branch, Call, Expression, Script, Statement, Values }
 import ./trails { Frame }
 
@@ -11,6 +11,7 @@ pub spec data Site { place: Place, kind: SiteKind }
 pub spec type SiteKind =
   | move
   | tilt
+  | switch_beam(name: BeamName)
   | expose
   | repeat_loop(body: List<Statement>)
   | while_loop(condition: Expression, body: List<Statement>)
@@ -22,6 +23,7 @@ pub spec fn is_traced(script: Script, event: Event) -> Bool {
   kind: SiteKind = match event.action {
     :move => :move
     :tilt => :tilt
+    :switch_beam(name) => :switch_beam(name)
     :expose(_) => :expose
   }
 
@@ -40,7 +42,7 @@ pub spec fn sites_at(script: Script, path: [Frame]) -> [Site] {
 
 pub spec fn is_frame_of(script: Script, frame: Frame, site: Site) -> Bool {
   frame.place == site.place and match site.kind {
-    :move | :tilt | :expose => false
+    :move | :tilt | :switch_beam(_) | :expose => false
     :repeat_loop(_) => frame.kind is :iteration(_, :repeat_loop)
     :while_loop(_, _) => frame.kind is :iteration(_, :while_loop)
     :for_loop(name, _) => frame.kind is :iteration(_, :for_loop(counter)) and counter.name == name
@@ -53,7 +55,7 @@ pub spec fn is_frame_of(script: Script, frame: Frame, site: Site) -> Bool {
 // A `while` loop's test is inside its iterations, but the other loops' limits are outside theirs.
 pub spec fn sites_inside(script: Script, site: Site) -> [Site] {
   match site.kind {
-    :move | :tilt | :expose => []
+    :move | :tilt | :switch_beam(_) | :expose => []
     :repeat_loop(body) | :for_loop(_, body) => block_sites(body)
     :while_loop(condition, body) => expression_sites(condition) + block_sites(body)
     :call(index) => if script.procedures.get(index) is some(procedure) {
@@ -75,6 +77,7 @@ pub spec fn statement_sites(statement: Statement) -> [Site] {
     :move(x, y) | :shift(x, y) =>
       expression_sites(x) + expression_sites(y) + [Site { place, kind: :move }]
     :tilt(angle) => expression_sites(angle) + [Site { place, kind: :tilt }]
+    :switch_beam(name) => [Site { place, kind: :switch_beam(name) }]
     :expose(seconds) => expression_sites(seconds) + [Site { place, kind: :expose }]
     :declare(value) | :assign(_, value) | :leave_procedure(some(value)) => expression_sites(value)
     :choice(branches, otherwise) => choice_sites(branches, otherwise)

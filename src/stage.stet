@@ -1,4 +1,4 @@
-// The stage, and the moves and exposures that a script makes with it.
+// The stage, and the moves, switches and exposures that a script makes with it.
 import ./numbers { Number }
 import ./source { Place }
 import ./trails { Trail }
@@ -8,10 +8,14 @@ pub type Coordinate = Number where -10_000 <= it <= 10_000
 pub type Degrees = Number where -90 <= it <= 90
 pub type Seconds = Number where 0 <= it <= 86_400
 
-// `x` and `y` give the point of the specimen that's under the center of the beam.
+// `x` and `y` give the point of the specimen that's under the center of a beam with no offset.
 pub data Stage { x: Coordinate = 0, y: Coordinate = 0, tilt: Degrees = 0 }
 
-pub type Action = move | tilt | expose(Seconds)
+// It's shared, since every event after a switch holds it.
+pub type BeamName = Frozen<Text>
 
-// `stage` is where the action leaves the stage, and `place` is its statement.
-pub data Event { action: Action, stage: Stage, place: Place, trail: Trail }
+pub type Action = move | tilt | switch_beam(BeamName) | expose(Seconds)
+
+// `stage` and `beam` are as the action leaves them, and `place` is its statement. There's no beam
+// until the first switch.
+pub data Event { action: Action, stage: Stage, beam: BeamName?, place: Place, trail: Trail }

@@ -2,6 +2,7 @@
 import ./arithmetic { Builtin, Operator, Relation }
 import ./numbers { Number }
 import ./source { Place }
+import ./stage { BeamName }
 
 pub data Script { procedures: List<Procedure>, body: List<Statement> }
 
@@ -16,6 +17,7 @@ pub type StatementKind =
   | move(x: Expression, y: Expression)
   | shift(x: Expression, y: Expression)
   | tilt(angle: Expression)
+  | switch_beam(name: BeamName)
   | expose(seconds: Expression)
   | declare(value: Expression)
   | assign(variable: Variable, value: Expression)

@@ -111,6 +111,14 @@ pub fn Tokens.eat_on_any_line(edit self, text: Str) -> Bool {
   false
 }
 
+// A beam's name is any word but `diameter`, which is how a setup begins an unnamed beam.
+pub fn Tokens.eat_beam_name(edit self) -> Text? {
+  if @peek().kind is not :word or @is_at("diameter") { return none }
+  name = @peek().text
+  @advance()
+  name
+}
+
 pub fn Tokens.demand(edit self, text: Str) {
   if not @eat(text) { fail @expected("`{text}`") }
 }
