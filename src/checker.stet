@@ -2,7 +2,7 @@
 import ./dose { CutShort, Effort, Overdose, Shot, Spot, is_hottest, is_right, stays_within }
 import ./interpreter { Expansion, Stop }
 import ./numbers { show }
-import ./setup { Region, Setup, reaches }
+import ./setup { Refusal, Region, Setup }
 import ./stage { Event }
 
 pub type Verdict = safe | overdose | unfinished
@@ -20,11 +20,13 @@ pub data Outcome {
 }
 
 spec fn is_shot_of(shot: Shot, event: Event, setup: Setup) -> Bool {
-  event.action is :expose(seconds) and setup.is_shot_at(event.stage, seconds, shot)
+  event.action is :expose(seconds)
+    and setup.beams.called(event.beam) is some(beam)
+    and setup.is_shot_at(beam, event.stage, seconds, shot)
 }
 
-spec fn is_beyond_table(event: Event, setup: Setup) -> Bool {
-  event.action is :expose(_) and not reaches(setup.tilts, event.stage.tilt)
+spec fn is_refused(event: Event, setup: Setup) -> Bool {
+  event.action is :expose(_) and setup.refusal(event.beam, event.stage) is not none
 }
 
 spec fn Finding.is_right(self, shots: [Shot]) -> Bool {
@@ -72,11 +74,11 @@ pub fn check_doses(
   }
 
   spec end =
-    expansion.events.find_where(event => is_beyond_table(event, setup)) else expansion.events.size
+    expansion.events.find_where(event => is_refused(event, setup)) else expansion.events.size
   claim result.shots.size == expansion.events[..end].count(event => event.action is :expose(_))
 
-  // The check stops just where the script did, or else at its first exposure beyond the table.
-  claim if expansion.events.first_where(event => is_beyond_table(event, setup)) is some(event) {
+  // The check stops just where the script did, or else at its first exposure that's refused.
+  claim if expansion.events.first_where(event => is_refused(event, setup)) is some(event) {
     result.stop is some(stop) and stop.place == event.place and stop.trail == event.trail
   } else {
     result.stop == expansion.stop
@@ -84,7 +86,7 @@ pub fn check_doses(
 
   // A script is safe if it ran to its end and no point got too much, and never otherwise.
   spec is_whole =
-    expansion.stop is none and not expansion.events.any(event => is_beyond_table(event, setup))
+    expansion.stop is none and not expansion.events.any(event => is_refused(event, setup))
   spec is_harmless = every region in setup.regions {
     stays_within(region.shape, region.exact_budget(), result.shots)
   }
@@ -101,8 +103,8 @@ pub fn check_doses(
   var shots = List<Shot>(), event_of_shot = List<Size>(), stop = expansion.stop
   for index, event in expansion.events {
     :expose(seconds) = event.action else continue
-    shot = setup.shot(event.stage, seconds) else {
-      stop = beyond_table(event)
+    shot = setup.shot(event.beam, event.stage, seconds) catch refusal {
+      stop = refused(event, refusal)
       break
     }
 
@@ -127,8 +129,14 @@ pub fn check_doses(
   Outcome { shots, event_of_shot, findings, stop }
 }
 
-fn beyond_table(event: Event) -> Stop {
-  reason = "this exposure is at {show(event.stage.tilt)}°, which the tilt table doesn't reach"
+fn refused(event: Event, refusal: Refusal) -> Stop {
+  reason: Text = match refusal {
+    :no_beam => "this exposure has no beam"
+    :beyond_table =>
+      "this exposure is at {show(event.stage.tilt)}°, which the tilt table doesn't reach"
+    :aimed_too_far => "this exposure is aimed beyond ±10000 µm"
+  }
+
   Stop { reason, place: event.place, trail: event.trail }
 }
 

@@ -10,9 +10,9 @@ const two_regions = """
   region b rectangle from -0.4, 1.6 to 0.4, 2.4 budget 3
   """
 
-fn outcome_of(script: Str) -> Outcome {
+fn outcome_of(script: Str, setup_text: Str = two_regions) -> Outcome {
   expansion = interpreter.expand(parser.parse(script), 1000)
-  regions = setup_parser.parse(two_regions)
+  regions = setup_parser.parse(setup_text)
   outcome = check_doses(expansion, regions, wants_peaks: true, max_search: default_max_search)
   quick = check_doses(expansion, regions, wants_peaks: false, max_search: default_max_search)
   expect quick.findings.map(it => it.overdose) == outcome.findings.map(it => it.overdose)
@@ -20,8 +20,9 @@ fn outcome_of(script: Str) -> Outcome {
 }
 
 // For each region, the number of the exposure that was too much, or 0 if none was.
-fn culprits(script: Str) -> List<Int> {
-  outcome_of(script).findings.map(finding => finding.overdose.map(it => it.shot + 1) else 0)
+fn culprits(script: Str, setup_text: Str = two_regions) -> List<Int> {
+  outcome_of(script, setup_text).findings
+    .map(finding => finding.overdose.map(it => it.shot + 1) else 0)
 }
 
 test "a script may use all of each budget" {
@@ -52,6 +53,35 @@ test "a script that's stopped isn't safe, however little dose it gave" {
 
 test "only an exposure needs the table to reach its tilt" {
   expect outcome_of("tilt -5; tilt 0; expose 1").verdict() == :safe
+}
+
+// The spot beam's footprint just touches the wide one's, when the stage is in the same place.
+const two_beams = """
+  beam wide diameter 4 rate 1
+  beam spot diameter 1 rate 3 offset 2.5, 0
+  tilt 0 stretch 1 multiplier 1
+  tilt 60 stretch 2 multiplier 0.5
+  region all circle at 0, 0 radius 9 budget 3
+  """
+
+test "beams add up where their footprints overlap, and nowhere else" {
+  expect culprits("beam wide; expose 3; beam spot; expose 1", two_beams) == [0]
+  expect culprits("beam wide; expose 3; beam spot; shift -0.00001, 0; expose 1", two_beams) == [2]
+}
+
+fn why_stopped(script: Str) -> Text { outcome_of(script, two_beams).stop?.reason else "it wasn't" }
+
+test "an exposure that can't be checked gives the first reason that applies" {
+  expect why_stopped("move 10000, 0; tilt 61; expose 0") == "this exposure has no beam"
+  expect why_stopped("move 10000, 0; tilt 61; beam spot; expose 0")
+    == "this exposure is at 61°, which the tilt table doesn't reach"
+  expect why_stopped("move 10000, 0; beam spot; expose 0")
+    == "this exposure is aimed beyond ±10000 µm"
+}
+
+test "only an exposure needs a beam, or to be aimed in range" {
+  expect why_stopped("move 10000, 0; beam spot; beam wide; expose 1") == "it wasn't"
+  expect why_stopped("move 9997.5, -10000; beam spot; expose 1") == "it wasn't"
 }
 
 // The first two footprints touch on a slant, so it takes some 70,000 tests to see that they don't

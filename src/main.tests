@@ -342,6 +342,49 @@ test "an overdose is still reported if the search for the first one is cut short
   })
 }
 
+const tilt_table = """
+  tilt -60 stretch 2 multiplier 0.5
+  tilt 0 stretch 1 multiplier 1
+  tilt 60 stretch 2 multiplier 0.5
+  """
+
+const pore = "region pore rectangle from 0, 0 to 0, 0 budget 9"
+
+fn with_setup(script: Str, beams: Str, regions: Str, scene: fn()) {
+  with_script(script, () => {
+    scenarios.write_file("s.setup", "{beams}\n{tilt_table}\n{regions}\n")
+    scene()
+  })
+}
+
+test "a named beam is never guessed, even if it's the only one" with scenarios {
+  script = "repeat 2 \{\n  tilt 70\n  expose 1\n  beam record\n}\n"
+  with_setup(script, "beam record diameter 1.2 rate 3", pore, () => {
+    expect run_command("check s.tilt s.setup") == CommandResult {
+      exit_code: 3,
+      stdout: """
+        s.tilt:3:3: this exposure has no beam
+            in iteration 1 of `repeat` at s.tilt:1:1
+
+        region  budget  result
+        pore         9  unknown
+
+        UNFINISHED: the script was stopped after 0 exposures, so the rest of it is unchecked.
+
+        """,
+    }
+  })
+}
+
+test "a setup that mixes named and unnamed beams exits with 2" with scenarios {
+  with_setup("expose 1\n", "beam diameter 1 rate 1\nbeam view diameter 12 rate 0.05", pore, () => {
+    expect run_command("check s.tilt s.setup") == CommandResult {
+      exit_code: 2,
+      stderr: "s.setup:2:1: named and unnamed beams can't be mixed\n",
+    }
+  })
+}
+
 test "a wrong command line exits with 2, and not as a verdict" with scenarios {
   with_script("expose 1", () => {
     result = run_command("check s.tilt {each("", "setup --max-steps 0", "setup --max-search -1")}")

@@ -1,21 +1,31 @@
-// What the user supplies beside the script: the beam, the tilt table and the regions.
+// What the user supplies beside the script: the beams, the tilt table and the regions.
 import ./dose { Dose, Shot }
 import ./geometry { Footprint, Point, Shape }
 import ./numbers { Number }
-import ./stage { Coordinate, Degrees, Seconds, Stage }
+import ./stage { BeamName, Coordinate, Degrees, Seconds, Stage }
 
 pub type Microns = Number where 0 < it <= 10_000
 pub type Rate = Number where 0 < it <= 100_000  // in e/Å² per second
 pub type Factor = Number where 0 < it <= 100
 pub type Budget = Number where it >= 0  // in e/Å²
 
-pub data Beam { diameter: Microns, rate: Rate }
+// From the stage's position to where a beam is aimed, on the specimen.
+pub data Offset { x: Coordinate = 0, y: Coordinate = 0 }
+
+pub data Beam { diameter: Microns, rate: Rate, offset: Offset = Offset {} }
+
+// Named beams are in the setup's order.
+pub type Beams = unnamed(Beam) | named(Map<Text, Beam>)
+
 pub data TiltRow { angle: Degrees, stretch: Factor, multiplier: Factor }
 pub data Region { name: Text, shape: Shape, budget: Budget }
 
-pub data Setup { beam: Beam, tilts: List<TiltRow>, regions: List<Region> }
+pub data Setup { beams: Beams, tilts: List<TiltRow>, regions: List<Region> }
   where not tilts.is_empty() and not regions.is_empty(),
     every i in 1..tilts.size { tilts[i - 1].angle < tilts[i].angle }
+
+// Why an exposure can't be made into a shot.
+pub type Refusal = no_beam | beyond_table | aimed_too_far
 
 // The spec functions say what a setup means. They share no code with the functions below them.
 
@@ -27,7 +37,7 @@ spec fn exact_dose(rate: Number, seconds: Number, multiplier: Number) -> Int {
 // A budget of 5 is what a rate of 5 gives in one second.
 pub spec fn Region.exact_budget(self) -> Int { exact_dose(@budget, 1, 1) }
 
-pub spec fn reaches(rows: [TiltRow], angle: Degrees) -> Bool {
+spec fn reaches(rows: [TiltRow], angle: Degrees) -> Bool {
   rows.any(row => row.angle <= angle) and rows.any(row => row.angle >= angle)
 }
 
@@ -58,15 +68,31 @@ spec fn table_gives(rows: [TiltRow], angle: Degrees, stretch: Int, multiplier: I
   }
 }
 
-// The footprint is the beam's, centered on the stage, and the table gives the rest.
-pub spec fn Setup.is_shot_at(self, stage: Stage, seconds: Seconds, shot: Shot) -> Bool {
+// The beam with just this name. The unnamed one is only for an exposure that names none.
+pub spec fn Beams.called(self, name: BeamName?) -> Beam? {
+  match self {
+    :unnamed(beam) => if name is none { beam } else { none }
+    :named(by_name) => by_name.get((try name).value)
+  }
+}
+
+// The first reason that applies.
+pub spec fn Setup.refusal(self, name: BeamName?, stage: Stage) -> Refusal? {
+  beam = @beams.called(name) else return :no_beam
+  if not reaches(@tilts, stage.tilt) { return :beyond_table }
+  (x, y) = (stage.x.units + beam.offset.x.units, stage.y.units + beam.offset.y.units)
+  if max(x.abs(), y.abs()) > 10_000 * 1_000_000 { :aimed_too_far } else { none }
+}
+
+// The footprint is the beam's, at its offset from the stage, and the table gives the rest.
+pub spec fn Setup.is_shot_at(self, beam: Beam, stage: Stage, seconds: Seconds, shot: Shot) -> Bool {
   footprint = shot.footprint
-  footprint.center.x == stage.x.units
-    and footprint.center.y == stage.y.units
-    and footprint.diameter == @beam.diameter.units
+  footprint.center.x == stage.x.units + beam.offset.x.units
+    and footprint.center.y == stage.y.units + beam.offset.y.units
+    and footprint.diameter == beam.diameter.units
     and any multiplier: Factor {
       table_gives(@tilts, stage.tilt, footprint.stretch, multiplier.units)
-        and shot.dose == exact_dose(@beam.rate, seconds, multiplier)
+        and shot.dose == exact_dose(beam.rate, seconds, multiplier)
     }
 }
 
@@ -79,20 +105,34 @@ pub fn Region.allowed(self) -> Dose {
   i128(@budget.units) * 1_000_000_000_000
 }
 
-// Returns none if the table doesn't reach the stage's tilt.
-pub fn Setup.shot(self, stage: Stage, seconds: Seconds) -> Shot? {
-  claim (result is not none) == reaches(@tilts, stage.tilt)
-  claim if result is some(shot) { @is_shot_at(stage, seconds, shot) }
+fn Beams.find(self, name: BeamName?) -> Beam? {
+  match self {
+    :unnamed(beam) => if name is none { beam } else { none }
+    :named(by_name) => by_name.get((try name).value)
+  }
+}
+
+pub fn Setup.shot(self, name: BeamName?, stage: Stage, seconds: Seconds) -> Shot {
+  claim if fails Refusal(refusal) { @refusal(name, stage) == refusal }
+  claim if succeeds {
+    @refusal(name, stage) is none
+      and @beams.called(name) is some(beam)
+      and @is_shot_at(beam, stage, seconds, result)
+  }
+
   claim never panics
 
-  row = try row_for(@tilts, stage.tilt)
+  beam = @beams.find(name) else fail Refusal.no_beam
+  row = row_for(@tilts, stage.tilt) else fail Refusal.beyond_table
+  x = Coordinate.of(stage.x + beam.offset.x) else fail Refusal.aimed_too_far
+  y = Coordinate.of(stage.y + beam.offset.y) else fail Refusal.aimed_too_far
   footprint = Footprint {
-    center: point_at(stage.x, stage.y),
-    diameter: @beam.diameter.units,
+    center: point_at(x, y),
+    diameter: beam.diameter.units,
     stretch: row.stretch.units,
   }
 
-  Shot { footprint, dose: i128(@beam.rate.units) * seconds.units * row.multiplier.units }
+  Shot { footprint, dose: i128(beam.rate.units) * seconds.units * row.multiplier.units }
 }
 
 fn row_for(rows: [TiltRow], angle: Degrees) -> TiltRow? {

@@ -21,9 +21,9 @@ test "an angle beyond the table has no row" {
 test "a shot's dose is rate × duration × multiplier, in the same units as a budget" {
   shape = Shape.circle(geometry.Circle { center: point_at(0, 0), radius: 1 })
   region = Region { name: "a", shape, budget: 0.075 }
-  setup = Setup { beam: Beam { diameter: 1.5, rate: 3 }, tilts: rows, regions: [region] }
+  setup = Setup { beams: :unnamed(Beam { diameter: 1.5, rate: 3 }), tilts: rows, regions: [region] }
   center = Point { x: 2_000_000, y: -1 }
-  expect setup.shot(Stage { x: 2, y: -0.000001, tilt: 60 }, 0.1) == Shot {
+  expect setup.shot(none, Stage { x: 2, y: -0.000001, tilt: 60 }, 0.1) == Shot {
     footprint: Footprint { center, diameter: 1_500_000, stretch: 3_000_000 },
     dose: region.allowed(),
   }

@@ -1,22 +1,23 @@
 // Parses a setup file. README.md describes its lines.
 import ./geometry { Cell, Circle, Point, Shape }
 import ./numbers { Number }
-import ./setup { Beam, Budget, Factor, Microns, Rate, Region, Setup, TiltRow, point_at }
-import ./source { Mistake }
+import ./setup {
+  Beam, Beams, Budget, Factor, Microns, Offset, Rate, Region, Setup, TiltRow, point_at,
+}
+import ./source { Mistake, Place }
 import ./stage { Coordinate, Degrees }
 import ./tokens { Tokens }
 
 pub fn parse(text: Str) -> Setup {
   var input = Tokens(text)
-  var beam: Beam? = none, tilts = Map<Degrees, TiltRow>(), regions = Map<Text, Region>()
+  var beams: Beams? = none, tilts = Map<Degrees, TiltRow>(), regions = Map<Text, Region>()
   input.skip_separators()
   while not input.is_at_end() {
     decreases input.remaining()
 
     place = input.place()
     if input.eat("beam") {
-      if beam is not none { fail Mistake { place, message: "there's already a beam" } }
-      beam = read_beam(edit input)
+      beams = with_next_beam(edit input, beams, place)
     } else if input.eat("tilt") {
       row = read_tilt_row(edit input)
       if tilts.has(row.angle) {
@@ -39,14 +40,37 @@ pub fn parse(text: Str) -> Setup {
     input.skip_separators()
   }
 
-  the_beam = beam else fail input.expected("a `beam` line")
+  the_beams = beams else fail input.expected("a `beam` line")
   if tilts.is_empty() { fail input.expected("a `tilt` line") }
   if regions.is_empty() { fail input.expected("a `region` line") }
   Setup {
-    beam: the_beam,
+    beams: the_beams,
     tilts: tilts.values().sorted_by(row => row.angle),
     regions: regions.values(),
   }
+}
+
+fn with_next_beam(edit input: Tokens, take earlier: Beams?, place: Place) -> Beams {
+  mixed = "named and unnamed beams can't be mixed"
+  name = input.eat_beam_name() else return match earlier {
+    none => :unnamed(read_beam(edit input))
+    some(:unnamed(_)) => fail Mistake { place, message: "there's already a beam" }
+    some(:named(_)) => fail Mistake { place, message: mixed }
+  }
+
+  var by_name = match take earlier {
+    none => Map<Text, Beam>()
+    some(:unnamed(_)) => fail Mistake { place, message: mixed }
+    some(:named(by_name)) => by_name
+  }
+
+  if by_name.has(name) {
+    fail Mistake { place, message: "there's already a beam {name}" }
+  }
+
+  beam = read_beam(edit input)
+  by_name[name] = Beam { ..beam, offset: read_offset(edit input) }
+  :named(by_name)
 }
 
 fn read_beam(edit input: Tokens) -> Beam {
@@ -54,6 +78,12 @@ fn read_beam(edit input: Tokens) -> Beam {
   input.demand("rate")
   rate = read_number(edit input, n => Rate.of(n), "the rate must be above 0 and at most 100000")
   Beam { diameter, rate }
+}
+
+fn read_offset(edit input: Tokens) -> Offset {
+  if not input.eat("offset") { return Offset {} }
+  (x, y) = read_pair(edit input)
+  Offset { x, y }
 }
 
 fn read_tilt_row(edit input: Tokens) -> TiltRow {
@@ -91,9 +121,14 @@ fn read_shape(edit input: Tokens) -> Shape {
 
 fn read_point(edit input: Tokens, label: Str) -> Point {
   input.demand(label)
+  (x, y) = read_pair(edit input)
+  point_at(x, y)
+}
+
+fn read_pair(edit input: Tokens) -> (Coordinate, Coordinate) {
   x = read_coordinate(edit input)
   input.demand(",")
-  point_at(x, read_coordinate(edit input))
+  (x, read_coordinate(edit input))
 }
 
 fn read_coordinate(edit input: Tokens) -> Coordinate {

@@ -17,7 +17,7 @@ test "a setup is read, with its table sorted" {
   circle = Circle { center: Point { x: 1_000_000, y: -2_000_000 }, radius: 500_000 }
   strip = Cell { left: -3_000_000, right: 3_000_000, bottom: -1_000_000, top: 1_000_000 }
   expect parse(valid) == Setup {
-    beam: Beam { diameter: 1.2, rate: 3 },
+    beams: :unnamed(Beam { diameter: 1.2, rate: 3 }),
     tilts: [
       TiltRow { angle: -60, stretch: 2.5, multiplier: 0.4 },
       TiltRow { angle: 60, stretch: 2, multiplier: 0.5 },
@@ -43,6 +43,39 @@ test "nothing is given twice" {
     == "7:1: this name is already taken"
 }
 
+const named = """
+  beam view diameter 12 rate 0.05
+  tilt 0 stretch 1 multiplier 1
+  region view circle at 0, 0 radius 1 budget 1
+  beam offset diameter 0.8 rate 6 offset -10000, 1.5
+
+  """
+
+test "named beams are read in order, and their names clash with nothing else" {
+  :named(beams) = parse(named).beams else panic("they have names")
+  expect beams.into_list() == [
+    ("view", Beam { diameter: 12, rate: 0.05, offset: Offset { x: 0, y: 0 } }),
+    ("offset", Beam { diameter: 0.8, rate: 6, offset: Offset { x: -10_000, y: 1.5 } }),
+  ]
+}
+
+test "a repeated name, or a mix of named and unnamed beams, is a mistake at the later line" {
+  expect mistake_in(named + "beam view diameter 1 rate 1") == "5:1: there's already a beam view"
+  expect mistake_in(named + "beam diameter 1 rate 1")
+    == "5:1: named and unnamed beams can't be mixed"
+  expect mistake_in(valid + "beam view diameter 1 rate 1")
+    == "7:1: named and unnamed beams can't be mixed"
+}
+
+test "only a named beam has an offset, and each part of it is checked" {
+  expect mistake_in("beam diameter 1 rate 1 offset 1, 0")
+    == "1:24: expected the end of the line, but found `offset`"
+  expect mistake_in("beam a diameter 1 rate 1 offset 10000.000001, 0")
+    == "1:33: a coordinate must be from -10000 to 10000"
+  expect mistake_in("beam a diameter 1 rate 1 offset 0, -10000.000001")
+    == "1:36: a coordinate must be from -10000 to 10000"
+}
+
 test "numbers are checked where they're read" {
   expect mistake_in("beam diameter 0") == "1:15: the diameter must be above 0 and at most 10000"
   expect mistake_in("beam diameter 1 rate -1")
@@ -58,7 +91,7 @@ test "numbers are checked where they're read" {
 }
 
 test "a damaged setup gives a setup or a mistake" (position: u16, new_byte: u8?) {
-  var bytes = copy valid.bytes
+  var bytes = copy each(valid, named).bytes
   index = Int(position) % bytes.size
   if new_byte is some(byte) { bytes[index] = byte } else { bytes.truncate(index) }
   _ = mistake_in(bytes.utf8_lossy())
