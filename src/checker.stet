@@ -3,7 +3,9 @@ import ./dose { CutShort, Effort, Overdose, Shot, Spot, is_hottest, is_right, st
 import ./interpreter { Expansion, Stop }
 import ./numbers { show }
 import ./setup { Refusal, Region, Setup }
+import ./source { Mistake }
 import ./stage { Event }
+import ./syntax { Script }
 
 pub type Verdict = safe | overdose | unfinished
 
@@ -37,6 +39,14 @@ spec fn Finding.is_right(self, shots: [Shot]) -> Bool {
   }
 
   is_right(@overdose, shape, budget, shots)
+}
+
+// Finds the first name in the script that's none of the setup's beams, whether or not it's reached.
+pub fn missing_beam(script: Script, setup: Setup) -> Mistake? {
+  claim result?.place == script.beams.first_where(it => setup.beams.called(it.name) is none)?.place
+
+  missing = try script.beams.first_where(mention => setup.beams.find(mention.name) is none)
+  Mistake { place: missing.place, message: "the setup has no beam {missing.name.value}" }
 }
 
 // About ten seconds of searching.

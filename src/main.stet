@@ -47,10 +47,12 @@ fn load(file: cli.File) -> Source {
   Source { name, text: io.read_text(file.path()) }
 }
 
+fn bad_input(input: Source, mistake: Mistake) -> BadInput {
+  BadInput { message: "{input.locate(mistake.place)}: {mistake.message}" }
+}
+
 fn parsed<T: Owned>(input: Source, parse: fn(Str) -> T fails Mistake) -> T {
-  parse(input.text) catch mistake {
-    fail BadInput { message: "{input.locate(mistake.place)}: {mistake.message}" }
-  }
+  parse(input.text) catch mistake { fail bad_input(input, mistake) }
 }
 
 data Answer { report: Text, exit_code: u8 }
@@ -60,8 +62,8 @@ fn answer_for(script: Source, setup_source: Source, options: Options) -> Answer 
   claim terminates
 
   // What's checked is this script's whole expansion, against this setup.
-  claim before interpreter.expand(program, steps) {
-    steps == options.max_steps and parser.parse(script.text) returned program
+  claim before interpreter.expand(expanded, steps) {
+    steps == options.max_steps and parser.parse(script.text) returned expanded
   }
 
   claim before checker.check_doses(expansion, setup, _, _) {
@@ -79,7 +81,9 @@ fn answer_for(script: Source, setup_source: Source, options: Options) -> Answer 
   }
 
   setup = parsed(setup_source, setup_parser.parse)
-  expansion = interpreter.expand(parsed(script, parser.parse), options.max_steps)
+  program = parsed(script, parser.parse)
+  if checker.missing_beam(program, setup) is some(mistake) { fail bad_input(script, mistake) }
+  expansion = interpreter.expand(program, options.max_steps)
   outcome = checker.check_doses(
     expansion,
     setup,

@@ -348,6 +348,12 @@ const tilt_table = """
   tilt 60 stretch 2 multiplier 0.5
   """
 
+const three_beams = """
+  beam view diameter 12 rate 0.05
+  beam focus diameter 0.8 rate 6 offset 1.5, 0
+  beam record diameter 1.2 rate 3
+  """
+
 const pore = "region pore rectangle from 0, 0 to 0, 0 budget 9"
 
 fn with_setup(script: Str, beams: Str, regions: Str, scene: fn()) {
@@ -382,6 +388,25 @@ test "a setup that mixes named and unnamed beams exits with 2" with scenarios {
       exit_code: 2,
       stderr: "s.setup:2:1: named and unnamed beams can't be mixed\n",
     }
+  })
+}
+
+test "check refuses the first name in the file that the setup lacks" with scenarios {
+  (script, place) = each(
+    ("beam record; expose 1\nif false \{ beam trial }\nbeam search\n", "2:17"),
+    (`proc f() { beam trial }; beam search; beam trial`, "1:17"),
+    (`beam trial; proc f() { beam search }`, "1:6"),
+  )
+  with_setup(script, three_beams, pore, () => {
+    expect run_command("check s.tilt s.setup")
+      == CommandResult { exit_code: 2, stderr: "s.tilt:{place}: the setup has no beam trial\n" }
+  })
+}
+
+test "an unnamed beam answers to no name" with scenarios {
+  with_script("beam view", () => {
+    expect run_command("check s.tilt setup")
+      == CommandResult { exit_code: 2, stderr: "s.tilt:1:6: the setup has no beam view\n" }
   })
 }
 

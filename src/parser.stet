@@ -2,8 +2,8 @@
 import ./arithmetic { Builtin, Operator, Relation }
 import ./source { Mistake, Place }
 import ./syntax {
-  Branch, Call, Expression, ExpressionKind, Operation, Procedure, Script, Statement, StatementKind,
-  Values, Variable,
+  BeamMention, Branch, Call, Expression, ExpressionKind, Operation, Procedure, Script, Statement,
+  StatementKind, Values, Variable,
 }
 import ./tokens { Tokens }
 
@@ -18,6 +18,7 @@ type Declared { name: Text, is_counter: Bool = false }
 type Parser {
   tokens: Tokens,
   procedures: List<Procedure> = [],
+  beams: List<BeamMention> = [],
   variables: List<Declared> = [],  // those that are in scope, outermost first
   first_local: Size? = none,       // inside a procedure, where its own variables begin
   open_loops: Int = 0,
@@ -42,7 +43,7 @@ fn Parser.script(edit self) -> Script {
     @tokens.skip_separators()
   }
 
-  Script { procedures: @procedures, body }
+  Script { procedures: @procedures, body, beams: @beams }
 }
 
 // A procedure can only be called below its definition, and only sees the globals above that. So
@@ -148,8 +149,10 @@ fn Parser.statement_kind(edit self) -> StatementKind {
 }
 
 fn Parser.switch_beam(edit self) -> StatementKind {
-  name = @tokens.eat_beam_name() else fail @tokens.expected("a beam's name")
-  :switch_beam(Frozen.of(name))
+  place = @tokens.place()
+  name = Frozen.of(@tokens.eat_beam_name() else fail @tokens.expected("a beam's name"))
+  @beams.push(BeamMention { name, place })
+  :switch_beam(name)
 }
 
 fn Parser.return_statement(edit self, place: Place) -> StatementKind {

@@ -105,7 +105,9 @@ pub fn Region.allowed(self) -> Dose {
   i128(@budget.units) * 1_000_000_000_000
 }
 
-fn Beams.find(self, name: BeamName?) -> Beam? {
+pub fn Beams.find(self, name: BeamName?) -> Beam? {
+  claim result == @called(name)
+
   match self {
     :unnamed(beam) => if name is none { beam } else { none }
     :named(by_name) => by_name.get((try name).value)

@@ -4,7 +4,10 @@ import ./numbers { Number }
 import ./source { Place }
 import ./stage { BeamName }
 
-pub data Script { procedures: List<Procedure>, body: List<Statement> }
+// `beams` has the name in each `beam` statement, in the file's order.
+pub data Script { procedures: List<Procedure>, body: List<Statement>, beams: List<BeamMention> }
+
+pub data BeamMention { name: BeamName, place: Place }
 
 pub data Procedure { name: Text, parameters: List<Text>, body: List<Statement> }
 
