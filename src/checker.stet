@@ -17,6 +17,8 @@ pub data Finding { region: Region, peak: Spot?, overdose: Overdose?, cut_short: 
 pub data Outcome {
   shots: List<Shot>,
   event_of_shot: List<Size>,  // each shot's position in the expansion
+  beam_of_shot: List<Size>,   // the position of each shot's beam in the setup
+  beam_names: List<Text>,     // in the setup's order, and empty if its beam is unnamed
   findings: List<Finding>,    // one for each region, in the setup's order
   stop: Stop?,
 }
@@ -78,6 +80,12 @@ pub fn check_doses(
     index < expansion.events.size and is_shot_of(result.shots[i], expansion.events[index], setup)
   }
 
+  // Each shot is put down to the beam that made it.
+  claim result.beam_names == setup.beams.names() and result.beam_of_shot.size == result.shots.size
+  claim every i, index in result.event_of_shot {
+    setup.beams.is_at(expansion.events[index].beam, result.beam_of_shot[i])
+  }
+
   // No exposure is left out before any shot, nor anywhere before the check stopped.
   claim every i, index in result.event_of_shot {
     expansion.events[..index].count(event => event.action is :expose(_)) == i
@@ -110,16 +118,18 @@ pub fn check_doses(
   claim if is_settled and not is_harmless { result.verdict() == :overdose }
   claim if is_whole { is_settled }
 
-  var shots = List<Shot>(), event_of_shot = List<Size>(), stop = expansion.stop
+  var shots = List<Shot>(), event_of_shot = List<Size>(), beam_of_shot = List<Size>()
+  var stop = expansion.stop
   for index, event in expansion.events {
     :expose(seconds) = event.action else continue
-    shot = setup.shot(event.beam, event.stage, seconds) catch refusal {
+    (shot, beam) = setup.shot(event.beam, event.stage, seconds) catch refusal {
       stop = refused(event, refusal)
       break
     }
 
     shots.push(shot)
     event_of_shot.push(index)
+    beam_of_shot.push(beam)
   }
 
   findings = if stop is none {
@@ -136,7 +146,7 @@ pub fn check_doses(
     over_budget_stays_over(finding, shots)
   }
 
-  Outcome { shots, event_of_shot, findings, stop }
+  Outcome { shots, event_of_shot, beam_of_shot, beam_names: setup.beams.names(), findings, stop }
 }
 
 fn refused(event: Event, refusal: Refusal) -> Stop {

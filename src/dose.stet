@@ -442,45 +442,66 @@ fn choose_cut(low: Int, high: Int, shots: [Shot], edge_of: fn(Footprint) -> Int)
   (low + high).floor_div(2)
 }
 
-// What the shots that were aimed at one point gave to another.
-pub data Share { aim: Point, shots: Int, dose: Dose }
+// What one beam's shots that were aimed at one point gave to another.
+pub data Share { aim: Point, beam: Size, shots: Int, dose: Dose }
 
-spec fn is_aimed_over(shot: Shot, aim: Point, point: Point) -> Bool {
-  shot.footprint.center == aim and is_under(shot.footprint, point)
+// The positions of the beam's shots that were aimed at one point and cover the other.
+spec fn aimed_over(aim: Point, beam: Size, point: Point, shots: [Shot], beams: [Size]) -> [Int] {
+  range_list(0, shots.size).filter(i => {
+    beams.get(i) == beam
+      and shots[i].footprint.center == aim
+      and is_under(shots[i].footprint, point)
+  })
 }
 
-// It has all the shots that were aimed at its point and cover the other, and there are some.
-spec fn Share.is_share_of(self, point: Point, shots: [Shot]) -> Bool {
-  @shots > 0
-    and @shots == shots.count(shot => is_aimed_over(shot, @aim, point))
-    and @dose == shots.sum(shot => if is_aimed_over(shot, @aim, point) { shot.dose } else { 0 })
+// It has all its beam's shots that were aimed at its point and cover the other, and there are some.
+spec fn Share.is_share_of(self, point: Point, shots: [Shot], beams: [Size]) -> Bool {
+  own = aimed_over(@aim, @beam, point, shots, beams)
+  @shots > 0 and @shots == own.size and @dose == own.sum(i => shots[i].dose)
 }
 
-// Breaks a point's dose down by where each shot was aimed. The largest share comes first.
-pub fn shares_of(point: Point, shots: [Shot]) -> List<Share> {
+// Breaks a point's dose down by where each shot was aimed, and by its beam, which `beams` gives.
+// The largest share comes first. A shot doesn't hold its own beam, since that would slow the
+// search.
+pub fn shares_of(point: Point, shots: [Shot], beams: [Size]) -> List<Share> {
+  require beams.size == shots.size
   claim result.sum(share => share.dose) == received(point, shots)
-  claim every share in result { share.is_share_of(point, shots) }
+  claim every share in result { share.is_share_of(point, shots, beams) }
   claim every i, share in result {
-    every earlier in result[..i] { earlier.dose >= share.dose and earlier.aim != share.aim }
+    every earlier in result[..i] {
+      earlier.dose >= share.dose and (earlier.aim, earlier.beam) != (share.aim, share.beam)
+    }
   }
 
-  var by_aim = Map<Point, Share>()
+  var shares = Map<(Point, Size), Share>()
   for index, shot in shots {
-    invariant by_aim.values().sum(share => share.dose) == received(point, shots[..index])
-    invariant every aim, share in by_aim {
-      share.aim == aim and share.is_share_of(point, shots[..index])
+    invariant shares.values().sum(share => share.dose) == received(point, shots[..index])
+    invariant every key, share in shares {
+      (share.aim, share.beam) == key and share.is_share_of(point, shots[..index], beams)
     }
 
-    invariant every earlier in shots[..index] {
-      if is_under(earlier.footprint, point) { by_aim.has(earlier.footprint.center) }
+    invariant every i in 0..index {
+      if is_under(shots[i].footprint, point) { shares.has((shots[i].footprint.center, beams[i])) }
     }
 
     if not shot.footprint.covers(point) { continue }
-    aim = shot.footprint.center
-    edit share = by_aim.get_or_insert(aim, Share { aim, shots: 0, dose: 0 })
+    (aim, beam) = (shot.footprint.center, beams[index])
+    edit share = shares.get_or_insert((aim, beam), Share { aim, beam, shots: 0, dose: 0 })
     share.shots += 1
     share.dose += shot.dose
   }
 
-  by_aim.values().sorted_by(share => -share.dose)
+  shares.values().sorted_by(share => -share.dose)
+}
+
+// What each of `count` beams gave a point.
+pub fn doses_by_beam(point: Point, shots: [Shot], beams: [Size], count: Size) -> List<Dose> {
+  require beams.size == shots.size
+
+  var doses = List<Dose>.filled(count, 0)
+  for index, shot in shots {
+    if shot.footprint.covers(point) { doses[beams[index]] += shot.dose }
+  }
+
+  doses
 }

@@ -125,7 +125,8 @@ test "the search agrees with adding up every point" (seed: u32) {
     expect limited == found
     Overdose { shot, worst } = found else continue
     expect worst.dose == peaks[shot]
-    expect shares_of(worst.point, shots[..shot + 1]).sum(share => share.dose) == worst.dose
+    beams = List.filled_by(shot + 1, i => Size(i % 3))
+    expect shares_of(worst.point, shots[..shot + 1], beams).sum(share => share.dose) == worst.dose
     expect doses[shot].get((worst.point.x, worst.point.y)) == peaks[shot]
   }
 }

@@ -410,6 +410,54 @@ test "an unnamed beam answers to no name" with scenarios {
   })
 }
 
+test "an aim includes its offset, and one that's too far stops the check" with scenarios {
+  script = "beam focus\nfor x in 0, 9998.5, 9998.500001 \{ move x, 0; expose 1 }\n"
+  regions = """
+    region edge rectangle from 10000, 0 to 10000, 0 budget 5
+    region pore rectangle from 0, 0 to 0, 0 budget 0
+    """
+  with_setup(script, three_beams, regions, () => {
+    expect run_command("check s.tilt s.setup") == CommandResult {
+      exit_code: 1,
+      stdout: """
+        s.tilt:2:46: region edge first exceeds its budget of 5 e/Å²
+            2 | for x in 0, 9998.5, 9998.500001 \{ move x, 0; expose 1 }
+            in iteration 2 of `for` (x = 9998.5) at s.tilt:2:1
+          That's exposure 2, or action 5: expose 1 s at (9998.5, 0), tilt 0°, beam focus.
+          It brings the point (10000, 0) to 6 e/Å²:
+            6 from 1 exposure of beam focus aimed at (10000, 0), in edge
+          By beam: focus 6
+
+        s.tilt:2:46: this exposure is aimed beyond ±10000 µm
+            in iteration 3 of `for` (x = 9998.500001) at s.tilt:2:1
+
+        region  budget  result
+        edge         5  over budget from exposure 2
+        pore         0  unknown
+
+        OVERDOSE: 1 region goes over budget, and the script was stopped after 2 exposures.
+
+        """,
+    }
+  })
+}
+
+test "beams are ordered by exact dose, rounded up singly, and left out if they gave none"
+    with scenarios {
+  beams = ["a", "b", "c", "d"].map(name => "beam {name} diameter 1 rate 0.1").join("\n")
+  script = "beam c; expose 0; beam a; expose 0.000001; beam d; expose 0.000002; beam b; expose 90"
+  with_setup(script, beams, pore, () => {
+    expect run_command("check s.tilt s.setup").stdout.lines()[3..9] == [
+      "  It brings the point (0, 0) to 9.000001 e/Å²:",
+      "    9 from 1 exposure of beam b aimed at (0, 0), in pore",
+      "    0.000001 from 1 exposure of beam d aimed at (0, 0), in pore",
+      "    0.000001 from 1 exposure of beam a aimed at (0, 0), in pore",
+      "    0 from 1 exposure of beam c aimed at (0, 0), in pore",
+      "  By beam: b 9, d 0.000001, a 0.000001",
+    ]
+  })
+}
+
 test "a wrong command line exits with 2, and not as a verdict" with scenarios {
   with_script("expose 1", () => {
     result = run_command("check s.tilt {each("", "setup --max-steps 0", "setup --max-search -1")}")

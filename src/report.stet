@@ -130,7 +130,20 @@ fn overdose_section(
   text += "  That's exposure {overdose.shot + 1}, or action {index + 1}: {action(event)}.\n"
   worst = overdose.worst
   text += "  It brings the point {show_point(worst.point)} to {show_dose(worst.dose)} e/Å²:\n"
-  text + share_lines(dose.shares_of(worst.point, outcome.shots[..overdose.shot + 1]), outcome)
+  shots = outcome.shots[..overdose.shot + 1]
+  beams = outcome.beam_of_shot[..overdose.shot + 1]
+  text += share_lines(dose.shares_of(worst.point, shots, beams), outcome)
+  names = outcome.beam_names
+  if names.is_empty() { return text }
+  text + beam_line(names, dose.doses_by_beam(worst.point, shots, beams, names.size))
+}
+
+// The sort is stable, so equals stay in the setup's order.
+fn beam_line(names: [Text], doses: [Dose]) -> Text {
+  givers = List.filled_by(names.size, beam => beam).filter(beam => doses[beam] > 0)
+  figures =
+    givers.sorted_by(beam => -doses[beam]).map(beam => "{names[beam]} {show_dose(doses[beam])}")
+  "  By beam: {figures.join(", ")}\n"
 }
 
 const shares_shown = 5
@@ -141,6 +154,7 @@ fn share_lines(shares: [Share], outcome: Outcome) -> Text {
     target = outcome.findings.first_where(finding => finding.region.shape.has(share.aim))
     where_to = if target is some(finding) { "in {finding.region.name}" } else { "in no region" }
     text += "    {show_dose(share.dose)} from {share.shots.with_noun("exposure", "exposures")} "
+    if not outcome.beam_names.is_empty() { text += "of beam {outcome.beam_names[share.beam]} " }
     text += "aimed at {show_point(share.aim)}, {where_to}\n"
   }
 

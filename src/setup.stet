@@ -76,6 +76,10 @@ pub spec fn Beams.called(self, name: BeamName?) -> Beam? {
   }
 }
 
+pub spec fn Beams.is_at(self, name: BeamName?, position: Size) -> Bool {
+  if name is some(it) { @names().get(position) == it.value } else { position == 0 }
+}
+
 // The first reason that applies.
 pub spec fn Setup.refusal(self, name: BeamName?, stage: Stage) -> Refusal? {
   beam = @beams.called(name) else return :no_beam
@@ -105,26 +109,38 @@ pub fn Region.allowed(self) -> Dose {
   i128(@budget.units) * 1_000_000_000_000
 }
 
-pub fn Beams.find(self, name: BeamName?) -> Beam? {
-  claim result == @called(name)
+// They're in the setup's order, and there are none for an unnamed beam.
+pub fn Beams.names(self) -> List<Text> {
+  if self is :named(by_name) { by_name.keys() } else { [] }
+}
+
+// Returns the beam, and its position in the setup.
+pub fn Beams.find(self, name: BeamName?) -> (Beam, Size)? {
+  claim (result is none) == (@called(name) is none)
+  claim if result is some((beam, position)) { @called(name) == beam and @is_at(name, position) }
 
   match self {
-    :unnamed(beam) => if name is none { beam } else { none }
-    :named(by_name) => by_name.get((try name).value)
+    :unnamed(beam) => if name is none { (beam, 0) } else { none }
+    :named(by_name) => {
+      position = try by_name.position((try name).value)
+      (by_name.value_at(position), position)
+    }
   }
 }
 
-pub fn Setup.shot(self, name: BeamName?, stage: Stage, seconds: Seconds) -> Shot {
+// Returns the shot, and its beam's position in the setup.
+pub fn Setup.shot(self, name: BeamName?, stage: Stage, seconds: Seconds) -> (Shot, Size) {
   claim if fails Refusal(refusal) { @refusal(name, stage) == refusal }
   claim if succeeds {
     @refusal(name, stage) is none
       and @beams.called(name) is some(beam)
-      and @is_shot_at(beam, stage, seconds, result)
+      and @is_shot_at(beam, stage, seconds, result.0)
+      and @beams.is_at(name, result.1)
   }
 
   claim never panics
 
-  beam = @beams.find(name) else fail Refusal.no_beam
+  (beam, position) = @beams.find(name) else fail Refusal.no_beam
   row = row_for(@tilts, stage.tilt) else fail Refusal.beyond_table
   x = Coordinate.of(stage.x + beam.offset.x) else fail Refusal.aimed_too_far
   y = Coordinate.of(stage.y + beam.offset.y) else fail Refusal.aimed_too_far
@@ -134,7 +150,7 @@ pub fn Setup.shot(self, name: BeamName?, stage: Stage, seconds: Seconds) -> Shot
     stretch: row.stretch.units,
   }
 
-  Shot { footprint, dose: i128(beam.rate.units) * seconds.units * row.multiplier.units }
+  (Shot { footprint, dose: i128(beam.rate.units) * seconds.units * row.multiplier.units }, position)
 }
 
 fn row_for(rows: [TiltRow], angle: Degrees) -> TiltRow? {

@@ -23,7 +23,7 @@ test "a shot's dose is rate × duration × multiplier, in the same units as a bu
   region = Region { name: "a", shape, budget: 0.075 }
   setup = Setup { beams: :unnamed(Beam { diameter: 1.5, rate: 3 }), tilts: rows, regions: [region] }
   center = Point { x: 2_000_000, y: -1 }
-  expect setup.shot(none, Stage { x: 2, y: -0.000001, tilt: 60 }, 0.1) == Shot {
+  expect setup.shot(none, Stage { x: 2, y: -0.000001, tilt: 60 }, 0.1).0 == Shot {
     footprint: Footprint { center, diameter: 1_500_000, stretch: 3_000_000 },
     dose: region.allowed(),
   }
