@@ -170,12 +170,18 @@ fn share_lines(shares: [Share], outcome: Outcome) -> Text {
 fn region_table(outcome: Outcome) -> Text {
   has_peaks = outcome.findings.any(finding => finding.peak is not none)
   var heading: List<Text> = ["region", "budget"]
-  if has_peaks { heading += ["peak", "peak at"] }
+  var alignments: List<unicode.Align> = [:left, :right]
+  if has_peaks {
+    heading += ["peak"] + outcome.beam_names + ["peak at"]
+    alignments.grow_by(1 + outcome.beam_names.size, :right)
+  }
+
   var rows: List<List<Text>> = [heading + ["result"]]
   for finding in outcome.findings {
     var row: List<Text> = [finding.region.name, show(finding.region.budget)]
     if finding.peak is some(peak) {
       row.push(show_dose(peak.dose))
+      row += beam_columns(peak.point, outcome)
       row.push(if peak.dose == 0 { "-" } else { show_point(peak.point) })
     }
 
@@ -183,7 +189,13 @@ fn region_table(outcome: Outcome) -> Text {
     rows.push(row)
   }
 
-  unicode.format_table(rows, [:left, :right, if has_peaks { :right } else { :left }])
+  unicode.format_table(rows, alignments)
+}
+
+fn beam_columns(point: Point, outcome: Outcome) -> List<Text> {
+  count = outcome.beam_names.size
+  if count == 0 { return [] }
+  dose.doses_by_beam(point, outcome.shots, outcome.beam_of_shot, count).map(show_dose)
 }
 
 fn region_result(finding: Finding, is_finished: Bool) -> Text {
