@@ -445,26 +445,30 @@ fn choose_cut(low: Int, high: Int, shots: [Shot], edge_of: fn(Footprint) -> Int)
 // What one beam's shots that were aimed at one point gave to another.
 pub data Share { aim: Point, beam: Size, shots: Int, dose: Dose }
 
-// The positions of the beam's shots that were aimed at one point and cover the other.
-spec fn aimed_over(aim: Point, beam: Size, point: Point, shots: [Shot], beams: [Size]) -> [Int] {
-  range_list(0, shots.size).filter(i => {
-    beams.get(i) == beam
-      and shots[i].footprint.center == aim
-      and is_under(shots[i].footprint, point)
-  })
+// Just the shots that one beam made, where `beams` gives each shot's beam.
+pub spec fn made_by(beam: Int, shots: [Shot], beams: [Size]) -> [Shot] {
+  last = shots.last() else return []
+  earlier = made_by(beam, shots[..shots.size - 1], beams)
+  if beams.get(shots.size - 1) is some(own) and own == beam { earlier + [last] } else { earlier }
+}
+
+spec fn is_aimed_over(shot: Shot, aim: Point, point: Point) -> Bool {
+  shot.footprint.center == aim and is_under(shot.footprint, point)
 }
 
 // It has all its beam's shots that were aimed at its point and cover the other, and there are some.
 spec fn Share.is_share_of(self, point: Point, shots: [Shot], beams: [Size]) -> Bool {
-  own = aimed_over(@aim, @beam, point, shots, beams)
-  @shots > 0 and @shots == own.size and @dose == own.sum(i => shots[i].dose)
+  own = made_by(@beam, shots, beams)
+  @shots > 0
+    and @shots == own.count(shot => is_aimed_over(shot, @aim, point))
+    and @dose == own.sum(shot => if is_aimed_over(shot, @aim, point) { shot.dose } else { 0 })
 }
 
 // Breaks a point's dose down by where each shot was aimed, and by its beam, which `beams` gives.
 // The largest share comes first. A shot doesn't hold its own beam, since that would slow the
 // search.
 pub fn shares_of(point: Point, shots: [Shot], beams: [Size]) -> List<Share> {
-  require beams.size == shots.size
+  require beams.size >= shots.size
   claim result.sum(share => share.dose) == received(point, shots)
   claim every share in result { share.is_share_of(point, shots, beams) }
   claim every i, share in result {
@@ -480,8 +484,10 @@ pub fn shares_of(point: Point, shots: [Shot], beams: [Size]) -> List<Share> {
       (share.aim, share.beam) == key and share.is_share_of(point, shots[..index], beams)
     }
 
-    invariant every i in 0..index {
-      if is_under(shots[i].footprint, point) { shares.has((shots[i].footprint.center, beams[i])) }
+    invariant every beam: Size {
+      every earlier in made_by(beam, shots[..index], beams) {
+        if is_under(earlier.footprint, point) { shares.has((earlier.footprint.center, beam)) }
+      }
     }
 
     if not shot.footprint.covers(point) { continue }
@@ -496,10 +502,17 @@ pub fn shares_of(point: Point, shots: [Shot], beams: [Size]) -> List<Share> {
 
 // What each of `count` beams gave a point.
 pub fn doses_by_beam(point: Point, shots: [Shot], beams: [Size], count: Size) -> List<Dose> {
-  require beams.size == shots.size
+  require beams.size >= shots.size
+  claim result.size == count and result.sum() == received(point, shots)
+  claim every beam, dose in result { dose == received(point, made_by(beam, shots, beams)) }
 
   var doses = List<Dose>.filled(count, 0)
   for index, shot in shots {
+    invariant doses.size == count and doses.sum() == received(point, shots[..index])
+    invariant every beam, dose in doses {
+      dose == received(point, made_by(beam, shots[..index], beams))
+    }
+
     if shot.footprint.covers(point) { doses[beams[index]] += shot.dose }
   }
 

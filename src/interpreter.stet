@@ -7,7 +7,9 @@ import ./sites {
   sites_at, statement_sites,
 }
 import ./source { Place }
-import ./stage { Action, BeamName, Coordinate, Degrees, Event, Seconds, Stage }
+import ./stage {
+  Action, BeamName, Coordinate, Degrees, Event, Seconds, Stage, have_chosen_beams, last_chosen,
+}
 import ./syntax { Branch, Call, Expression, Procedure, Script, Statement, Value, Values, Variable }
 import ./trails { Binding, Frame, LoopKind, Trail }
 
@@ -35,6 +37,7 @@ type Machine {
   place: Place = Place { line: 1, column: 1 },  // where the latest step was taken
 }
   claim every event in @events { is_traced(@script, event) }
+  claim have_chosen_beams(@events) and @beam == last_chosen(@events)
   claim every method { @script == old @script and @steps_left <= old @steps_left }
 
   // Events are only added at the end, and a frame stays on the trail until its work is done.
@@ -100,6 +103,9 @@ pub fn expand(script: Script, max_steps: Size) -> Expansion {
   // Each event has its statement's place, and the trail of the loops and calls around that.
   claim every event in result.events { is_traced(script, event) }
 
+  // Each event has the beam that was chosen last.
+  claim have_chosen_beams(result.events)
+
   var machine = Machine { script, steps_left: max_steps }
   _ = machine.run_block(script.body) catch failure {
     stop = match failure {
@@ -154,6 +160,16 @@ fn Machine.run(edit self, statement: Statement) -> Flow {
       and event.stage == @stage
       and (event.action is :expose(_)) == (statement.kind is :expose(_))
       and (event.action is :tilt) == (statement.kind is :tilt(_))
+  }
+
+  // So is a switch, even to the beam that's in use.
+  claim if succeeds and statement.kind is :switch_beam(name) {
+    @events.size == old @events.size + 1
+      and @events.last() is some(event)
+      and event.place == statement.place
+      and event.trail == old @trail
+      and event.action == :switch_beam(name)
+      and @stage == old @stage
   }
 
   place = statement.place

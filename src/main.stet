@@ -70,6 +70,12 @@ fn answer_for(script: Source, setup_source: Source, options: Options) -> Answer 
     interpreter.expand returned expansion and setup_parser.parse(setup_source.text) returned setup
   }
 
+  // A script that names a beam which the setup lacks isn't even run.
+  claim before interpreter.expand(expanded, _) {
+    last setup_parser.parse returned setup
+      and every mention in expanded.beams { setup.beams.called(mention.name) is not none }
+  }
+
   // The exit code is the one that README.md gives for the verdict.
   claim if succeeds {
     last checker.check_doses returned outcome

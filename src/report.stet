@@ -2,7 +2,7 @@
 import printf
 import unicode
 import ./checker { Finding, Outcome }
-import ./dose { CutShort, Dose, Overdose, Share, is_real }
+import ./dose { CutShort, Dose, Overdose, Share, is_real, made_by, received }
 import ./geometry { Point }
 import ./interpreter { Stop }
 import ./numbers { Number, show }
@@ -118,6 +118,14 @@ fn overdose_section(
   // The shares that are shown add up to the dose that's shown.
   claim before share_lines(shares, _) { shares.sum(share => share.dose) == overdose.worst.dose }
 
+  // So do the beams' figures, and each is all that its beam had given the point by then.
+  spec so_far = outcome.shots[..overdose.shot + 1]
+  claim before beam_line(_, doses) {
+    doses.sum() == overdose.worst.dose and every beam, figure in doses {
+      figure == received(overdose.worst.point, made_by(beam, so_far, outcome.beam_of_shot))
+    }
+  }
+
   region = finding.region
   index = outcome.event_of_shot[overdose.shot]
   event = events[index]
@@ -131,7 +139,7 @@ fn overdose_section(
   worst = overdose.worst
   text += "  It brings the point {show_point(worst.point)} to {show_dose(worst.dose)} e/Å²:\n"
   shots = outcome.shots[..overdose.shot + 1]
-  beams = outcome.beam_of_shot[..overdose.shot + 1]
+  beams = outcome.beam_of_shot
   text += share_lines(dose.shares_of(worst.point, shots, beams), outcome)
   names = outcome.beam_names
   if names.is_empty() { return text }

@@ -51,6 +51,8 @@ pub fn parse(text: Str) -> Setup {
 }
 
 fn with_next_beam(edit input: Tokens, take earlier: Beams?, place: Place) -> Beams {
+  claim input.remaining() <= (old input).remaining()
+
   mixed = "named and unnamed beams can't be mixed"
   name = input.eat_beam_name() else return match earlier {
     none => :unnamed(read_beam(edit input))
@@ -87,12 +89,16 @@ fn read_offset(edit input: Tokens) -> Offset {
 }
 
 fn read_tilt_row(edit input: Tokens) -> TiltRow {
+  claim input.remaining() <= (old input).remaining()
+
   angle = read_number(edit input, n => Degrees.of(n), "an angle must be from -90 to 90")
   stretch = read_factor(edit input, "stretch")
   TiltRow { angle, stretch, multiplier: read_factor(edit input, "multiplier") }
 }
 
 fn read_region(edit input: Tokens) -> Region {
+  claim input.remaining() <= (old input).remaining()
+
   if input.peek().kind is not :word { fail input.expected("the region's name") }
   name = input.peek().text
   input.advance()

@@ -19,3 +19,14 @@ pub type Action = move | tilt | switch_beam(BeamName) | expose(Seconds)
 // `stage` and `beam` are as the action leaves them, and `place` is its statement. There's no beam
 // until the first switch.
 pub data Event { action: Action, stage: Stage, beam: BeamName?, place: Place, trail: Trail }
+
+// The beam of the last switch among these events.
+pub spec fn last_chosen(events: [Event]) -> BeamName? {
+  last = events.last() else return none
+  if last.action is :switch_beam(name) { name } else { last_chosen(events[..events.size - 1]) }
+}
+
+// A beam lasts until the next switch, whatever else happens, and there's none before the first.
+pub spec fn have_chosen_beams(events: [Event]) -> Bool {
+  every i, event in events { event.beam == last_chosen(events[..i + 1]) }
+}
