@@ -9,7 +9,7 @@ Build it with `stet build -o tmp/tiltcheck`, and then:
     tmp/tiltcheck expand examples/lamella.tilt
     tmp/tiltcheck check examples/lamella.tilt examples/lamella.setup
 
-`expand` lists each move, tilt and exposure in order, with its line and column. `check` adds up the
+`expand` lists each move, tilt, switch and exposure in order, with its line and column. `check` adds up the
 dose. In the example, each target's own shots fit its budget, but at high tilts the beam stretches
 over a neighbor:
 
@@ -92,6 +92,69 @@ region pore circle at 0, 0 radius 0.4 budget 130             # in µm, and e/Å�
 region membrane rectangle from 1.7, -0.3 to 2.3, 0.3 budget 130
 ```
 
+## Named beams
+
+A setup has either one unnamed beam, as above, or any number of named ones. This is
+examples/beams.setup:
+
+```
+beam view   diameter 12  rate 0.05
+beam focus  diameter 0.8 rate 6 offset 1.5, 0
+beam record diameter 1.2 rate 3
+
+tilt -60 stretch 2 multiplier 0.5
+tilt   0 stretch 1 multiplier 1
+tilt  60 stretch 2 multiplier 0.5
+
+region pore    circle at 0, 0 radius 0.4   budget 6
+region vesicle circle at 0, 2.5 radius 0.4 budget 6
+```
+
+The statement `beam focus` chooses a beam until the next such statement runs, even after its block or
+procedure ends. This is examples/beams.tilt:
+
+```
+for angle in 0, 60, -60 {
+  tilt angle
+  beam view; expose 1
+  beam focus; expose 0.5
+  beam record; expose 1
+}
+```
+
+The record beam alone would just fit the pore's budget, but the view beam covers both targets:
+
+```
+examples/beams.tilt:5:16: region pore first exceeds its budget of 6 e/Å²
+    5 | beam record; expose 1
+    in iteration 3 of `for` (angle = -60) at examples/beams.tilt:1:1
+  That's exposure 9, or action 21: expose 1 s at (0, 0), tilt -60°, beam record.
+  It brings the point (0, 0) to 6.1 e/Å²:
+    6 from 3 exposures of beam record aimed at (0, 0), in pore
+    0.1 from 3 exposures of beam view aimed at (0, 0), in pore
+  By beam: record 6, view 0.1
+
+region   budget  peak  view  focus  record  peak at   result
+pore          6   6.1   0.1      0       6  (0, 0)    over budget from exposure 9
+vesicle       6   0.1   0.1      0       0  (0, 2.5)  within budget
+
+OVERDOSE: 1 region goes over budget in 9 exposures.
+```
+
+- A name is any word but `diameter`, and never clashes with a region, a variable or a procedure. A
+  script can still have a variable or a procedure called `beam`.
+- A named beam may have an offset, with each part within ±10,000 µm. It's aimed at the stage's
+  position plus the offset, on the specimen, at every tilt. All beams share the tilt table.
+- Each switch is an action, even to the beam in use. An action shows the stage's position, and a
+  share shows the aim, which includes the offset.
+- `expand` accepts any name. `check` refuses a script that names a beam which the setup lacks, even
+  in a branch that's never run, and exits with 2.
+- An exposure stops the check if no named beam is chosen yet, if the table doesn't reach its tilt, or
+  if it's aimed beyond ±10,000 µm. The first of those reasons that applies is given.
+- `By beam` has every beam that has given the point any dose so far, largest first, with equals in
+  the setup's order. A beam's column has its dose at the `peak at` point. Each figure is rounded up by
+  itself, so the figures can add up to a little more than the total that's shown.
+
 ## How dose is worked out
 
 Coordinates are on the specimen, and **x is the tilt axis**. An exposure's footprint is an ellipse,
@@ -127,11 +190,11 @@ The approximations are:
 - **The beam is even and has a sharp edge,** and the specimen is flat and stays centered as it
   tilts. To allow for fringes or drift, give a larger diameter.
 
-A session of 1,024 targets at 121 tilts is checked in a second or two. Footprints that just touch on
-a slant are slow to tell apart, and a honeycomb of 40,000 takes 30 to 45 seconds. A script that
-reaches its end with hundreds of thousands of different, overlapping footprints in one region can
-take over ten minutes. `--no-peaks` avoids both, unless the dose also stays close to the budget over
-a wide area.
+A session of 1,024 targets at 121 tilts is checked in a second or two. With three beams it takes
+about 4 seconds, or 15 if every target goes over budget. Footprints that just touch on a slant are
+slow to tell apart, and a honeycomb of 40,000 takes 30 to 45 seconds. A script that reaches its end
+with hundreds of thousands of different, overlapping footprints in one region can take over ten
+minutes. `--no-peaks` avoids both, unless the dose also stays close to the budget over a wide area.
 
 ## What's proved, and what's tested
 
@@ -139,22 +202,31 @@ The proofs hold for every input, with "point" meaning a point of the lattice. Th
 exposures that a script was expanded into, and the setup as it was read. Reading the two files, most
 of what a script means, and all the text that's printed, even the word SAFE, are only tested.
 
-**Shots and budgets** (src/setup.stet). An exposure's footprint is the beam's, centered on the stage.
-Its stretch and multiplier are the table's, or on the line between the nearest two rows, rounded up.
-Its dose is exactly rate × duration × multiplier, in the same units as a budget. It's refused just
-when the table doesn't reach its tilt.
+**Shots and budgets** (src/setup.stet). An exposure's footprint is its own beam's, centered on the
+stage's position plus that beam's offset. Its stretch and multiplier are the table's, or on the line
+between the nearest two rows, rounded up. Its dose is exactly that beam's rate × duration ×
+multiplier, in the same units as a budget. It's refused just when the setup has no such beam, the
+table doesn't reach its tilt or it's aimed too far, and for the first of those reasons.
 
-**The verdict** (src/checker.stet, src/main.stet). A script is called safe if it wasn't stopped, the
-table reaches all its exposures, and no point of any region gets more than its budget from the
+**Beams** (src/interpreter.stet, src/checker.stet, src/dose.stet). An exposure's beam is the one that
+the last switch before it named. With no switch before it, it gets the unnamed beam or is refused.
+Each beam's figure for a point is all that its shots gave that point, and the figures add up to the
+point's dose. In an overdose, they're for the point that's shown, just after the exposure that's
+blamed. A script isn't run if a name that the parser listed is none of the setup's beams. That the
+parser lists every name, the order of the beams, and that the table's figures are for the `peak at`
+point, are only tested, the last two against a model.
+
+**The verdict** (src/checker.stet, src/main.stet). A script is called safe if it wasn't stopped,
+none of its exposures is refused, and no point of any region gets more than its budget from the
 footprints that cover it. Otherwise it's never called safe. No exposure is skipped before the
 check stops, and an overdose is never invented. The exit code that `check` works out is the
 verdict's. Returning that from the command is only tested.
 
 **An overdose** (src/dose.stet). The exposure that's blamed is the first that was too much. The
 point that's shown is the region's hottest just after it, and has just the dose that was found. Each
-share is all that the shots at one aim point gave it, the largest comes first, and they add up to
-its dose. A peak is the region's highest dose. The line that totals the smaller shares is only
-tested.
+share is all that one beam's shots at one aim point gave it, the largest comes first, and they add up
+to its dose. A peak is the region's highest dose. The order of equal shares, and the line that totals
+the smaller ones, are only tested.
 
 **A stopped script's** overdoses are found just as exactly, unless a region's search is cut short.
 Then the region is within its budget as far as it was searched, and if it's called "over budget by"
@@ -173,13 +245,13 @@ step past its end, and a script whose range was refused is never called safe. Th
 range from the three numbers in the script, and runs once with each value, is only tested, against a
 model.
 
-**Statements and trails** (src/interpreter.stet, src/sites.stet). Each move, tilt and exposure is
-listed as it's made, with its statement's place, and is never removed or changed. Its trail has one
-frame for each loop and call that leads from the top level to that statement, with their places and
-names, and no others. Each iteration adds one to its loop's count, and all that's done in it has that
-number. The rest of what a script means is only tested, partly against a model on generated scripts:
-parsing, arithmetic, variables, which statements run and how often, that a loop keeps one count from
-its start, and the values that events and frames show.
+**Statements and trails** (src/interpreter.stet, src/sites.stet). Each move, tilt, switch and
+exposure is listed as it's made, with its statement's place, and is never removed or changed. Its
+trail has one frame for each loop and call that leads from the top level to that statement, with
+their places and names, and no others. Each iteration adds one to its loop's count, and all that's
+done in it has that number. The rest of what a script means is only tested, partly against a model on
+generated scripts: parsing, arithmetic, variables, which statements run and how often, that a loop
+keeps one count from its start, and the values that events and frames show.
 
 **Ending.** All that `check` does between reading its files and printing comes to an end. That
 doesn't say how soon. A region's search gets one free look at each exposure, to see whether it's

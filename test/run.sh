@@ -32,7 +32,7 @@ expect_text out usage
 project=$(dirname "$0")/..
 cp -r "$project/examples" .
 expect_exit 1 "$PROGRAM" check examples/lamella.tilt examples/lamella.setup
-sed -n '/^examples.*first exceeds/,/in vesicle$/p' "$project/README.md" > expected
+sed -n '/^examples.lamella.*first exceeds/,/in vesicle$/p' "$project/README.md" > expected
 head -n 10 out | diff expected -
 
 # With the neighbor's shots left out, or without the steepest tilts, it's safe.
@@ -41,3 +41,7 @@ expect_exit 0 "$PROGRAM" check alone.tilt examples/lamella.setup
 sed 's/to 60/to 51/' examples/lamella.tilt > shallow.tilt
 expect_exit 0 "$PROGRAM" check shallow.tilt examples/lamella.setup
 expect_text out 'SAFE: no region exceeds its budget in 105 exposures.'
+
+# The README's three-beam example prints what the README shows, too.
+expect_exit 1 "$PROGRAM" check examples/beams.tilt examples/beams.setup
+sed -n '/^examples.beams.*first exceeds/,/^OVERDOSE/p' "$project/README.md" | diff - out

@@ -1,0 +1,10 @@
+beam view   diameter 12  rate 0.05
+beam focus  diameter 0.8 rate 6 offset 1.5, 0
+beam record diameter 1.2 rate 3
+
+tilt -60 stretch 2 multiplier 0.5
+tilt   0 stretch 1 multiplier 1
+tilt  60 stretch 2 multiplier 0.5
+
+region pore    circle at 0, 0 radius 0.4   budget 6
+region vesicle circle at 0, 2.5 radius 0.4 budget 6
