@@ -110,8 +110,8 @@ region pore    circle at 0, 0 radius 0.4   budget 6
 region vesicle circle at 0, 2.5 radius 0.4 budget 6
 ```
 
-The statement `beam focus` chooses a beam until the next such statement runs, even after its block or
-procedure ends. This is examples/beams.tilt:
+The statement `beam focus` chooses a beam until the next such statement runs, even after its block
+or procedure ends. This is examples/beams.tilt:
 
 ```
 for angle in 0, 60, -60 {
@@ -149,11 +149,11 @@ OVERDOSE: 1 region goes over budget in 9 exposures.
   share shows the aim, which includes the offset.
 - `expand` accepts any name. `check` refuses a script that names a beam which the setup lacks, even
   in a branch that's never run, and exits with 2.
-- An exposure stops the check if no named beam is chosen yet, if the table doesn't reach its tilt, or
-  if it's aimed beyond ±10,000 µm. The first of those reasons that applies is given.
+- An exposure stops the check if no named beam is chosen yet, if the table doesn't reach its tilt,
+  or if it's aimed beyond ±10,000 µm. The first of those reasons that applies is given.
 - `By beam` has every beam that has given the point any dose so far, largest first, with equals in
-  the setup's order. A beam's column has its dose at the `peak at` point. Each figure is rounded up by
-  itself, so the figures can add up to a little more than the total that's shown.
+  the setup's order. A beam's column has its dose at the `peak at` point. Each figure is rounded up
+  by itself, so the figures can add up to a little more than the total that's shown.
 
 ## How dose is worked out
 
@@ -208,13 +208,13 @@ between the nearest two rows, rounded up. Its dose is exactly that beam's rate �
 multiplier, in the same units as a budget. It's refused just when the setup has no such beam, the
 table doesn't reach its tilt or it's aimed too far, and for the first of those reasons.
 
-**Beams** (src/interpreter.stet, src/checker.stet, src/dose.stet). An exposure's beam is the one that
-the last switch before it named. With no switch before it, it gets the unnamed beam or is refused.
-Each beam's figure for a point is all that its shots gave that point, and the figures add up to the
-point's dose. In an overdose, they're for the point that's shown, just after the exposure that's
-blamed. A script isn't run if a name that the parser listed is none of the setup's beams. That the
-parser lists every name, the order of the beams, and that the table's figures are for the `peak at`
-point, are only tested, the last two against a model.
+**Beams** (src/interpreter.stet, src/checker.stet, src/dose.stet). An exposure's beam is the one
+that the last switch before it named. With no switch before it, it gets the unnamed beam or is
+refused. Each beam's figure for a point is all that its shots gave that point, and the figures add
+up to the point's dose. In an overdose, they're for the point that's shown, just after the exposure
+that's blamed. A script isn't run if a name that the parser listed is none of the setup's beams.
+That the parser lists every name, the order of the beams, and that the table's figures are for the
+`peak at` point, are only tested, the last two against a model.
 
 **The verdict** (src/checker.stet, src/main.stet). A script is called safe if it wasn't stopped,
 none of its exposures is refused, and no point of any region gets more than its budget from the
@@ -224,9 +224,9 @@ verdict's. Returning that from the command is only tested.
 
 **An overdose** (src/dose.stet). The exposure that's blamed is the first that was too much. The
 point that's shown is the region's hottest just after it, and has just the dose that was found. Each
-share is all that one beam's shots at one aim point gave it, the largest comes first, and they add up
-to its dose. A peak is the region's highest dose. The order of equal shares, and the line that totals
-the smaller ones, are only tested.
+share is all that one beam's shots at one aim point gave it, the largest comes first, and they add
+up to its dose. A peak is the region's highest dose. The order of equal shares, and the line that
+totals the smaller ones, are only tested.
 
 **A stopped script's** overdoses are found just as exactly, unless a region's search is cut short.
 Then the region is within its budget as far as it was searched, and if it's called "over budget by"
@@ -249,9 +249,9 @@ model.
 exposure is listed as it's made, with its statement's place, and is never removed or changed. Its
 trail has one frame for each loop and call that leads from the top level to that statement, with
 their places and names, and no others. Each iteration adds one to its loop's count, and all that's
-done in it has that number. The rest of what a script means is only tested, partly against a model on
-generated scripts: parsing, arithmetic, variables, which statements run and how often, that a loop
-keeps one count from its start, and the values that events and frames show.
+done in it has that number. The rest of what a script means is only tested, partly against a model
+on generated scripts: parsing, arithmetic, variables, which statements run and how often, that a
+loop keeps one count from its start, and the values that events and frames show.
 
 **Ending.** All that `check` does between reading its files and printing comes to an end. That
 doesn't say how soon. A region's search gets one free look at each exposure, to see whether it's
