@@ -143,6 +143,7 @@ pub fn check_doses(
       not stays_within(finding.region.shape, finding.region.exact_budget(), shots)
     }
   } by {
+    // A finding is about the first shots, and this carries it to all of them.
     over_budget_stays_over(finding, shots)
   }
 

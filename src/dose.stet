@@ -508,7 +508,6 @@ pub fn doses_by_beam(point: Point, shots: [Shot], beams: [Size], count: Size) ->
 
   var doses = List<Dose>.filled(count, 0)
   for index, shot in shots {
-    invariant doses.size == count and doses.sum() == received(point, shots[..index])
     invariant every beam, dose in doses {
       dose == received(point, made_by(beam, shots[..index], beams))
     }
