@@ -1,15 +1,17 @@
 # Notes
 
 ## Open questions
-- Should `expand` accept `beam diameter`? It accepts any name, but `diameter` isn't one, and no setup
-  could have that beam. For now it's a mistake in the script, for both commands.
+- What should a region get whose prior is already above its budget? To the letter, the ticket would
+  blame exposure 1 wherever it's aimed, or call an undosed region `within budget`, against rules 4
+  and 1. For now its row reads `over budget before the script`, no exposure is blamed, and the verdict
+  is OVERDOSE, even if the script never doses it.
 
 ## Rules that must always hold
-1. If any point of a region gets more than its budget, my script isn't called safe.
+1. If any point of a region has more than its budget, prior included, my script isn't called safe.
 2. Dose adds up wherever footprints overlap, whichever region each shot was aimed at.
 3. Exposures on separate spots never add together, so an overdose that's reported is real.
-4. The exposure that's blamed is the first to take the region over its budget. A search that's cut
-   short blames no statement.
+4. The exposure that's blamed is the first to take the region over its budget, prior included. A
+   search that's cut short blames no statement.
 5. The report names that exposure's statement, the calls that led there, and the iteration of every
    loop around it. A search that's cut short blames no statement, so it names none of these.
 6. A runaway script is stopped, and a script that didn't reach its end is never called safe.
@@ -22,8 +24,10 @@
 11. Every exposure has the diameter, rate and offset of the beam that my script chose last before it.
     One with no named beam chosen is never given a guess.
 12. Dose from different beams adds up wherever their footprints overlap, and nowhere else.
-13. Each beam's figure is all that it gave that point, and before rounding the figures add up to the
-    point's dose.
+13. Each beam's figure is all that it gave that point, and before rounding the figures and the
+    region's prior add up to the point's dose.
+14. A region's prior is counted once, at each of its points, and never toward another region's budget.
+15. Before rounding, the lines under "It brings the point" add up to the dose that it shows.
 
 ## Other rules that a user would notice
 - The multiplier already allows for the stretch. A point under the beam gets
@@ -53,6 +57,7 @@
   dose isn't in the `By beam` line.
 - A beam's name may be a keyword, such as `tilt`. A script's other mistakes are reported before a
   beam that the setup lacks.
+- `beam diameter` in a script is a mistake, for both commands.
 - Regions may overlap, and each is checked by itself.
 - A loop's count, range or list is worked out once.
 - The error for a range that steps away from its end is at the loop's `for`. It has the calls and
