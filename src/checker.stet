@@ -11,7 +11,8 @@ pub type Verdict = safe | overdose | unfinished
 
 // `peak` is the region's hottest point, at the end of the script, if it was looked for.
 // A search that was cut short has no `overdose`, since it doesn't know which exposure was the
-// first.
+// first. Nor has a region that starts over its budget, since no exposure took it there. The doses
+// here are what the script gave, and the region's prior comes on top of them.
 pub data Finding { region: Region, peak: Spot?, overdose: Overdose?, cut_short: CutShort? = none }
 
 pub data Outcome {
@@ -34,13 +35,14 @@ spec fn is_refused(event: Event, setup: Setup) -> Bool {
 }
 
 spec fn Finding.is_right(self, shots: [Shot]) -> Bool {
-  (shape, budget) = (@region.shape, @region.exact_budget())
+  (shape, headroom) = (@region.shape, @region.headroom())
   if @peak is some(peak) and not is_hottest(peak, shape, shots) { return false }
+  if headroom < 0 { return @overdose is none and @cut_short is none }
   if @cut_short is some(cut) {
-    return @overdose is none and cut.is_right(shape, budget, shots)
+    return @overdose is none and cut.is_right(shape, headroom, shots)
   }
 
-  is_right(@overdose, shape, budget, shots)
+  is_right(@overdose, shape, headroom, shots)
 }
 
 // Finds the first name in the script that's none of the setup's beams, whether or not it's reached.
@@ -106,7 +108,7 @@ pub fn check_doses(
   spec is_whole =
     expansion.stop is none and not expansion.events.any(event => is_refused(event, setup))
   spec is_harmless = every region in setup.regions {
-    stays_within(region.shape, region.exact_budget(), result.shots)
+    stays_within(region.shape, region.headroom(), result.shots)
   }
 
   claim (result.verdict() == :safe) == (is_whole and is_harmless)
@@ -140,7 +142,7 @@ pub fn check_doses(
 
   prove every finding in findings {
     if finding.is_over_budget() {
-      not stays_within(finding.region.shape, finding.region.exact_budget(), shots)
+      not stays_within(finding.region.shape, finding.region.headroom(), shots)
     }
   } by {
     // A finding is about the first shots, and this carries it to all of them.
@@ -166,7 +168,7 @@ fn exact_finding(region: Region, shots: [Shot], wants_peak: Bool) -> Finding {
   claim (result.peak is not none) == wants_peak
 
   peak: Spot? = if wants_peak { dose.hottest(region.shape, shots) } else { none }
-  if peak is some(spot) and spot.dose <= region.allowed() {
+  if peak is some(spot) and not region.starts_over_budget() and spot.dose <= region.allowed() {
     return Finding { region, peak, overdose: none }
   }
 
@@ -194,6 +196,7 @@ fn searched(region: Region, shots: [Shot], effort: Effort) -> Finding {
   claim result.region == region and result.is_right(shots) and result.peak is none
   claim if effort is :unlimited { result.cut_short is none }
 
+  if region.starts_over_budget() { return Finding { region, peak: none, overdose: none } }
   overdose = dose.first_overdose(region.shape, region.allowed(), shots, effort) catch cut_short {
     return Finding { region, peak: none, overdose: none, cut_short }
   }
@@ -202,13 +205,15 @@ fn searched(region: Region, shots: [Shot], effort: Effort) -> Finding {
 }
 
 pub fn Finding.is_over_budget(self) -> Bool {
-  @overdose is not none or (@cut_short is some(cut) and cut.too_many is not none)
+  @region.starts_over_budget()
+    or @overdose is not none
+    or (@cut_short is some(cut) and cut.too_many is not none)
 }
 
 // Later shots can't take dose away.
 proof fn over_budget_stays_over(finding: Finding, shots: [Shot]) {
   require finding.is_right(shots) and finding.is_over_budget()
-  claim not stays_within(finding.region.shape, finding.region.exact_budget(), shots)
+  claim not stays_within(finding.region.shape, finding.region.headroom(), shots)
 }
 
 pub fn Outcome.verdict(self) -> Verdict {

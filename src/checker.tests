@@ -55,6 +55,29 @@ test "only an exposure needs the table to reach its tilt" {
   expect outcome_of("tilt -5; tilt 0; expose 1").verdict() == :safe
 }
 
+// Region b, whose budget is 3, gets the prior.
+fn with_prior(prior: Str) -> Text { "{two_regions} prior {prior}" }
+
+test "a script may use just what the prior leaves of a budget" {
+  script = `repeat 3 { move 0, 0; expose 1; move 0, 2; expose 0.5 }`
+  expect outcome_of(script, with_prior("1.5")).verdict() == :safe
+  expect culprits(script, with_prior("1.500001")) == [0, 6]
+}
+
+test "a prior equal to the budget is safe until the region gets any dose" {
+  script = "expose 1; move 0, 2; expose 0"
+  expect outcome_of(script, with_prior("3")).verdict() == :safe
+  expect culprits("{script}; expose 0.000001", with_prior("3")) == [0, 3]
+}
+
+test "a prior above the budget is an overdose that blames no exposure, whatever the script does" {
+  script = each("", "expose 1", "move 0, 2; expose 1", `while true {}`, "tilt 61; expose 1")
+  setup_text = with_prior(each("3.000001", "999999999999.999999"))
+  expect outcome_of(script, setup_text).verdict() == :overdose
+  expect culprits(script, setup_text) == [0, 0]
+  expect culprits("expose 4; {script}", setup_text) == [1, 0]
+}
+
 // The spot beam's footprint just touches the wide one's, when the stage is in the same place.
 const two_beams = """
   beam wide diameter 4 rate 1

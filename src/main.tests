@@ -582,6 +582,46 @@ test "--no-peaks leaves out the beams' columns, but not an overdose's beams" wit
   })
 }
 
+const one_beam = "beam diameter 1.2 rate 3"
+
+test "a prior of 0 changes nothing, and `prior` can still be a name" with scenarios {
+  regions = """
+    region prior rectangle from 0, 0 to 0, 0 budget 6 prior 0
+    region far circle at 5, 0 radius 1 budget 1 prior 0
+    """
+  with_setup("let prior = 2\nexpose prior\n", one_beam, regions, () => {
+    expect run_command("check s.tilt s.setup") == CommandResult {
+      stdout: """
+        region  budget  peak  peak at  result
+        prior        6     6  (0, 0)   within budget
+        far          1     0  -        never dosed
+
+        SAFE: no region exceeds its budget in 1 exposure.
+
+        """,
+    }
+  })
+}
+
+test "a negative prior exits with 2" with scenarios {
+  region = "region pore circle at 0, 0 radius 0.4 budget 10 prior -1"
+  with_setup("expose 1\n", one_beam, region, () => {
+    expect run_command("check s.tilt s.setup")
+      == CommandResult { exit_code: 2, stderr: "s.setup:5:55: a prior dose can't be negative\n" }
+  })
+}
+
+test "an overdose's total includes the prior, which has its own line" with scenarios {
+  with_setup("expose 1", one_beam, "{pore} prior 7", () => {
+    expect run_command("check s.tilt s.setup").stdout.lines()[3..7] == [
+      "  It brings the point (0, 0) to 10 e/Å²:",
+      "    3 from 1 exposure aimed at (0, 0), in pore",
+      "    7 from before the script",
+      "",
+    ]
+  })
+}
+
 test "a wrong command line exits with 2, and not as a verdict" with scenarios {
   with_script("expose 1", () => {
     result = run_command("check s.tilt {each("", "setup --max-steps 0", "setup --max-search -1")}")

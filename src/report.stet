@@ -79,7 +79,7 @@ fn show_point(point: Point) -> Text {
 pub fn check_report(outcome: Outcome, events: [Event], script: Source) -> Text {
   proved require every finding in outcome.findings {
     if finding.overdose is some(overdose) {
-      is_real(overdose, finding.region.shape, finding.region.exact_budget(), outcome.shots)
+      is_real(overdose, finding.region.shape, finding.region.headroom(), outcome.shots)
     }
   }
 
@@ -108,14 +108,9 @@ fn overdose_section(
   script: Source,
   script_lines: [Text],
 ) -> Text {
-  proved require is_real(
-    overdose,
-    finding.region.shape,
-    finding.region.exact_budget(),
-    outcome.shots,
-  )
+  proved require is_real(overdose, finding.region.shape, finding.region.headroom(), outcome.shots)
 
-  // The shares that are shown add up to the dose that's shown.
+  // The shares that are shown add up to all that the script had given the point.
   claim before share_lines(shares, _) { shares.sum(share => share.dose) == overdose.worst.dose }
 
   // So do the beams' figures, and each is all that its beam had given the point by then.
@@ -136,14 +131,23 @@ fn overdose_section(
   text += "    {event.place.line} | {statement}\n"
   for frame in event.trail.frames() { text += frame_line(frame, script) }
   text += "  That's exposure {overdose.shot + 1}, or action {index + 1}: {action(event)}.\n"
-  worst = overdose.worst
-  text += "  It brings the point {show_point(worst.point)} to {show_dose(worst.dose)} e/Å²:\n"
+  (worst, prior) = (overdose.worst, region.prior_dose())
+  text += total_line(worst.point, prior + worst.dose)
   shots = outcome.shots[..overdose.shot + 1]
   beams = outcome.beam_of_shot
   text += share_lines(dose.shares_of(worst.point, shots, beams), outcome)
+  text += prior_line(prior)
   names = outcome.beam_names
   if names.is_empty() { return text }
   text + beam_line(names, dose.doses_by_beam(worst.point, shots, beams, names.size))
+}
+
+fn total_line(point: Point, total: Dose) -> Text {
+  "  It brings the point {show_point(point)} to {show_dose(total)} e/Å²:\n"
+}
+
+fn prior_line(prior: Dose) -> Text {
+  if prior > 0 { "    {show_dose(prior)} from before the script\n" } else { "" }
 }
 
 // The sort is stable, so equals stay in the setup's order.
@@ -188,7 +192,7 @@ fn region_table(outcome: Outcome) -> Text {
   for finding in outcome.findings {
     var row: List<Text> = [finding.region.name, show(finding.region.budget)]
     if finding.peak is some(peak) {
-      row.push(show_dose(peak.dose))
+      row.push(show_dose(finding.region.prior_dose() + peak.dose))
       row += beam_columns(peak.point, outcome)
       row.push(if peak.dose == 0 { "-" } else { show_point(peak.point) })
     }
@@ -207,10 +211,15 @@ fn beam_columns(point: Point, outcome: Outcome) -> List<Text> {
 }
 
 fn region_result(finding: Finding, is_finished: Bool) -> Text {
+  if finding.region.starts_over_budget() { return "over budget before the script" }
   if finding.overdose is some(first) { return "over budget from exposure {first.shot + 1}" }
   if finding.cut_short is some(cut) { return partial_result(cut) }
   if not is_finished { return "unknown" }
-  if finding.peak?.dose == 0 { "never dosed" } else { "within budget" }
+  if finding.peak?.dose == 0 and finding.region.prior == 0 {
+    "never dosed"
+  } else {
+    "within budget"
+  }
 }
 
 fn partial_result(cut: CutShort) -> Text {

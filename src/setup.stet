@@ -8,6 +8,7 @@ pub type Microns = Number where 0 < it <= 10_000
 pub type Rate = Number where 0 < it <= 100_000  // in e/Å² per second
 pub type Factor = Number where 0 < it <= 100
 pub type Budget = Number where it >= 0  // in e/Å²
+pub type Prior = Number where it >= 0   // in e/Å²
 
 // From the stage's position to where a beam is aimed, on the specimen.
 pub data Offset { x: Coordinate = 0, y: Coordinate = 0 }
@@ -18,7 +19,9 @@ pub data Beam { diameter: Microns, rate: Rate, offset: Offset = Offset {} }
 pub type Beams = unnamed(Beam) | named(Map<Text, Beam>)
 
 pub data TiltRow { angle: Degrees, stretch: Factor, multiplier: Factor }
-pub data Region { name: Text, shape: Shape, budget: Budget }
+
+// Every point of a region starts with its `prior` dose, which counts for that region alone.
+pub data Region { name: Text, shape: Shape, budget: Budget, prior: Prior = 0 }
 
 pub data Setup { beams: Beams, tilts: List<TiltRow>, regions: List<Region> }
   where not tilts.is_empty() and not regions.is_empty(),
@@ -36,6 +39,10 @@ spec fn exact_dose(rate: Number, seconds: Number, multiplier: Number) -> Int {
 
 // A budget of 5 is what a rate of 5 gives in one second.
 pub spec fn Region.exact_budget(self) -> Int { exact_dose(@budget, 1, 1) }
+pub spec fn Region.exact_prior(self) -> Int { exact_dose(@prior, 1, 1) }
+
+// What's left of the budget for the script. It's negative if the prior alone is too much.
+pub spec fn Region.headroom(self) -> Int { @exact_budget() - @exact_prior() }
 
 spec fn reaches(rows: [TiltRow], angle: Degrees) -> Bool {
   rows.any(row => row.angle <= angle) and rows.any(row => row.angle >= angle)
@@ -103,10 +110,30 @@ pub spec fn Setup.is_shot_at(self, beam: Beam, stage: Stage, seconds: Seconds, s
 // A Number counts millionths, and a millionth of a µm is one step of the lattice.
 pub fn point_at(x: Coordinate, y: Coordinate) -> Point { Point { x: x.units, y: y.units } }
 
-pub fn Region.allowed(self) -> Dose {
-  claim result == @exact_budget()
+fn to_dose(amount: Number) -> Dose {
+  require amount >= 0
 
-  i128(@budget.units) * 1_000_000_000_000
+  i128(amount.units) * 1_000_000_000_000
+}
+
+pub fn Region.prior_dose(self) -> Dose {
+  claim result == @exact_prior()
+
+  to_dose(@prior)
+}
+
+pub fn Region.starts_over_budget(self) -> Bool {
+  claim result == (@exact_prior() > @exact_budget())
+
+  @prior > @budget
+}
+
+// The most that a script may give any point of the region.
+pub fn Region.allowed(self) -> Dose {
+  proved require not @starts_over_budget()
+  claim result == @headroom()
+
+  to_dose(@budget - @prior)
 }
 
 // They're in the setup's order, and there are none for an unnamed beam.

@@ -2,7 +2,7 @@
 import ./geometry { Cell, Circle, Point, Shape }
 import ./numbers { Number }
 import ./setup {
-  Beam, Beams, Budget, Factor, Microns, Offset, Rate, Region, Setup, TiltRow, point_at,
+  Beam, Beams, Budget, Factor, Microns, Offset, Prior, Rate, Region, Setup, TiltRow, point_at,
 }
 import ./source { Mistake, Place }
 import ./stage { Coordinate, Degrees }
@@ -105,7 +105,12 @@ fn read_region(edit input: Tokens) -> Region {
   shape = read_shape(edit input)
   input.demand("budget")
   budget = read_number(edit input, n => Budget.of(n), "a budget can't be negative")
-  Region { name, shape, budget }
+  Region { name, shape, budget, prior: read_prior(edit input) }
+}
+
+fn read_prior(edit input: Tokens) -> Prior {
+  if not input.eat("prior") { return 0 }
+  read_number(edit input, n => Prior.of(n), "a prior dose can't be negative")
 }
 
 fn read_shape(edit input: Tokens) -> Shape {

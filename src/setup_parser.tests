@@ -76,6 +76,22 @@ test "only a named beam has an offset, and each part of it is checked" {
     == "1:36: a coordinate must be from -10000 to 10000"
 }
 
+const with_prior = valid + "region prior circle at 0, 0 radius 1 budget 10 prior 4.5"
+
+test "a region may end with a prior dose, which is otherwise 0" {
+  expect parse(with_prior).regions.map(region => region.prior) == [0, 0, 4.5]
+}
+
+test "a prior is one number that isn't negative, and comes after the budget" {
+  region = "region a circle at 0, 0 radius 1"
+  expect mistake_in("{region} budget 1 prior -0.000001") == "1:49: a prior dose can't be negative"
+  expect mistake_in("{region} budget 1 prior")
+    == "1:48: expected a number, but found the end of the file"
+  expect mistake_in("{region} budget 1 prior 1 prior 1")
+    == "1:51: expected the end of the line, but found `prior`"
+  expect mistake_in("{region} prior 1 budget 1") == "1:34: expected `budget`, but found `prior`"
+}
+
 test "numbers are checked where they're read" {
   expect mistake_in("beam diameter 0") == "1:15: the diameter must be above 0 and at most 10000"
   expect mistake_in("beam diameter 1 rate -1")
@@ -91,7 +107,7 @@ test "numbers are checked where they're read" {
 }
 
 test "a damaged setup gives a setup or a mistake" (position: u16, new_byte: u8?) {
-  var bytes = copy each(valid, named).bytes
+  var bytes = copy each(valid, named, with_prior).bytes
   index = Int(position) % bytes.size
   if new_byte is some(byte) { bytes[index] = byte } else { bytes.truncate(index) }
   _ = mistake_in(bytes.utf8_lossy())
