@@ -180,9 +180,15 @@ fn share_lines(shares: [Share], outcome: Outcome) -> Text {
 }
 
 fn region_table(outcome: Outcome) -> Text {
+  has_priors = outcome.findings.any(finding => finding.region.prior > 0)
   has_peaks = outcome.findings.any(finding => finding.peak is not none)
   var heading: List<Text> = ["region", "budget"]
   var alignments: List<unicode.Align> = [:left, :right]
+  if has_priors {
+    heading.push("prior")
+    alignments.push(:right)
+  }
+
   if has_peaks {
     heading += ["peak"] + outcome.beam_names + ["peak at"]
     alignments.grow_by(1 + outcome.beam_names.size, :right)
@@ -191,6 +197,7 @@ fn region_table(outcome: Outcome) -> Text {
   var rows: List<List<Text>> = [heading + ["result"]]
   for finding in outcome.findings {
     var row: List<Text> = [finding.region.name, show(finding.region.budget)]
+    if has_priors { row.push(show(finding.region.prior)) }
     if finding.peak is some(peak) {
       row.push(show_dose(finding.region.prior_dose() + peak.dose))
       row += beam_columns(peak.point, outcome)
@@ -215,11 +222,8 @@ fn region_result(finding: Finding, is_finished: Bool) -> Text {
   if finding.overdose is some(first) { return "over budget from exposure {first.shot + 1}" }
   if finding.cut_short is some(cut) { return partial_result(cut) }
   if not is_finished { return "unknown" }
-  if finding.peak?.dose == 0 and finding.region.prior == 0 {
-    "never dosed"
-  } else {
-    "within budget"
-  }
+  if finding.peak?.dose == 0 and finding.region.prior == 0 { return "never dosed" }
+  "within budget"
 }
 
 fn partial_result(cut: CutShort) -> Text {
