@@ -403,6 +403,15 @@ test "check refuses the first name in the file that the setup lacks" with scenar
   })
 }
 
+test "`beam diameter` in a script is a mistake for both commands" with scenarios {
+  with_script("beam diameter", () => {
+    expect run_command(each("expand s.tilt", "check s.tilt setup")) == CommandResult {
+      exit_code: 2,
+      stderr: "s.tilt:1:6: expected a beam's name, but found `diameter`\n",
+    }
+  })
+}
+
 test "an unnamed beam answers to no name" with scenarios {
   with_script("beam view", () => {
     expect run_command("check s.tilt setup")
