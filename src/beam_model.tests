@@ -1,5 +1,5 @@
-// Generates sessions with named beams, and compares their reports with a plain model's. The model
-// works in whole µm and e/Å², and has one region, which is the point (0, 0).
+// Generates sessions with named beams and priors, and compares their reports with a plain model's.
+// The model works in whole µm and e/Å², and has one region, which is the point (0, 0).
 import random
 import ./checker
 import ./interpreter
@@ -55,8 +55,8 @@ fn exposures(hits: [Hit]) -> Text {
 }
 
 // The lines of an overdose from "It brings the point" on.
-fn model_breakdown(beams: [Beam], hits: [Hit]) -> Text {
-  var text = "  It brings the point (0, 0) to {total(hits)} e/Å²:\n"
+fn model_breakdown(beams: [Beam], hits: [Hit], prior: Int) -> Text {
+  var text = "  It brings the point (0, 0) to {prior + total(hits)} e/Å²:\n"
   shares = hits.group_by(hit => (hit.aim, hit.beam)).values().sorted_by(share => -total(share))
   for share in shares.first_items(5) {
     region = if share[0].aim == "(0, 0)" { "dot" } else { "no region" }
@@ -67,13 +67,14 @@ fn model_breakdown(beams: [Beam], hits: [Hit]) -> Text {
     text += "{exposures(shares[5..].flat_map(share => share))} aimed elsewhere\n"
   }
 
+  if prior > 0 { text += "    {prior} from before the script\n" }
   givers = beams.filter(beam => total_of(beam, hits) > 0).sorted_by(beam => -total_of(beam, hits))
   text + "  By beam: {givers.map(beam => "{beam.name} {total_of(beam, hits)}").join(", ")}\n\n"
 }
 
-fn report_of(session: Session, budget: Int) -> Text {
+fn report_of(session: Session, budget: Int, prior: Int) -> Text {
   var setup = "tilt 0 stretch 1 multiplier 1; tilt 60 stretch 2 multiplier 3\n"
-  setup += "region dot rectangle from 0, 0 to 0, 0 budget {budget}\n"
+  setup += "region dot rectangle from 0, 0 to 0, 0 budget {budget} prior {prior}\n"
   for Beam { name, diameter, rate, x, y } in session.beams {
     setup += "beam {name} diameter {diameter} rate {rate} offset {x}, {y}\n"
   }
@@ -86,17 +87,21 @@ fn report_of(session: Session, budget: Int) -> Text {
 
 test "each beam's figures are the model's, whichever exposure is too much" (seed: u32) {
   session = generated(seed)
+  prior = each(0, 1 + Int(seed % 50))
   Session { beams, hits, .. } = session
   for index, hit in hits {
     if hit.dose == 0 { continue }
-    text = report_of(session, total(hits[..index]))
+    text = report_of(session, prior + total(hits[..index]), prior)
     expect text.contains("That's exposure {hit.exposure},")
-    expect text.contains(model_breakdown(beams, hits[..index + 1]))
+    expect text.contains(model_breakdown(beams, hits[..index + 1], prior))
   }
 
-  [heading, row, _, verdict] = report_of(session, total(hits)).lines() else panic("it has one row")
-  expect heading.words().list()[3..3 + beams.size] == beams.map(beam => beam.name[..])
-  expect row.words().list()[2..3 + beams.size].filter_map(word => word.to_int())
-    == [total(hits)] + beams.map(beam => total_of(beam, hits))
+  lines = report_of(session, prior + total(hits), prior).lines().map(line => Text(line))
+  [heading, row, _, verdict] = lines else panic("it has one row")
+  first_beam = if prior > 0 { 4 } else { 3 }
+  end = first_beam + beams.size
+  expect heading.words().list()[first_beam..end] == beams.map(beam => beam.name[..])
+  expect row.words().list()[first_beam - 1..end].filter_map(word => word.to_int())
+    == [prior + total(hits)] + beams.map(beam => total_of(beam, hits))
   expect verdict.starts_with("SAFE")
 }
