@@ -13,3 +13,9 @@ done
 targets='tilt a; for x from 0 to 31 { for y from 0 to 31 { move x * 2, y * 2; expose 1 } }'
 expect_report many "for a from -60 to 59 { $targets }" 0 'SAFE'
 expect_report many "for a from -60 to 60 { $targets }" 1 '1,024 regions go over budget'
+
+# A prior takes just its own amount off each budget, however large they both are.
+sed 's/budget 120/budget 999999999999 prior 999999999879/' many > used
+expect_report used "for a from -60 to 59 { $targets }" 0 'SAFE'
+expect_report used "for a from -60 to 60 { $targets }" 1 '1,024 regions go over budget'
+[ "$(grep -c ' to 1000000000000 e/' out)" -eq 1024 ]
