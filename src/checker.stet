@@ -1,5 +1,8 @@
 // Checks a script's exposures against the regions' budgets.
-import ./dose { CutShort, Effort, Overdose, Shot, Spot, is_hottest, is_right, stays_within }
+import ./dose {
+  CutShort, Effort, Overdose, Shot, Spot, is_hottest, is_right, received, stays_within,
+}
+import ./geometry { Point, is_inside }
 import ./interpreter { Expansion, Stop }
 import ./numbers { show }
 import ./setup { Refusal, Region, Setup }
@@ -32,6 +35,15 @@ spec fn is_shot_of(shot: Shot, event: Event, setup: Setup) -> Bool {
 
 spec fn is_refused(event: Event, setup: Setup) -> Bool {
   event.action is :expose(_) and setup.refusal(event.beam, event.stage) is not none
+}
+
+// Each point has its own region's prior, once, and what the shots gave it.
+spec fn fits_budget(region: Region, shots: [Shot]) -> Bool {
+  every point: Point {
+    if is_inside(region.shape, point) {
+      region.exact_prior() + received(point, shots) <= region.exact_budget()
+    }
+  }
 }
 
 spec fn Finding.is_right(self, shots: [Shot]) -> Bool {
@@ -77,6 +89,14 @@ pub fn check_doses(
     (finding.peak is not none) == (wants_peaks and result.stop is none)
   }
 
+  // An exposure is only blamed if it took the region over its budget, prior included.
+  claim every finding in result.findings {
+    if finding.overdose is some(overdose) {
+      fits_budget(finding.region, result.shots[..overdose.shot])
+        and not fits_budget(finding.region, result.shots[..overdose.shot + 1])
+    }
+  }
+
   claim result.event_of_shot.size == result.shots.size
   claim every i, index in result.event_of_shot {
     index < expansion.events.size and is_shot_of(result.shots[i], expansion.events[index], setup)
@@ -107,10 +127,7 @@ pub fn check_doses(
   // A script is safe if it ran to its end and no point got too much, and never otherwise.
   spec is_whole =
     expansion.stop is none and not expansion.events.any(event => is_refused(event, setup))
-  spec is_harmless = every region in setup.regions {
-    stays_within(region.shape, region.headroom(), result.shots)
-  }
-
+  spec is_harmless = every region in setup.regions { fits_budget(region, result.shots) }
   claim (result.verdict() == :safe) == (is_whole and is_harmless)
 
   // An overdose is never invented. Only a search that was cut short can miss one, and only a
@@ -214,6 +231,10 @@ pub fn Finding.is_over_budget(self) -> Bool {
 proof fn over_budget_stays_over(finding: Finding, shots: [Shot]) {
   require finding.is_right(shots) and finding.is_over_budget()
   claim not stays_within(finding.region.shape, finding.region.headroom(), shots)
+
+  // A region has at least one point, so a prior above its budget is too much somewhere.
+  center = finding.region.shape.center()
+  prove is_inside(finding.region.shape, center) and received(center, shots) >= 0
 }
 
 pub fn Outcome.verdict(self) -> Verdict {

@@ -110,11 +110,24 @@ fn overdose_section(
 ) -> Text {
   proved require is_real(overdose, finding.region.shape, finding.region.headroom(), outcome.shots)
 
-  // The shares that are shown add up to all that the script had given the point.
+  // The dose that's shown is the region's prior, plus all that the script had given the point.
+  spec so_far = outcome.shots[..overdose.shot + 1]
+  claim before total_line(point, total) {
+    point == overdose.worst.point
+      and total == finding.region.exact_prior() + received(point, so_far)
+  }
+
+  // The lines under it add up to it.
+  claim before prior_line(shown) {
+    last total_line(_, total) returned _
+      and last share_lines(shares, _) returned _
+      and shares.sum(share => share.dose) + shown == total
+  }
+
+  // The shares add up to the script's part of it.
   claim before share_lines(shares, _) { shares.sum(share => share.dose) == overdose.worst.dose }
 
   // So do the beams' figures, and each is all that its beam had given the point by then.
-  spec so_far = outcome.shots[..overdose.shot + 1]
   claim before beam_line(_, doses) {
     doses.sum() == overdose.worst.dose and every beam, figure in doses {
       figure == received(overdose.worst.point, made_by(beam, so_far, outcome.beam_of_shot))
