@@ -26,8 +26,8 @@ examples/lamella.tilt:6:3: region pore first exceeds its budget of 130 e/Å²
     17.868639 from 6 exposures aimed at (0, 1.3), in vesicle
 ```
 
-Each region that goes over budget gets such a section, earliest first. Then come a table of the
-regions with their peak doses, and the verdict.
+Each region that the script takes over budget gets such a section, earliest first. Then come a table
+of the regions with their peak doses, and the verdict.
 
 | Exit code | Meaning |
 |-|-|
@@ -155,6 +155,48 @@ OVERDOSE: 1 region goes over budget in 9 exposures.
   the setup's order. A beam's column has its dose at the `peak at` point. Each figure is rounded up
   by itself, so the figures can add up to a little more than the total that's shown.
 
+## Prior dose
+
+A region's line may end with the dose that it had before the script, in e/Å², such as from a search
+map or an earlier series. It's 0 if left out, and can't be negative. Every point of the region starts
+with that dose. **It counts for that region alone, even where regions overlap.** So in
+examples/prior.setup, the cell starts at 0 though the pore is inside it:
+
+```
+beam diameter 1.2 rate 3
+tilt 0 stretch 1 multiplier 1
+
+region pore   circle at 0, 0 radius 0.4 budget 10 prior 4.5
+region cell   circle at 0, 0 radius 0.5 budget 10
+region mapped circle at 5, 0 radius 0.4 budget 10 prior 2
+```
+
+With three exposures, only the pore goes over:
+
+```
+examples/prior.tilt:1:12: region pore first exceeds its budget of 10 e/Å²
+    1 | repeat 3 { expose 1 }
+    in iteration 2 of `repeat` at examples/prior.tilt:1:1
+  That's exposure 2, or action 2: expose 1 s at (0, 0), tilt 0°.
+  It brings the point (0, 0) to 10.5 e/Å²:
+    6 from 2 exposures aimed at (0, 0), in pore
+    4.5 from before the script
+
+region  budget  prior  peak  peak at  result
+pore        10    4.5  13.5  (0, 0)   over budget from exposure 2
+cell        10      0     9  (0, 0)   within budget
+mapped      10      2     2  -        within budget
+
+OVERDOSE: 1 region goes over budget in 3 exposures.
+```
+
+- The table has the `prior` column if any prior is above 0. A peak includes the prior. If the script
+  gives a region no dose, its peak is its prior, at `-`, and it's `never dosed` only if that's 0.
+- The prior belongs to no beam. It and the beams' figures together make up a point's dose.
+- A region whose prior is above its budget reads `over budget before the script`. The verdict is
+  OVERDOSE whatever the script does, and no exposure is blamed for that region.
+- `prior` can still be a name.
+
 ## How dose is worked out
 
 Coordinates are on the specimen, and **x is the tilt axis**. An exposure's footprint is an ellipse,
@@ -163,8 +205,8 @@ rate × duration × `multiplier`. Between two rows of the table, both factors ar
 straight line. An exposure beyond the table stops the check, so list negative angles too.
 
 A point's dose is the sum over the footprints that cover it, wherever they were aimed. A region is
-over budget when any one of its points has more than the budget. A region includes its rim and a
-footprint doesn't, so footprints that only touch don't add up.
+over budget when any one of its points, with that region's prior added, has more than the budget. A
+region includes its rim and a footprint doesn't, so footprints that only touch don't add up.
 
 The approximations are:
 - **The specimen is a lattice of points 1 pm apart.** The answer is exact for those points, and is
@@ -211,22 +253,24 @@ table doesn't reach its tilt or it's aimed too far, and for the first of those r
 **Beams** (src/interpreter.stet, src/checker.stet, src/dose.stet). An exposure's beam is the one
 that the last switch before it named. With no switch before it, it gets the unnamed beam or is
 refused. Each beam's figure for a point is all that its shots gave that point, and the figures add
-up to the point's dose. In an overdose, they're for the point that's shown, just after the exposure
-that's blamed. A script isn't run if a name that the parser listed is none of the setup's beams.
-That the parser lists every name, the order of the beams, and that the table's figures are for the
-`peak at` point, are only tested, the last two against a model.
+up to all that the script gave it. In an overdose, they're for the point that's shown, just after the
+exposure that's blamed. A script isn't run if a name that the parser listed is none of the setup's
+beams. That the parser lists every name, the order of the beams, and that the table's figures are for
+the `peak at` point, are only tested, the last two against a model.
 
 **The verdict** (src/checker.stet, src/main.stet). A script is called safe if it wasn't stopped,
-none of its exposures is refused, and no point of any region gets more than its budget from the
-footprints that cover it. Otherwise it's never called safe. No exposure is skipped before the
-check stops, and an overdose is never invented. The exit code that `check` works out is the
-verdict's. Returning that from the command is only tested.
+none of its exposures is refused, and no point of any region gets more than its budget from that
+region's own prior and the footprints that cover it. Otherwise it's never called safe. No exposure is
+skipped before the check stops, and an overdose is never invented. The exit code that `check` works
+out is the verdict's. Returning that from the command is only tested.
 
-**An overdose** (src/dose.stet). The exposure that's blamed is the first that was too much. The
-point that's shown is the region's hottest just after it, and has just the dose that was found. Each
-share is all that one beam's shots at one aim point gave it, the largest comes first, and they add
-up to its dose. A peak is the region's highest dose. The order of equal shares, and the line that
-totals the smaller ones, are only tested.
+**An overdose** (src/dose.stet, src/checker.stet, src/report.stet). The exposure that's blamed is
+the first that was too much: with its prior, the region fit its budget before it, and not after. The
+point that's shown is the region's hottest just after it, and its dose is the prior plus all that
+the script had given it. Each share is all that one beam's shots at one aim point gave it, the
+largest comes first, and they and the prior add up to its dose. The peak that's found is the most
+that the script gave any point of the region. Adding the prior to it for the table, the order of
+equal shares, and the line that totals the smaller ones, are only tested, against a model.
 
 **A stopped script's** overdoses are found just as exactly, unless a region's search is cut short.
 Then the region is within its budget as far as it was searched, and if it's called "over budget by"

@@ -45,3 +45,7 @@ expect_text out 'SAFE: no region exceeds its budget in 105 exposures.'
 # The README's three-beam example prints what the README shows, too.
 expect_exit 1 "$PROGRAM" check examples/beams.tilt examples/beams.setup
 sed -n '/^examples.beams.*first exceeds/,/^OVERDOSE/p' "$project/README.md" | diff - out
+
+# And so does its example of a prior dose.
+expect_exit 1 "$PROGRAM" check examples/prior.tilt examples/prior.setup
+sed -n '/^examples.prior.*first exceeds/,/^OVERDOSE/p' "$project/README.md" | diff - out

@@ -1,0 +1,1 @@
+repeat 3 { expose 1 }
