@@ -241,66 +241,72 @@ minutes. `--no-peaks` avoids both, unless the dose also stays close to the budge
 ## What's proved, and what's tested
 
 The proofs hold for every input, with "point" meaning a point of the lattice. They're about the
-exposures that a script was expanded into, and the setup as it was read. Reading the two files, most
-of what a script means, and all the text that's printed, even the word SAFE, are only tested.
+exposures that a script was expanded into, and the setup as it was read. Three jobs are only tested,
+and every rule below relies on them:
+- **Reading the two files.**
+- **Most of what a script means:** its arithmetic and variables, which statements run and how often,
+  and so each exposure's position, tilt and duration.
+- **Printing the answer,** even the word SAFE. It's proved that the right exposure is blamed, but
+  only tested that the report then shows that exposure's statement, calls and iterations.
 
-**Shots and budgets** (src/setup.stet). An exposure's footprint is its own beam's, centered on the
+**Footprints and doses** (src/setup.stet). An exposure's footprint is its own beam's, centered on the
 stage's position plus that beam's offset. Its stretch and multiplier are the table's, or on the line
 between the nearest two rows, rounded up. Its dose is exactly that beam's rate × duration ×
 multiplier, in the same units as a budget. It's refused just when the setup has no such beam, the
 table doesn't reach its tilt or it's aimed too far, and for the first of those reasons.
 
-**Beams** (src/interpreter.stet, src/checker.stet, src/dose.stet). An exposure's beam is the one
-that the last switch before it named. With no switch before it, it gets the unnamed beam or is
-refused. Each beam's figure for a point is all that its shots gave that point, and the figures add
-up to all that the script gave it. In an overdose, they're for the point that's shown, just after the
-exposure that's blamed. A script isn't run if a name that the parser listed is none of the setup's
-beams. That the parser lists every name, the order of the beams, and that the table's figures are for
-the `peak at` point, are only tested, the last two against a model.
-
-**The verdict** (src/checker.stet, src/main.stet). A script is called safe if it wasn't stopped,
-none of its exposures is refused, and no point of any region gets more than its budget from that
-region's own prior and the footprints that cover it. Otherwise it's never called safe. No exposure is
+**The verdict** (src/checker.stet, src/main.stet). A script is called safe just when it wasn't
+stopped, none of its exposures is refused, and no point of any region has more than its budget. A
+point's dose is its region's own prior plus the doses of the footprints that cover it. No exposure is
 skipped before the check stops, and an overdose is never invented. The exit code that `check` works
 out is the verdict's. Returning that from the command is only tested.
 
 **An overdose** (src/dose.stet, src/checker.stet, src/report.stet). The exposure that's blamed is
 the first that was too much: with its prior, the region fit its budget before it, and not after. The
 point that's shown is the region's hottest just after it, and its dose is the prior plus all that
-the script had given it. Each share is all that one beam's shots at one aim point gave it, the
-largest comes first, and they and the prior add up to its dose. The peak that's found is the most
-that the script gave any point of the region. Adding the prior to it for the table, the order of
-equal shares, and the line that totals the smaller ones, are only tested, against a model.
+the script had given it. That dose is broken into shares, largest first. Each is all that one beam
+gave the point while aimed at one place. Before rounding, the shares and the prior add up to the
+dose. The order of equal shares, and the `aimed elsewhere` line, are only tested, against a model.
 
-**A stopped script's** overdoses are found just as exactly, unless a region's search is cut short.
-Then the region is within its budget as far as it was searched, and if it's called "over budget by"
-an exposure, it really is. That a search gives up only at its limit, and how regions share the limit,
-is only tested.
+**Peaks** (src/dose.stet, src/checker.stet). The peak that's found is the most that the script gave
+any point of the region. Adding the prior to it for the table is only tested.
 
-**Stops** (src/interpreter.stet). An expansion has a stop just when it raised an error, went too deep
-or asked for more steps than it's allowed. Which values are errors, apart from ranges, and the stop's
-own words, place and trail, are only tested.
+**Beams** (src/interpreter.stet, src/checker.stet, src/dose.stet). An exposure's beam is the one
+that the last switch before it named. With no switch before it, it gets the unnamed beam or is
+refused. Each beam's figure for a point is all that it gave that point, and before rounding the
+figures add up to all that the script gave it. In an overdose, they're for the point that's shown,
+just after the exposure that's blamed. Their order is only tested, and so is that the table's figures
+are for the `peak at` point. `check` doesn't run a script in which it finds a beam that the setup
+lacks. That it finds every beam's name is only tested.
+
+**Stops** (src/interpreter.stet). A script is stopped just when it meets an error, goes too deep or
+asks for more steps than it's allowed. Which values are errors, apart from ranges, is only tested.
+So are the stop's message and place, and the calls and loops that it lists.
+
+**A stopped script** (src/checker.stet, src/dose.stet). Its overdoses are found just as exactly,
+unless a region's search is cut short. Then the region is within its budget as far as it was
+searched, and if it's called "over budget by" an exposure, it really is. A search keeps to the limit
+that it's given, apart from one look at each exposure to see whether it's near the region. That each
+region is given its share of `--max-search`, and doesn't give up early, is only tested.
 
 **Ranges** (src/ranges.stet). A range's values are its start and each whole step up to its end, and
 then the end itself just when the rule for a rounded step says so. None is beyond the end, and none
-comes twice. If the step is a span of at least 10 divided by a whole number from 1 to 1,000, there
-are that many values plus one. A range is refused just when its step is 0, or it starts more than one
-step past its end, and a script whose range was refused is never called safe. That a loop makes its
-range from the three numbers in the script, and runs once with each value, is only tested, against a
-model.
+comes twice. If the range spans at least 10, and its step is that span divided by a whole number from
+1 to 1,000, it has that many values plus one. A range is refused just when its step is 0, or it
+starts more than one step past its end, and a script whose range was refused is never called safe.
+That a loop makes its range from the three numbers in the script, and runs once with each value, is
+only tested, against a model.
 
-**Statements and trails** (src/interpreter.stet, src/sites.stet). Each move, tilt, switch and
-exposure is listed as it's made, with its statement's place, and is never removed or changed. Its
-trail has one frame for each loop and call that leads from the top level to that statement, with
-their places and names, and no others. Each iteration adds one to its loop's count, and all that's
-done in it has that number. The rest of what a script means is only tested, partly against a model
-on generated scripts: parsing, arithmetic, variables, which statements run and how often, that a
-loop keeps one count from its start, and the values that events and frames show.
+**Statements, calls and loops** (src/interpreter.stet, src/sites.stet). Each move, tilt, switch and
+exposure is listed as it's made, with its statement's place, and is never removed or changed. It's
+recorded with every loop and call that leads to that statement, with their places and names, and no
+others. Each iteration adds one to its loop's count, and all that's done in it has that number.
+That a loop counts from 1 and never starts its count again, and the values that are shown for
+counters and arguments, are only tested, against a model.
 
-**Ending.** All that `check` does between reading its files and printing comes to an end. That
-doesn't say how soon. A region's search gets one free look at each exposure, to see whether it's
-near. Each later test of an exposure against a part of the region, and each subdivision, counts
-toward its limit. Real times are only measured, on the large sessions in test/.
+**Ending** (src/main.stet). All that `check` does between reading its files and printing comes to an
+end. That doesn't say how soon, and the search of a script that reaches its end has no limit. Real
+times are only measured, on the large sessions in test/.
 
 The search is also tested against a model that adds up every point. That a setup's table is sorted,
 and that nothing overflows, is checked at run time, where a failure would end the program with exit
