@@ -39,3 +39,44 @@ beam has rate 1, every multiplier is 1, and the region is under the beam.
 The model in src/beam_model.tests has one region, which is a single point. So it can't show that the
 table's beam columns are for the `peak at` point, and not some other point of the region. They were
 right in the random sessions above.
+
+## 2027-01-06, second review, at b601fa2: no bug found
+
+This looked where the review above didn't. Tried, on the built program:
+- 200,000 random expressions, with every arithmetic operator and function, against exact fractions
+  and 60-digit decimals. All matched to the last place.
+- 1,500 random sessions at real sizes (beams from 0.5 nm to 300 µm, up to 9,000 µm from the origin),
+  with interpolated tilts, offsets, priors, shuffled setup lines and keywords as names. Each peak,
+  beam column and overdose was right for its point. None of about 200 sampled points in each region
+  was hotter than the peak, or over budget before the exposure that's blamed.
+- 20,000 runs on randomly damaged copies of the examples, many with values at their limits. None
+  panicked or hung.
+- Odd spellings of numbers, odd command lines, Latin-1 and UTF-16 files, and a closed output.
+- For speed and memory: raster scans, jittered montages, long generated scripts, runaways over 1,024
+  regions, and up to 22,500 regions.
+
+### For the owner to decide
+None of these goes against README.md or NOTES.md, but each could hurt a user. The numbers go on from
+the list above, and the beam, multipliers and region are as they were there.
+
+6. **A coarse tilt table can understate the dose, and the script is then SAFE.** A straight line
+   between two rows lies below cos(angle). Take README.md's own three rows (multiplier 0.5, 1 and 0.5
+   at -60°, 0° and 60°), rate 3, budget 95 and `for a from -60 to 60 step 3 { tilt a; expose 1 }`.
+   It's SAFE at 91.5. With a row of cos(angle) for each degree, it's an OVERDOSE at 100.716534.
+   README.md gives the straight line, but doesn't say that a coarse table errs low.
+7. **A rounded step can skip a branch, even when the loop's count is right.**
+   `for a from -60 to 60 step 120 / 18 { tilt a; if a == 0 { expose 11 } else { expose 0.1 } }` is
+   SAFE at 1.9 on a budget of 10, since its middle angle is 0.000003. With `120 / 20` it's an OVERDOSE.
+8. **A finished script takes time in proportion to regions × exposures, however far apart they are.**
+   Take a 1 µm beam, and a square grid of circles 2 µm apart, with radius 0.4 and budget 10. Each gets
+   `repeat 41 { expose 0.1 }`. 1,024 regions took 0.3 s, 10,000 took 28 s, and 22,500 took 207 s. The
+   last takes 0.2 s with one rectangle around them all. `--no-peaks` didn't help at 10,000. README.md
+   gives this cost only for stopped scripts. I don't count it as a bug, since that's far more targets
+   than a tilt session has, but it would matter to someone who lists every hole of a grid.
+9. **A generated script on one line gives a huge report,** since each overdose quotes the whole line.
+   41,984 exposures joined by `;` (1.3 MB), which take 1,024 regions over budget, printed 1.3 GB and
+   used 3.8 GB of memory. With a line for each exposure, the report is 380 KB.
+10. **`--no-peaks` hides that a script missed its target.** With the region at (0, 0),
+    `move 5, 5; expose 11` reads `never dosed`, but with `--no-peaks` it reads `within budget`.
+11. **A comment runs on past a Unicode line separator (U+2028),** which some editors show as a new
+    line. `expose 1 # note`, that character and `expose 11` are SAFE on a budget of 10, in 1 exposure.
