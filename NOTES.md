@@ -1,10 +1,7 @@
 # Notes
 
 ## Open questions
-- What should a region get whose prior is already above its budget? To the letter, the ticket would
-  blame exposure 1 wherever it's aimed, or call an undosed region `within budget`, against rules 4
-  and 1. For now its row reads `over budget before the script`, no exposure is blamed, and the verdict
-  is OVERDOSE, even if the script never doses it.
+None.
 
 ## Rules that must always hold
 1. If any point of a region has more than its budget, prior included, my script isn't called safe.
@@ -28,6 +25,8 @@
     region's prior add up to the point's dose.
 14. A region's prior is counted once, at each of its points, and never toward another region's budget.
 15. Before rounding, the lines under "It brings the point" add up to the dose that it shows.
+16. A region whose prior is above its budget reads `over budget before the script`. No exposure is
+    blamed for it, and the verdict is OVERDOSE, even with no exposures.
 
 ## Other rules that a user would notice
 - The multiplier already allows for the stretch. A point under the beam gets

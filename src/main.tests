@@ -783,6 +783,26 @@ test "a region that starts over its budget is an overdose, whether or not it's d
   })
 }
 
+test "a prior above its budget is an overdose even with no exposures" with scenarios {
+  regions = """
+    region used rectangle from 0, 0 to 0, 0 budget 2 prior 2.000001
+    region full rectangle from 5, 0 to 5, 0 budget 2 prior 2
+    """
+  with_setup("", one_beam, regions, () => {
+    expect run_command("check s.tilt s.setup") == CommandResult {
+      exit_code: 1,
+      stdout: """
+        region  budget     prior      peak  peak at  result
+        used         2  2.000001  2.000001  -        over budget before the script
+        full         2         2         2  -        within budget
+
+        OVERDOSE: 1 region goes over budget in 0 exposures.
+
+        """,
+    }
+  })
+}
+
 test "a wrong command line exits with 2, and not as a verdict" with scenarios {
   with_script("expose 1", () => {
     result = run_command("check s.tilt {each("", "setup --max-steps 0", "setup --max-search -1")}")
