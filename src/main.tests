@@ -809,3 +809,20 @@ test "a wrong command line exits with 2, and not as a verdict" with scenarios {
     expect result.exit_code == 2 and result.stdout == ""
   })
 }
+
+test "a script that makes no exposures gets no report, and exits with 2" with scenarios {
+  script = each("", "move 0, 0\nfor a from 0 to -3 step 3 \{ tilt a; expose 6 }\n")
+  with_setup(script, one_beam, pore, () => {
+    expect run_command("check s.tilt s.setup {each("", "--no-peaks")}")
+      == CommandResult { exit_code: 2, stderr: "s.tilt: the script makes no exposures\n" }
+    expect run_command("expand s.tilt").exit_code == 0
+  })
+}
+
+test "an exposure counts even if it gives no region any dose" with scenarios {
+  with_setup(each("expose 0", "move 9, 9; expose 1"), one_beam, pore, () => {
+    result = run_command("check s.tilt s.setup")
+    expect result.exit_code == 0
+    expect result.stdout.ends_with("\nSAFE: no region exceeds its budget in 1 exposure.\n")
+  })
+}
