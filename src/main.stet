@@ -86,6 +86,12 @@ fn answer_for(script: Source, setup_source: Source, options: Options) -> Answer 
       }
   }
 
+  // Only a script that makes an exposure can pass.
+  claim if succeeds and result.exit_code == 0 {
+    last interpreter.expand returned expansion
+      and expansion.events.any(event => event.action is :expose(_))
+  }
+
   setup = parsed(setup_source, setup_parser.parse)
   program = parsed(script, parser.parse)
   if checker.missing_beam(program, setup) is some(mistake) { fail bad_input(script, mistake) }
