@@ -27,6 +27,7 @@ None.
 15. Before rounding, the lines under "It brings the point" add up to the dose that it shows.
 16. A region whose prior is above its budget reads `over budget before the script`. No exposure is
     blamed for it, and the verdict is OVERDOSE, even with no exposures.
+17. A script that makes no exposures is never called safe.
 
 ## Other rules that a user would notice
 - The multiplier already allows for the stretch. A point under the beam gets

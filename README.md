@@ -31,10 +31,13 @@ of the regions with their peak doses, and the verdict.
 
 | Exit code | Meaning |
 |-|-|
-| 0 | SAFE: the script reached its end, and no region exceeds its budget |
+| 0 | SAFE: the script made an exposure and reached its end, and no region exceeds its budget |
 | 1 | OVERDOSE: a region exceeds its budget, whether or not the script reached its end |
 | 2 | A file can't be read or has a mistake in it, the command line is wrong, or output was lost |
 | 3 | UNFINISHED: a runaway or an error stopped the script, and no overdose was found |
+
+A script that would be SAFE in 0 exposures, such as an empty file, gets no report. `check` says `the
+script makes no exposures`, and exits with 2. An exposure of 0 s counts as one.
 
 ## Scripts
 
@@ -256,10 +259,11 @@ multiplier, in the same units as a budget. It's refused just when the setup has 
 table doesn't reach its tilt or it's aimed too far, and for the first of those reasons.
 
 **The verdict** (src/checker.stet, src/main.stet). A script is called safe just when it wasn't
-stopped, none of its exposures is refused, and no point of any region has more than its budget. A
-point's dose is its region's own prior plus the doses of the footprints that cover it. No exposure is
-skipped before the check stops, and an overdose is never invented. The exit code that `check` works
-out is the verdict's. Returning that from the command is only tested.
+stopped, it makes at least one exposure, none of them is refused, and no point of any region has more
+than its budget. A point's dose is its region's own prior plus the doses of the footprints that cover
+it. No exposure is skipped before the check stops, and an overdose is never invented. The exit code
+that `check` works out for a report is the verdict's. Returning that from the command is only tested,
+and so are the message and the exit code 2 for a script with no exposures.
 
 **An overdose** (src/dose.stet, src/checker.stet, src/report.stet). The exposure that's blamed is
 the first that was too much: with its prior, the region fit its budget before it, and not after. The

@@ -25,7 +25,7 @@ fn generated(seed: u32) -> Session {
 
   var beam = copy beams[rng.below(beams.size)], hits = List<Hit>()
   var script = "beam {beam.name}\n"
-  for exposure in 1..=rng.below(30) {
+  for exposure in 1..=rng.between(1, 29) {
     if rng.chance(0.5) {
       beam = beams[rng.below(beams.size)]
       script += "beam {beam.name}\n"

@@ -10,7 +10,8 @@ import ./source { Mistake }
 import ./stage { Event }
 import ./syntax { Script }
 
-pub type Verdict = safe | overdose | unfinished
+// A script that would be safe, but makes no exposures, is likely not the one that was meant.
+pub type Verdict = safe | overdose | unfinished | no_exposures
 
 // `peak` is the region's hottest point, at the end of the script, if it was looked for.
 // A search that was cut short has no `overdose`, since it doesn't know which exposure was the
@@ -124,11 +125,13 @@ pub fn check_doses(
     result.stop == expansion.stop
   }
 
-  // A script is safe if it ran to its end and no point got too much, and never otherwise.
+  // A script is safe just when it ran to its end, made an exposure and gave no point too much.
   spec is_whole =
     expansion.stop is none and not expansion.events.any(event => is_refused(event, setup))
   spec is_harmless = every region in setup.regions { fits_budget(region, result.shots) }
-  claim (result.verdict() == :safe) == (is_whole and is_harmless)
+  spec exposes = expansion.events.any(event => event.action is :expose(_))
+  claim (result.verdict() == :safe) == (is_whole and is_harmless and exposes)
+  claim (result.verdict() == :no_exposures) == (is_whole and is_harmless and not exposes)
 
   // An overdose is never invented. Only a search that was cut short can miss one, and only a
   // stopped script's can be cut short.
@@ -239,7 +242,8 @@ proof fn over_budget_stays_over(finding: Finding, shots: [Shot]) {
 
 pub fn Outcome.verdict(self) -> Verdict {
   if @findings.any(finding => finding.is_over_budget()) { return :overdose }
-  if @stop is none { :safe } else { :unfinished }
+  if @stop is not none { return :unfinished }
+  if @shots.is_empty() { :no_exposures } else { :safe }
 }
 
 pub fn Outcome.is_cut_short(self) -> Bool {

@@ -34,9 +34,10 @@ const exit_bad_input: u8 = 2
 const exit_stopped: u8 = 3
 
 table exit_code(verdict: Verdict) -> u8 {
-  :safe       => exit_ok
-  :overdose   => exit_overdose
-  :unfinished => exit_stopped
+  :safe         => exit_ok
+  :overdose     => exit_overdose
+  :unfinished   => exit_stopped
+  :no_exposures => exit_bad_input
 }
 
 // A mistake in one of the input files, worded with the file's name.
@@ -82,6 +83,7 @@ fn answer_for(script: Source, setup_source: Source, options: Options) -> Answer 
       and result.exit_code == match outcome.verdict() {
         :safe => 0
         :overdose => 1
+        :no_exposures => 2
         :unfinished => 3
       }
   }
@@ -102,6 +104,10 @@ fn answer_for(script: Source, setup_source: Source, options: Options) -> Answer 
     wants_peaks: not options.no_peaks,
     max_search: options.max_search,
   )
+  if outcome.verdict() is :no_exposures {
+    fail BadInput { message: "{script.name}: the script makes no exposures" }
+  }
+
   Answer {
     report: report.check_report(outcome, expansion.events, script),
     exit_code: exit_code(outcome.verdict()),

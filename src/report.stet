@@ -77,6 +77,7 @@ fn show_point(point: Point) -> Text {
 
 // The whole report of `check`: each overdose, earliest first, then the regions and the verdict.
 pub fn check_report(outcome: Outcome, events: [Event], script: Source) -> Text {
+  proved require outcome.verdict() is not :no_exposures
   proved require every finding in outcome.findings {
     if finding.overdose is some(overdose) {
       is_real(overdose, finding.region.shape, finding.region.headroom(), outcome.shots)
@@ -252,6 +253,7 @@ fn verdict_line(outcome: Outcome) -> Text {
   exposures = outcome.shots.size.with_noun("exposure", "exposures")
   stopped = "the script was stopped after {exposures}"
   match outcome.verdict() {
+    :no_exposures => panic("this verdict has no report")
     :safe => "SAFE: no region exceeds its budget in {exposures}.\n"
     :unfinished if outcome.is_cut_short() =>
       "UNFINISHED: {stopped}, and not all of those were checked.\n"
