@@ -826,3 +826,22 @@ test "an exposure counts even if it gives no region any dose" with scenarios {
     expect result.stdout.ends_with("\nSAFE: no region exceeds its budget in 1 exposure.\n")
   })
 }
+
+test "a comment can't hide an exposure from either command" with scenarios {
+  with_script("expose 1 # 3 e/Å² # note\u{2028}expose 11\u{2029}\n", () => {
+    expect run_command(each("check s.tilt setup", "expand s.tilt")) == CommandResult {
+      exit_code: 2,
+      stderr: "s.tilt:1:10: unexpected character U+2028 in this comment\n",
+    }
+  })
+}
+
+test "a comment can't hide a region" with scenarios {
+  hidden = "# the fragile one\u{85}region cell rectangle from 0, 0 to 0, 0 budget 1"
+  with_setup("expose 1\n", one_beam, "{pore}\n{hidden}", () => {
+    expect run_command("check s.tilt s.setup") == CommandResult {
+      exit_code: 2,
+      stderr: "s.setup:6:1: unexpected character U+0085 in this comment\n",
+    }
+  })
+}
