@@ -17,6 +17,42 @@ test "any system's line ending ends a line and its comment" {
   expect spelled("a # 3 µm{ending}b") == "a@1:1 @1:3 b@2:1 @2:2"
 }
 
+// With LF and CR, these are all of Unicode's mandatory line breaks (UAX #14).
+const other_breaks: Map<Char, Text> = Map.of_pairs([
+  ('\u{b}', "U+000B"),
+  ('\u{c}', "U+000C"),
+  ('\u{85}', "U+0085"),
+  ('\u{2028}', "U+2028"),
+  ('\u{2029}', "U+2029"),
+])
+
+// What follows a line break is either read or refused, and no other character ends a comment.
+fn expect_nothing_hidden(comment: [Char]) {
+  var text = "a #"
+  for char in comment {
+    if char is '\n' | '\r' { break }
+    text.push_char(char)
+  }
+
+  if text.char_list().filter_map(char => other_breaks.get(char)).first() is some(name) {
+    expect mistake_in("{text}\nb") == "1:3: unexpected character {name} in this comment"
+    expect mistake_in(text) == mistake_in("{text}\nb")
+  } else {
+    expect spelled("{text}\nb") == "a@1:1 @1:3 b@2:1 @2:2"
+  }
+}
+
+test "a comment can hold any character but a line break" {
+  for code in 0..0x3000 { expect_nothing_hidden([try Char.of(u32(code)), 'x']) }
+}
+
+test "a comment's first line break is named" (start: List<Char>, middle: List<Char>) {
+  expect_nothing_hidden(start)
+  for first, _ in other_breaks {
+    for second, _ in other_breaks { expect_nothing_hidden(start + [first] + middle + [second]) }
+  }
+}
+
 test "a line goes on after a comma, and inside parentheses" {
   expect spelled("1,\n(2\n)\n") == "1@1:1 ,@1:2 (@2:1 2@2:2 )@3:1 @3:2 @4:1"
 }
