@@ -62,6 +62,9 @@ while seconds < 9 { seconds = seconds * 2; if seconds == 4 { break } }
 
 - The stage starts at (0, 0), with no tilt. A statement ends at `;` or at the end of its line, but a
   line goes on after a comma and inside parentheses.
+- A comment runs from `#` to the end of its line. In a script or a setup, it's a mistake for one to
+  hold U+000B, U+000C, U+0085, U+2028 or U+2029, since some editors start a new line there. The
+  mistake is placed at the `#`, and names the first of them.
 - A value is a number, `true` or `false`. From tightest to loosest, the operators are a leading `-`,
   then `* / %`, `+ -`, `< <= == != >= >`, `not`, `and` and `or`.
 - The functions are `abs`, `floor`, `ceil`, `round`, `sqrt`, `min`, `max`, and `sin`, `cos` and `tan`

@@ -33,7 +33,7 @@ pub fn Tokens.new(text: Str) -> Tokens {
 
     // Only a comment can hold more than ASCII, so the bytes before a token count its column.
     place = Place { line, column: start - line_start + 1 }
-    if input.eat("#") { _ = input.eat_until_one_of(line_ends) }
+    if input.eat("#") { skip_comment(edit input, place) }
     if input.is_at_end() {
       all.push(Token { kind: :end_of_file, text: "", place })
       return Tokens { all }
@@ -52,6 +52,19 @@ pub fn Tokens.new(text: Str) -> Tokens {
     if spelling == "(" { open_parentheses += 1 }
     if spelling == ")" { open_parentheses -= 1 }
     all.push(Token { kind, text: spelling, place })
+  }
+}
+
+// Some editors start a new line at these, so what follows one wouldn't look like a comment.
+fn looks_like_line_end(char: Char) -> Bool {
+  char is '\u{b}' | '\u{c}' | '\u{85}' | '\u{2028}' | '\u{2029}'
+}
+
+fn skip_comment(edit input: scan.Scanner, place: Place) {
+  for char in input.eat_until_one_of(line_ends).chars {
+    if looks_like_line_end(char) {
+      fail Mistake { place, message: "unexpected character {show_char(char)} in this comment" }
+    }
   }
 }
 
@@ -77,8 +90,11 @@ fn read_token(edit input: scan.Scanner, place: Place) -> Kind {
     if input.eat(symbol) { return :symbol }
   }
 
-  shown = if first is '!'..='~' { "`{first}`" } else { "U+{Int(first).hex(4).upper_ascii()}" }
-  fail Mistake { place, message: "unexpected character {shown}" }
+  fail Mistake { place, message: "unexpected character {show_char(first)}" }
+}
+
+fn show_char(char: Char) -> Text {
+  if char is '!'..='~' { "`{char}`" } else { "U+{Int(char).hex(4).upper_ascii()}" }
 }
 
 pub fn Tokens.peek(self) -> read Token { @all[@at] }
