@@ -845,3 +845,28 @@ test "a comment can't hide a region" with scenarios {
     }
   })
 }
+
+test "a line of over 200 characters is quoted from its statement on" with scenarios {
+  digits = "0123456789".repeat(19)
+  visits = List.filled_by(13, i => "move {15 + 5 * i}, 0; expose 1")
+  script = """
+      move 0, 0; expose 1 # Å² {digits[..175]}
+    move 5, 0; expose 1 # Å² {digits[..176]}
+    move 10, 0
+      expose 1 # Å² {digits[..187]}
+    {visits.join("; ")}
+    """
+  regions = [("a", 0), ("b", 5), ("c", 10), ("d", 20)].map(
+    ((name, x)) => "region {name} rectangle from {x}, 0 to {x}, 0 budget 2"
+  )
+  with_setup(script, one_beam, regions.join("\n"), () => {
+    result = run_command("check s.tilt s.setup")
+    expect result.exit_code == 1
+    expect result.stdout.lines().filter(line => line.contains(" | ")).join("\n") == """
+          1 | move 0, 0; expose 1 # Å² {digits[..175]}
+          2 | ... expose 1 # Å² {digits[..176]}
+          4 | expose 1 # Å² {digits[..186]} ...
+          5 | ... expose 1; {visits[2..10].join("; ")}; move 65, 0; ex ...
+      """
+  })
+}

@@ -30,3 +30,16 @@ for ending in '\n' '\r\n' '\r'; do
     expect_quotes "$padding" "$ending"
   done
 done
+
+# 164,000 exposures on one line of 4 MB. Quoting it whole for each region would take 16 GB, so the
+# first 40 regions are tried alone before all 4,000 are.
+awk 'BEGIN { for (i = 0; i < 4000 * 41; i++) printf "move %d, 0; expose 0.1; ", i % 4000 * 2 }' > script
+for count in 40 4000; do
+  { cat beam; grep -m "$count" region many; } > some
+  code=0
+  timeout 30 "$PROGRAM" check script some > out || code=$?
+  [ "$code" = 1 ] || { echo "one line: expected exit code 1, but got $code"; exit 1; }
+  size=$(wc -c < out)
+  [ "$size" -lt $((count * 1000)) ] || { echo "$count overdoses took $size bytes"; exit 1; }
+  [ "$(grep -cE '^    1 \| \.\.\. expose.{194} \.\.\.$' out)" -eq "$count" ]
+done
