@@ -47,7 +47,8 @@ None.
   that needed more share the same amount again.
 - Iterations, exposures and actions are counted from 1. A `while` loop's test belongs to the
   iteration that it's for.
-- An overdose quotes its statement's whole line, however long that is.
+- A quote leaves out the blanks at each end of its line. They don't count toward its 200 characters,
+  and don't earn a `...`.
 - An overdose lists every call and loop around it. A stop lists the ten at each end of a long chain.
 - An overdose shows the region's hottest point just after that exposure, and the five largest shares
   of its dose. There's a share for each aim point and beam, and of equals the one that first covered

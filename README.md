@@ -27,7 +27,8 @@ examples/lamella.tilt:6:3: region pore first exceeds its budget of 130 e/Å²
 ```
 
 Each region that the script takes over budget gets such a section, earliest first. Then come a table
-of the regions with their peak doses, and the verdict.
+of the regions with their peak doses, and the verdict. Of a line with more than 200 characters (code
+points), just the 200 that start at the statement are quoted, with `...` where anything is left out.
 
 | Exit code | Meaning |
 |-|-|

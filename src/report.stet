@@ -138,8 +138,7 @@ fn overdose_section(
   region = finding.region
   index = outcome.event_of_shot[overdose.shot]
   event = events[index]
-  line = script_lines[event.place.line - 1]
-  statement = printf.replace_control_chars(line.trim().replace("\t", " "))
+  statement = quote(script_lines[event.place.line - 1], event.place.column)
   var text = "{script.locate(event.place)}: region {region.name} first exceeds its budget of "
   text += "{show(region.budget)} e/Å²\n"
   text += "    {event.place.line} | {statement}\n"
@@ -155,6 +154,22 @@ fn overdose_section(
   if names.is_empty() { return text }
   text + beam_line(names, dose.doses_by_beam(worst.point, shots, beams, names.size))
 }
+
+const max_quote_chars = 200
+
+// A longer line is quoted from the statement's column on. It may be megabytes long, and be quoted
+// for every region, so this never counts or copies all of it.
+fn quote(line: Str, column: Int) -> Text {
+  whole = line.trim()
+  if whole.first_chars(max_quote_chars).size == whole.size { return printable(whole) }
+  rest = line[column - 1..].trim_end()
+  shown = rest.first_chars(max_quote_chars)
+  opening = if rest.size < whole.size { "... " } else { "" }
+  closing = if shown.size < rest.size { " ..." } else { "" }
+  "{opening}{printable(shown)}{closing}"
+}
+
+fn printable(text: Str) -> Text { printf.replace_control_chars(text.replace("\t", " ")) }
 
 fn total_line(point: Point, total: Dose) -> Text {
   "  It brings the point {show_point(point)} to {show_dose(total)} e/Å²:\n"
