@@ -28,12 +28,15 @@ None.
 16. A region whose prior is above its budget reads `over budget before the script`. No exposure is
     blamed for it, and the verdict is OVERDOSE, even with no exposures.
 17. A script that makes no exposures is never called safe.
+18. The warning about a coarse tilt table never changes a dose, a blame, the verdict or the exit code.
 
 ## Other rules that a user would notice
 - The multiplier already allows for the stretch. A point under the beam gets
   rate × duration × multiplier, and that isn't divided by the stretch as well.
 - An angle between two rows of the table is interpolated. Beyond the table an exposure is an error,
   since a guess could be too low. Negative angles aren't mirrored.
+- An exposure of 0 s can earn the warning. One that stops the check can't, nor can any after it. The
+  warning comes after the line that says a search was cut short, and lists no calls or loops.
 - A dose equal to the budget isn't too much.
 - Footprints that only touch don't overlap, since a footprint leaves out its rim.
 - A script that reaches its end gets the exact answer, however long that takes. A stopped script's

@@ -211,6 +211,15 @@ as wide as the beam along x and `stretch` times that along y. Every point in it 
 rate × duration × `multiplier`. Between two rows of the table, both factors are interpolated in a
 straight line. An exposure beyond the table stops the check, so list negative angles too.
 
+**Keep the table's rows at most 15° apart.** A straight line lies below a cosine, so a coarse table
+errs low. `for a from -60 to 60 step 3 { tilt a; expose 1 }` at a rate of 3 gives 100.7 with a cosine
+row for each degree, 100.2 with rows 15° apart, and only 91.5 with rows 60° apart. So an exposure earns
+a warning if its tilt is strictly between neighboring rows more than 15° apart, unless both have
+stretch 1 and multiplier 1. The first one that the verdict counts is named just before the table,
+wherever it's aimed. The warning changes no dose, blame, verdict or exit code.
+
+    s.tilt:1:39: warning: the tilt table has no row between -60° and 0°, so doses may be too low
+
 A point's dose is the sum over the footprints that cover it, wherever they were aimed. A region is
 over budget when any one of its points, with that region's prior added, has more than the budget. A
 region includes its rim and a footprint doesn't, so footprints that only touch don't add up.
@@ -275,6 +284,10 @@ point that's shown is the region's hottest just after it, and its dose is the pr
 the script had given it. That dose is broken into shares, largest first. Each is all that one beam
 gave the point while aimed at one place. Before rounding, the shares and the prior add up to the
 dose. The order of equal shares, and the `aimed elsewhere` line, are only tested, against a model.
+
+**The warning** (src/setup.stet, src/checker.stet). There's one just when an exposure that's counted
+earns it, and it has the first such exposure's place and the rows on each side of its tilt. The rules
+for doses, blame, the verdict and the exit code hold with or without it.
 
 **Peaks** (src/dose.stet, src/checker.stet). The peak that's found is the most that the script gave
 any point of the region. Adding the prior to it for the table is only tested.

@@ -5,8 +5,8 @@ import ./dose {
 import ./geometry { Point, is_inside }
 import ./interpreter { Expansion, Stop }
 import ./numbers { show }
-import ./setup { Refusal, Region, Setup }
-import ./source { Mistake }
+import ./setup { Gap, Refusal, Region, Setup, is_wide_gap }
+import ./source { Mistake, Place }
 import ./stage { Event }
 import ./syntax { Script }
 
@@ -19,6 +19,9 @@ pub type Verdict = safe | overdose | unfinished | no_exposures
 // here are what the script gave, and the region's prior comes on top of them.
 pub data Finding { region: Region, peak: Spot?, overdose: Overdose?, cut_short: CutShort? = none }
 
+// An exposure whose dose may be too low, since its tilt is in a wide gap of the table.
+pub data Warning { place: Place, gap: Gap }
+
 pub data Outcome {
   shots: List<Shot>,
   event_of_shot: List<Size>,  // each shot's position in the expansion
@@ -26,6 +29,7 @@ pub data Outcome {
   beam_names: List<Text>,     // in the setup's order, and empty if its beam is unnamed
   findings: List<Finding>,    // one for each region, in the setup's order
   stop: Stop?,
+  warning: Warning?,
 }
 
 spec fn is_shot_of(shot: Shot, event: Event, setup: Setup) -> Bool {
@@ -56,6 +60,18 @@ spec fn Finding.is_right(self, shots: [Shot]) -> Bool {
   }
 
   is_right(@overdose, shape, headroom, shots)
+}
+
+// It names the first of the counted events whose tilt is in a wide gap, if there is one.
+spec fn is_warning_for(found: Warning?, events: [Event], counted: [Size], setup: Setup) -> Bool {
+  first = counted.first_where(index => {
+    events.get(index) is some(event) and setup.is_coarse_at(event.stage.tilt)
+  }) else return found is none
+
+  found is some(warning)
+    and events.get(first) is some(event)
+    and warning.place == event.place
+    and is_wide_gap(setup.tilts, warning.gap.low, warning.gap.high, event.stage.tilt)
 }
 
 // Finds the first name in the script that's none of the setup's beams, whether or not it's reached.
@@ -140,6 +156,9 @@ pub fn check_doses(
   claim if is_settled and not is_harmless { result.verdict() == :overdose }
   claim if is_whole { is_settled }
 
+  // None of the claims above depends on the warning.
+  claim is_warning_for(result.warning, expansion.events, result.event_of_shot, setup)
+
   var shots = List<Shot>(), event_of_shot = List<Size>(), beam_of_shot = List<Size>()
   var stop = expansion.stop
   for index, event in expansion.events {
@@ -169,7 +188,21 @@ pub fn check_doses(
     over_budget_stays_over(finding, shots)
   }
 
-  Outcome { shots, event_of_shot, beam_of_shot, beam_names: setup.beams.names(), findings, stop }
+  beam_names = setup.beams.names()
+  warning = first_warning(expansion.events, event_of_shot, setup)
+  Outcome { shots, event_of_shot, beam_of_shot, beam_names, findings, stop, warning }
+}
+
+fn first_warning(events: [Event], counted: [Size], setup: Setup) -> Warning? {
+  claim is_warning_for(result, events, counted, setup)
+
+  for index in counted {
+    event = events[index]
+    gap = setup.wide_gap_at(event.stage.tilt) else continue
+    return Warning { place: event.place, gap }
+  }
+
+  none
 }
 
 fn refused(event: Event, refusal: Refusal) -> Stop {

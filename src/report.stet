@@ -1,7 +1,7 @@
 // Words the results for the user.
 import printf
 import unicode
-import ./checker { Finding, Outcome }
+import ./checker { Finding, Outcome, Warning }
 import ./dose { CutShort, Dose, Overdose, Share, is_real, made_by, received }
 import ./geometry { Point }
 import ./interpreter { Stop }
@@ -96,6 +96,7 @@ pub fn check_report(outcome: Outcome, events: [Event], script: Source) -> Text {
     sections.push("The search for overdoses was cut short (--max-search allows more).\n")
   }
 
+  if outcome.warning is some(warning) { sections.push(warning_line(warning, script)) }
   sections.push(region_table(outcome))
   sections.push(verdict_line(outcome))
   sections.join("\n")
@@ -206,6 +207,11 @@ fn share_lines(shares: [Share], outcome: Outcome) -> Text {
   }
 
   text
+}
+
+fn warning_line(warning: Warning, script: Source) -> Text {
+  gap = "no row between {show(warning.gap.low.angle)}° and {show(warning.gap.high.angle)}°"
+  "{script.locate(warning.place)}: warning: the tilt table has {gap}, so doses may be too low\n"
 }
 
 fn region_table(outcome: Outcome) -> Text {

@@ -20,6 +20,9 @@ pub type Beams = unnamed(Beam) | named(Map<Text, Beam>)
 
 pub data TiltRow { angle: Degrees, stretch: Factor, multiplier: Factor }
 
+// Two neighboring rows.
+pub data Gap { low: TiltRow, high: TiltRow }
+
 // Every point of a region starts with its `prior` dose, which counts for that region alone.
 pub data Region { name: Text, shape: Shape, budget: Budget, prior: Prior = 0 }
 
@@ -72,6 +75,22 @@ spec fn table_gives(rows: [TiltRow], angle: Degrees, stretch: Int, multiplier: I
         and is_on_line(stretch, low.stretch.units, high.stretch.units, low_gap, high_gap)
         and is_on_line(multiplier, low.multiplier.units, high.multiplier.units, low_gap, high_gap)
     }
+  }
+}
+
+// The angle is strictly between these neighboring rows, which are over 15° apart and not both flat.
+pub spec fn is_wide_gap(rows: [TiltRow], low: TiltRow, high: TiltRow, angle: Degrees) -> Bool {
+  rows.has(low)
+    and rows.has(high)
+    and are_nearest(rows, low, high, angle)
+    and low.angle < angle < high.angle
+    and high.angle.units - low.angle.units > 15 * 1_000_000
+    and (low.stretch != 1 or low.multiplier != 1 or high.stretch != 1 or high.multiplier != 1)
+}
+
+pub spec fn Setup.is_coarse_at(self, angle: Degrees) -> Bool {
+  any low in @tilts {
+    any high in @tilts { is_wide_gap(@tilts, low, high, angle) }
   }
 }
 
@@ -206,4 +225,19 @@ fn between(start: Factor, end: Factor, done: Int, whole: Int) -> Factor {
   claim min(start, end) <= result <= max(start, end)
 
   Number.units(start.units + ((end - start).units * done).ceil_div(whole))
+}
+
+const max_gap_degrees: Number = 15
+
+fn TiltRow.is_flat(self) -> Bool { @stretch == 1 and @multiplier == 1 }
+
+// Returns the rows around the angle, if they're too far apart for a straight line to be trusted.
+pub fn Setup.wide_gap_at(self, angle: Degrees) -> Gap? {
+  claim (result is not none) == @is_coarse_at(angle)
+  claim if result is some(gap) { is_wide_gap(@tilts, gap.low, gap.high, angle) }
+
+  next = @tilts.partition_point(row => row.angle < angle)
+  (low, high) = (try @tilts.get(next - 1), try @tilts.get(next))
+  if high.angle == angle or high.angle - low.angle <= max_gap_degrees { return none }
+  if low.is_flat() and high.is_flat() { none } else { Gap { low, high } }
 }
