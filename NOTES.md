@@ -29,6 +29,7 @@ None.
     blamed for it, and the verdict is OVERDOSE, even with no exposures.
 17. A script that makes no exposures is never called safe.
 18. The warning about a coarse tilt table never changes a dose, a blame, the verdict or the exit code.
+19. However many regions I list, each is checked against every exposure that reaches it.
 
 ## Other rules that a user would notice
 - The multiplier already allows for the stretch. A point under the beam gets

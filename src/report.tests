@@ -3,7 +3,7 @@ import ./parser
 import ./setup_parser
 
 fn report_of(script: Str, setup: Str, max_search: Size = 1000) -> Text {
-  expansion = interpreter.expand(parser.parse(script), 1000)
+  expansion = interpreter.expand(parser.parse(script), 10_000)
   outcome = checker.check_doses(expansion, setup_parser.parse(setup), wants_peaks: true, max_search)
   check_report(outcome, expansion.events, Source { name: "s", text: script })
 }
@@ -88,5 +88,48 @@ test "only the first counted exposure in a wide gap gets a warning" (seed: u32) 
     expect report.count("warning") == 1 and paragraphs[paragraphs.size - 3] == warning
   } else {
     expect not report.contains("warning")
+  }
+}
+
+data Visit { x: Int, y: Int, diameter: Int }
+
+// Each region is one point, so that its dose is just the number of exposures that cover it.
+test "each of many regions gets every exposure that reaches it" (seed: u32) {
+  var rng = random.new(seed), setup = "tilt 0 stretch 1 multiplier 1\n"
+  for diameter in [3, 24] { setup += "beam b{diameter} diameter {diameter} rate 1\n" }
+  budget = rng.below(30)
+  dots = List.filled_by(rng.between(1, 60), _ => (rng.between(-9, 9), rng.between(-9, 9)))
+  for i, (x, y) in dots {
+    setup += "region r{i} rectangle from {x}, {y} to {x}, {y} budget {budget}\n"
+  }
+
+  visits = List.filled_by(rng.between(1, 600), _ => {
+    diameter = if rng.chance(0.05) { 24 } else { 3 }
+    Visit { x: rng.between(-9, 9), y: rng.between(-9, 9), diameter }
+  })
+
+  script = visits.map(it => "beam b{it.diameter}; move {it.x}, {it.y}; expose 1\n").join("")
+  is_stopped = rng.chance(0.3)
+  report = report_of(if is_stopped { script + "tilt 91" } else { script }, setup, 1_000_000_000)
+  paragraphs = report.split_text("\n\n")
+  rows = paragraphs[paragraphs.size - 2].lines().map(row => row.words().list().join(" "))
+  for i, (x, y) in dots {
+    var hits = List<Size>()
+    for at, it in visits {
+      if 4 * ((it.x - x).pow(2) + (it.y - y).pow(2)) < it.diameter.pow(2) { hits.push(at) }
+    }
+
+    (row, wide) = (rows[i + 1], hits.count(at => visits[at].diameter == 24))
+    expect is_stopped or row.starts_with("r{i} {budget} {hits.size} {hits.size - wide} {wide} ")
+    expect row.cut_text("over budget from exposure ").1?.to_int()
+      == hits.get(budget).map(at => at + 1)
+    section = paragraphs.first_where(it => it.contains("region r{i} first")) else continue
+    by_aim = hits[..budget + 1].map(at => visits[at]).group_by(it => it).values()
+    for share in by_aim.sorted_by(it => -it.size).first_items(5) {
+      aim = (share[0].x, share[0].y)
+      target: Text = dots.find(aim).map(at => "r{at}") else "no region"
+      source = "of beam b{share[0].diameter} aimed at {aim}, in {target}\n"
+      expect section.contains(" {share.size.with_noun("exposure", "exposures")} {source}")
+    }
   }
 }
