@@ -16,6 +16,10 @@ pub data Point { x: Picometers, y: Picometers }
 pub data Cell { left: Picometers, right: Picometers, bottom: Picometers, top: Picometers }
   where left <= right and bottom <= top
 
+pub fn Cell.at(point: Point) -> Cell {
+  Cell { left: point.x, right: point.x, bottom: point.y, top: point.y }
+}
+
 pub fn Cell.has(self, point: Point) -> Bool {
   @left <= point.x <= @right and @bottom <= point.y <= @top
 }

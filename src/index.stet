@@ -1,0 +1,131 @@
+// Finds which of many boxes meet a cell, in their order, without looking at all the others.
+//
+// The boxes are kept in batches, each as long as all those before it, and each with its own tree.
+// A lookup opens a batch only when it gets there, so one that's dropped early costs little, even
+// if a million later boxes meet its cell.
+import ./geometry { Cell }
+
+// The positions of some boxes, which are all within `bounds`.
+type Tree { bounds: Cell, contents: Contents }
+type Contents = leaf(List<Size>) | fork(Tree, Tree)
+
+fn tree_of(take positions: List<Size>, boxes: [Cell], leaf_size: Size) -> Tree {
+  var bounds = boxes[positions[0]]
+  for position in positions { bounds = bounds.joined(boxes[position]) }
+  if positions.size <= leaf_size { return Tree { bounds, contents: :leaf(positions) } }
+  (low, high) = halves(positions, boxes)
+  if low.is_empty() or high.is_empty() { return Tree { bounds, contents: :leaf(positions) } }
+  Tree { bounds, contents: :fork(tree_of(low, boxes, leaf_size), tree_of(high, boxes, leaf_size)) }
+}
+
+fn edges(box: Cell) -> [Int; 4] { [box.left, box.right, box.bottom, box.top] }
+
+// Splits on the edge that varies most, which also parts a large box from small ones at its center.
+// That halves the edge's range, so a tree is under 150 deep.
+fn halves(positions: [Size], boxes: [Cell]) -> (List<Size>, List<Size>) {
+  var least = edges(boxes[positions[0]]), most = copy least
+  for position in positions {
+    for side, edge in edges(boxes[position]) {
+      least[side] = min(least[side], edge)
+      most[side] = max(most[side], edge)
+    }
+  }
+
+  var widest = 0
+  for side in 1..4 {
+    if most[side] - least[side] > most[widest] - least[widest] { widest = side }
+  }
+
+  cut = (least[widest] + most[widest]).floor_div(2)
+  var low = List<Size>(), high = List<Size>()
+  for position in positions {
+    if edges(boxes[position])[widest] <= cut { low.push(position) } else { high.push(position) }
+  }
+
+  (low, high)
+}
+
+// Adds the positions of the boxes that meet the cell, in any order.
+fn Tree.collect(self, cell: Cell, boxes: [Cell], edit found: List<Size>) {
+  if not @bounds.meets(cell) { return }
+  match @contents {
+    :leaf(positions) => for position in positions {
+      if boxes[position].meets(cell) { found.push(position) }
+    }
+    :fork(low, high) => {
+      low.collect(cell, boxes, edit found)
+      high.collect(cell, boxes, edit found)
+    }
+  }
+}
+
+// It has the boxes from the end of the batch before it up to its own.
+type Batch { end: Size, tree: Tree }
+
+pub type Index { pub readonly boxes: List<Cell>, batches: List<Batch> }
+
+// It's quicker to look at this many boxes than to split them.
+const few_boxes = 16
+
+// The trees are only as fine as so many lookups will repay. Any number gives the same answers.
+pub fn Index.new(take boxes: List<Cell>, lookups: Size) -> Index {
+  var batches = List<Batch>(), start: Size = 0
+  while start < boxes.size {
+    end = min(max(2 * start, few_boxes), boxes.size)
+    positions = List.filled_by(end - start, i => Size(start + i))
+    leaf_size = max(positions.size / max(lookups, 1), few_boxes)
+    batches.push(Batch { end, tree: tree_of(positions, boxes, leaf_size) })
+    start = end
+  }
+
+  Index { boxes, batches }
+}
+
+// `position` is that of a box which meets the cell, or the number of boxes once there are no more.
+// `found` has all such positions in the last batch that was opened, and `at` is how many are past.
+pub type Lookup {
+  pub readonly index: read Index,
+  pub readonly cell: Cell,
+  pub readonly position: Size = 0,
+  opened: Size = 0,
+  found: List<Size> = [],
+  at: Size = 0,
+}
+
+// Starts at the first box that meets the cell.
+pub fn Index.look_up(self, cell: Cell) -> Lookup {
+  var lookup = Lookup { index: self, cell }
+  lookup.skip_misses()
+  lookup
+}
+
+pub fn Lookup.advance(edit self) {
+  @position += 1
+  @skip_misses()
+}
+
+fn Lookup.skip_misses(edit self) {
+  loop {
+    if @found.get(@at) is some(next) {
+      if next >= @position {
+        @position = next
+        return
+      }
+
+      @at += 1
+    } else if @opened < @index.batches.size {
+      @open_batch()
+    } else {
+      @position = @index.boxes.size
+      return
+    }
+  }
+}
+
+fn Lookup.open_batch(edit self) {
+  @found.clear()
+  @index.batches[@opened].tree.collect(@cell, @index.boxes, edit @found)
+  @found.sort_by_int(position => position)
+  @opened += 1
+  @at = 0
+}
