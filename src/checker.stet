@@ -3,6 +3,7 @@ import ./dose {
   CutShort, Effort, Overdose, Shot, Spot, is_hottest, is_right, received, stays_within,
 }
 import ./geometry { Point, is_inside }
+import ./index { Index }
 import ./interpreter { Expansion, Stop }
 import ./numbers { show }
 import ./setup { Gap, Refusal, Region, Setup, is_wide_gap }
@@ -24,6 +25,7 @@ pub data Warning { place: Place, gap: Gap }
 
 pub data Outcome {
   shots: List<Shot>,
+  footprints: Index,          // finds the shots near a place
   event_of_shot: List<Size>,  // each shot's position in the expansion
   beam_of_shot: List<Size>,   // the position of each shot's beam in the setup
   beam_names: List<Text>,     // in the setup's order, and empty if its beam is unnamed
@@ -173,10 +175,11 @@ pub fn check_doses(
     beam_of_shot.push(beam)
   }
 
+  footprints = dose.index_of(shots, lookups: setup.regions.size)
   findings = if stop is none {
-    setup.regions.map(region => exact_finding(region, shots, wants_peaks))
+    setup.regions.map(region => exact_finding(region, shots, footprints, wants_peaks))
   } else {
-    limited_findings(setup.regions, shots, max_search)
+    limited_findings(setup.regions, shots, footprints, max_search)
   }
 
   prove every finding in findings {
@@ -190,7 +193,7 @@ pub fn check_doses(
 
   beam_names = setup.beams.names()
   warning = first_warning(expansion.events, event_of_shot, setup)
-  Outcome { shots, event_of_shot, beam_of_shot, beam_names, findings, stop, warning }
+  Outcome { shots, footprints, event_of_shot, beam_of_shot, beam_names, findings, stop, warning }
 }
 
 fn first_warning(events: [Event], counted: [Size], setup: Setup) -> Warning? {
@@ -216,41 +219,53 @@ fn refused(event: Event, refusal: Refusal) -> Stop {
   Stop { reason, place: event.place, trail: event.trail }
 }
 
-fn exact_finding(region: Region, shots: [Shot], wants_peak: Bool) -> Finding {
+fn exact_finding(region: Region, shots: [Shot], footprints: Index, wants_peak: Bool) -> Finding {
   claim result.region == region and result.is_right(shots) and result.cut_short is none
   claim (result.peak is not none) == wants_peak
 
-  peak: Spot? = if wants_peak { dose.hottest(region.shape, shots) } else { none }
+  peak: Spot? = if wants_peak { dose.hottest(region.shape, shots, footprints) } else { none }
   if peak is some(spot) and not region.starts_over_budget() and spot.dose <= region.allowed() {
     return Finding { region, peak, overdose: none }
   }
 
-  Finding { ..searched(region, shots, :unlimited), peak }
+  Finding { ..searched(region, shots, footprints, :unlimited), peak }
 }
 
 // Each region gets an equal share of the effort, so that a hard one can't hide another's overdose.
 // Then those that need more share it again, so that easy ones don't starve a hard one.
-fn limited_findings(regions: [Region], shots: [Shot], max_search: Size) -> List<Finding> {
+fn limited_findings(
+  regions: [Region],
+  shots: [Shot],
+  footprints: Index,
+  max_search: Size,
+) -> List<Finding> {
   claim result.size == regions.size
   claim every i, finding in result {
     finding.region == regions[i] and finding.is_right(shots) and finding.peak is none
   }
 
-  findings = regions.map(region => searched(region, shots, :left(max_search / regions.size)))
+  findings =
+    regions.map(region => searched(region, shots, footprints, :left(max_search / regions.size)))
   hard = findings.count(finding => finding.cut_short is not none)
   if hard == 0 or hard == regions.size { return findings }
   findings.map(finding => {
     if finding.cut_short is none { return finding }
-    searched(finding.region, shots, :left(max_search / hard))
+    searched(finding.region, shots, footprints, :left(max_search / hard))
   })
 }
 
-fn searched(region: Region, shots: [Shot], effort: Effort) -> Finding {
+fn searched(region: Region, shots: [Shot], footprints: Index, effort: Effort) -> Finding {
   claim result.region == region and result.is_right(shots) and result.peak is none
   claim if effort is :unlimited { result.cut_short is none }
 
   if region.starts_over_budget() { return Finding { region, peak: none, overdose: none } }
-  overdose = dose.first_overdose(region.shape, region.allowed(), shots, effort) catch cut_short {
+  overdose = dose.first_overdose(
+    region.shape,
+    region.allowed(),
+    shots,
+    footprints,
+    effort,
+  ) catch cut_short {
     return Finding { region, peak: none, overdose: none, cut_short }
   }
 

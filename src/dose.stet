@@ -4,6 +4,7 @@
 // cell when even all the shots that touch it can't beat the best point so far. So it gives the
 // answer that trying every point of the lattice would.
 import ./geometry { Cell, Footprint, Point, Shape, is_inside, is_under }
+import ./index { Index }
 
 // In units of 10^-18 e/Å², which holds rate × duration × multiplier with no rounding.
 pub type Dose = i128 where it >= 0
@@ -63,8 +64,19 @@ pub spec fn CutShort.is_right(self, shape: Shape, budget: Int, shots: [Shot]) ->
   @safe < count <= shots.size and not stays_within(shape, budget, shots[..count])
 }
 
+// It finds the shots near a region or a point, so that the others cost it nothing.
+pub fn index_of(shots: [Shot], lookups: Size) -> Index {
+  Index(shots.map(shot => shot.footprint.bounds()), lookups)
+}
+
 // Tries twice as many shots each time, so an early overdose is found quickly even in a runaway.
-pub fn first_overdose(shape: Shape, budget: Dose, shots: [Shot], allowed: Effort) -> Overdose? {
+pub fn first_overdose(
+  shape: Shape,
+  budget: Dose,
+  shots: [Shot],
+  footprints: Index,
+  allowed: Effort,
+) -> Overdose? {
   claim if succeeds { is_right(result, shape, budget, shots) }
   claim if fails CutShort(cut) {
     allowed is not :unlimited and cut.is_right(shape, budget, shots)
@@ -77,26 +89,29 @@ pub fn first_overdose(shape: Shape, budget: Dose, shots: [Shot], allowed: Effort
   // The shots that miss the region are set aside as they're met, and never looked at again.
   bounds = shape.bounds()
   var nearby = List<Shot>(), positions = List<Size>(), safe = Tally {}, effort = allowed
-  for position, shot in shots {
+  var near = footprints.look_up(bounds)
+  while near.position < shots.size {
     invariant positions.size == nearby.size
-    invariant has_same_doses(shape, nearby, shots[..position])
+    invariant has_same_doses(shape, nearby, shots[..near.position])
     invariant every i in 0..nearby.size {
-      positions[i] < position
+      positions[i] < near.position
         and has_same_doses(shape, nearby[..i], shots[..positions[i]])
         and has_same_doses(shape, nearby[..i + 1], shots[..positions[i] + 1])
     }
 
     invariant safe.is_safe_start_of(shape, budget, nearby)
-    invariant position < shots.size or safe.count == nearby.size
+    invariant near.position < shots.size or safe.count == nearby.size
     invariant effort.follows(allowed)
-    invariant if allowed is :left(limit) { work_done() <= position + limit - effort.amount() }
+    invariant if allowed is :left(limit) { work_done() <= near.position + limit - effort.amount() }
 
+    shot = shots[near.position]
     if shot.footprint.covers_any_of(bounds) {
       nearby.push(shot)
-      positions.push(position)
+      positions.push(near.position)
     }
 
-    is_last = position == shots.size - 1
+    near.advance()
+    is_last = near.position == shots.size
     if nearby.size <= (if is_last { safe.count } else { 2 * safe.count }) { continue }
     answer = first_since(shape, budget, nearby, edit safe, edit effort) catch cut {
       fail CutShort {
@@ -194,15 +209,17 @@ fn first_since(
   earliest
 }
 
-pub fn hottest(shape: Shape, shots: [Shot]) -> Spot {
+pub fn hottest(shape: Shape, shots: [Shot], footprints: Index) -> Spot {
   claim is_hottest(result, shape, shots)
 
   bounds = shape.bounds()
-  var nearby = Tally {}, effort = Effort.unlimited
-  for index, shot in shots {
-    invariant has_same_doses(shape, nearby.shots, shots[..index])
+  var nearby = Tally {}, effort = Effort.unlimited, near = footprints.look_up(bounds)
+  while near.position < shots.size {
+    invariant has_same_doses(shape, nearby.shots, shots[..near.position])
 
+    shot = shots[near.position]
     if shot.footprint.covers_any_of(bounds) { _ = nearby.add(shot) }
+    near.advance()
   }
 
   hottest_above(shape, bounds, nearby.shots, 0, edit effort)
@@ -467,7 +484,7 @@ spec fn Share.is_share_of(self, point: Point, shots: [Shot], beams: [Size]) -> B
 // Breaks a point's dose down by where each shot was aimed, and by its beam, which `beams` gives.
 // The largest share comes first. A shot doesn't hold its own beam, since that would slow the
 // search.
-pub fn shares_of(point: Point, shots: [Shot], beams: [Size]) -> List<Share> {
+pub fn shares_of(point: Point, shots: [Shot], footprints: Index, beams: [Size]) -> List<Share> {
   require beams.size >= shots.size
   claim result.sum(share => share.dose) == received(point, shots)
   claim every share in result { share.is_share_of(point, shots, beams) }
@@ -477,21 +494,25 @@ pub fn shares_of(point: Point, shots: [Shot], beams: [Size]) -> List<Share> {
     }
   }
 
-  var shares = Map<(Point, Size), Share>()
-  for index, shot in shots {
-    invariant shares.values().sum(share => share.dose) == received(point, shots[..index])
+  var shares = Map<(Point, Size), Share>(), near = footprints.look_up(Cell.at(point))
+  while near.position < shots.size {
+    invariant shares.values().sum(share => share.dose)
+      == received(point, shots[..min(near.position, shots.size)])
     invariant every key, share in shares {
-      (share.aim, share.beam) == key and share.is_share_of(point, shots[..index], beams)
+      (share.aim, share.beam) == key
+        and share.is_share_of(point, shots[..min(near.position, shots.size)], beams)
     }
 
     invariant every beam: Size {
-      every earlier in made_by(beam, shots[..index], beams) {
+      every earlier in made_by(beam, shots[..min(near.position, shots.size)], beams) {
         if is_under(earlier.footprint, point) { shares.has((earlier.footprint.center, beam)) }
       }
     }
 
+    (shot, beam) = (shots[near.position], beams[near.position])
+    near.advance()
     if not shot.footprint.covers(point) { continue }
-    (aim, beam) = (shot.footprint.center, beams[index])
+    aim = shot.footprint.center
     edit share = shares.get_or_insert((aim, beam), Share { aim, beam, shots: 0, dose: 0 })
     share.shots += 1
     share.dose += shot.dose
@@ -501,18 +522,26 @@ pub fn shares_of(point: Point, shots: [Shot], beams: [Size]) -> List<Share> {
 }
 
 // What each of `count` beams gave a point.
-pub fn doses_by_beam(point: Point, shots: [Shot], beams: [Size], count: Size) -> List<Dose> {
+pub fn doses_by_beam(
+  point: Point,
+  shots: [Shot],
+  footprints: Index,
+  beams: [Size],
+  count: Size,
+) -> List<Dose> {
   require beams.size >= shots.size
   claim result.size == count and result.sum() == received(point, shots)
   claim every beam, dose in result { dose == received(point, made_by(beam, shots, beams)) }
 
-  var doses = List<Dose>.filled(count, 0)
-  for index, shot in shots {
+  var doses = List<Dose>.filled(count, 0), near = footprints.look_up(Cell.at(point))
+  while near.position < shots.size {
     invariant every beam, dose in doses {
-      dose == received(point, made_by(beam, shots[..index], beams))
+      dose == received(point, made_by(beam, shots[..min(near.position, shots.size)], beams))
     }
 
-    if shot.footprint.covers(point) { doses[beams[index]] += shot.dose }
+    shot = shots[near.position]
+    if shot.footprint.covers(point) { doses[beams[near.position]] += shot.dose }
+    near.advance()
   }
 
   doses

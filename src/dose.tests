@@ -14,31 +14,39 @@ fn round_shot(x: Picometers, y: Picometers, diameter: Length, dose: Dose) -> Sho
   Shot { footprint: Footprint { center: Point { x, y }, diameter, stretch: 1_000_000 }, dose }
 }
 
+fn overdose_in(shape: Shape, budget: Dose, shots: [Shot], allowed: Effort) -> Overdose? {
+  first_overdose(shape, budget, shots, index_of(shots, lookups: 1), allowed)
+}
+
+fn hottest_in(shape: Shape, shots: [Shot]) -> Spot {
+  hottest(shape, shots, index_of(shots, lookups: 1))
+}
+
 test "a dose equal to the budget is safe, and the least bit more isn't" {
   shots = [round_shot(0, 0, micron, 5), round_shot(0, 0, micron, 5), round_shot(0, 0, micron, 1)]
-  expect first_overdose(field, 10, shots[..2], :unlimited) is none
-  expect first_overdose(field, 10, shots, :unlimited)?.shot == 2
-  expect first_overdose(field, 0, shots, :unlimited)?.shot == 0
-  expect first_overdose(field, 0, [], :unlimited) is none
+  expect overdose_in(field, 10, shots[..2], :unlimited) is none
+  expect overdose_in(field, 10, shots, :unlimited)?.shot == 2
+  expect overdose_in(field, 0, shots, :unlimited)?.shot == 0
+  expect overdose_in(field, 0, [], :unlimited) is none
 }
 
 test "footprints that touch don't add, but an overlap of 2 pm does" {
   (x, y) = each((5 * micron, 0), (0, 5 * micron), (3 * micron, 4 * micron))
   first = round_shot(0, 0, 5 * micron, 1)
-  expect hottest(field, [first, round_shot(x, y, 5 * micron, 1)]).dose == 1
-  expect hottest(field, [first, round_shot(x, y, 5 * micron + 4, 1)]).dose == 2
+  expect hottest_in(field, [first, round_shot(x, y, 5 * micron, 1)]).dose == 1
+  expect hottest_in(field, [first, round_shot(x, y, 5 * micron + 4, 1)]).dose == 2
 }
 
 test "three footprints that overlap only in pairs never add all three" {
   shots =
     [(0, 0), (1_900_000, 0), (950_000, 1_645_000)].map(((x, y)) => round_shot(x, y, 2 * micron, 1))
-  expect hottest(field, shots).dose == 2
+  expect hottest_in(field, shots).dose == 2
 }
 
 test "an overlap outside the region doesn't count" {
   shots = [round_shot(-micron, 0, 3 * micron, 1), round_shot(micron, 0, 3 * micron, 1)]
   region = Shape.circle(Circle { center: Point { x: 0, y: 4 * micron }, radius: 2_800_000 })
-  expect hottest(region, shots).dose == 1
+  expect hottest_in(region, shots).dose == 1
 }
 
 // The model keeps a dose for every point of a small world, and adds the shots one at a time. It
@@ -110,13 +118,13 @@ test "the search agrees with adding up every point" (seed: u32) {
 
   doses = List.filled_by(model.size, last => model_doses(region, model[..last + 1]))
   peaks = doses.map(by_point => by_point.values().max() else panic("a region has points"))
-  expect hottest(shape_of(region), shots).dose == (peaks.last() else 0)
+  expect hottest_in(shape_of(region), shots).dose == (peaks.last() else 0)
   for budget in 0..15 {
-    found = first_overdose(shape_of(region), budget, shots, :unlimited)
+    found = overdose_in(shape_of(region), budget, shots, :unlimited)
     expect found?.shot == peaks.find_where(peak => peak > budget)
 
     // With little effort it gives the same answer, or else a range that the answer is in.
-    limited = first_overdose(shape_of(region), budget, shots, :left(rng.below(400))) catch cut {
+    limited = overdose_in(shape_of(region), budget, shots, :left(rng.below(400))) catch cut {
       first = found?.shot else shots.size
       expect cut.safe <= first and first < (cut.too_many else shots.size + 1)
       found
@@ -126,7 +134,8 @@ test "the search agrees with adding up every point" (seed: u32) {
     Overdose { shot, worst } = found else continue
     expect worst.dose == peaks[shot]
     beams = List.filled_by(shot + 1, i => Size(i % 3))
-    expect shares_of(worst.point, shots[..shot + 1], beams).sum(share => share.dose) == worst.dose
+    shares = shares_of(worst.point, shots[..shot + 1], index_of(shots, lookups: 1), beams)
+    expect shares.sum(share => share.dose) == worst.dose
     expect doses[shot].get((worst.point.x, worst.point.y)) == peaks[shot]
   }
 }
@@ -135,18 +144,18 @@ test "a search doesn't go back over shots that it has found safe" {
   // These two touch on a slant, which takes some 70,000 tests to rule out.
   touching = [round_shot(0, 0, micron, 99), round_shot(600_000, 800_000, micron, 99)]
   shots = touching + List.filled(100, round_shot(5 * micron, 5 * micron, micron, 1))
-  expect first_overdose(field, 99, shots, :left(100_000))?.shot == 101
+  expect overdose_in(field, 99, shots, :left(100_000))?.shot == 101
 }
 
 test "a search's limit covers shots that need no subdividing" {
   // Each of these covers all of the region, so no cell is ever split.
   shots = List.filled_by(10_000, i => round_shot(i, 0, 100 * micron, 1))
-  expect first_overdose(field, 9_999, shots, :left(100)) fails CutShort { .. }
+  expect overdose_in(field, 9_999, shots, :left(100)) fails CutShort { .. }
 }
 
 test "shots that miss the region use up none of a search's limit" {
   far = List.filled(10_000, round_shot(50 * micron, 0, micron, 1))
   near = List.filled(10_000, round_shot(0, 0, micron, 1))
-  expect first_overdose(field, 0, far, :left(0)) is none
-  expect first_overdose(field, 2, far + near, :left(100))?.shot == 10_002
+  expect overdose_in(field, 0, far, :left(0)) is none
+  expect overdose_in(field, 2, far + near, :left(100))?.shot == 10_002
 }

@@ -149,11 +149,14 @@ fn overdose_section(
   text += total_line(worst.point, prior + worst.dose)
   shots = outcome.shots[..overdose.shot + 1]
   beams = outcome.beam_of_shot
-  text += share_lines(dose.shares_of(worst.point, shots, beams), outcome)
+  text += share_lines(dose.shares_of(worst.point, shots, outcome.footprints, beams), outcome)
   text += prior_line(prior)
   names = outcome.beam_names
   if names.is_empty() { return text }
-  text + beam_line(names, dose.doses_by_beam(worst.point, shots, beams, names.size))
+  text + beam_line(
+    names,
+    dose.doses_by_beam(worst.point, shots, outcome.footprints, beams, names.size),
+  )
 }
 
 const max_quote_chars = 200
@@ -249,7 +252,8 @@ fn region_table(outcome: Outcome) -> Text {
 fn beam_columns(point: Point, outcome: Outcome) -> List<Text> {
   count = outcome.beam_names.size
   if count == 0 { return [] }
-  dose.doses_by_beam(point, outcome.shots, outcome.beam_of_shot, count).map(show_dose)
+  dose.doses_by_beam(point, outcome.shots, outcome.footprints, outcome.beam_of_shot, count)
+    .map(show_dose)
 }
 
 fn region_result(finding: Finding, is_finished: Bool) -> Text {
