@@ -3,7 +3,8 @@ import printf
 import unicode
 import ./checker { Finding, Outcome, Warning }
 import ./dose { CutShort, Dose, Overdose, Share, is_real, made_by, received }
-import ./geometry { Point }
+import ./geometry { Cell, Point }
+import ./index { Index }
 import ./interpreter { Stop }
 import ./numbers { Number, show }
 import ./source { Source }
@@ -87,8 +88,9 @@ pub fn check_report(outcome: Outcome, events: [Event], script: Source) -> Text {
   var overdosed = outcome.findings.filter_map(finding => (finding, try finding.overdose))
   overdosed.sort_by(((_, overdose)) => overdose.shot)
   script_lines = script.lines()
+  regions = Index(outcome.findings.map(it => it.region.shape.bounds()), lookups: overdosed.size)
   var sections = overdosed.map(((finding, overdose)) => {
-    overdose_section(finding, overdose, outcome, events, script, script_lines)
+    overdose_section(finding, overdose, outcome, regions, events, script, script_lines)
   })
 
   if outcome.stop is some(stopped) { sections.push(stop(stopped, script)) }
@@ -106,6 +108,7 @@ fn overdose_section(
   finding: Finding,
   overdose: Overdose,
   outcome: Outcome,
+  regions: Index,
   events: [Event],
   script: Source,
   script_lines: [Text],
@@ -122,12 +125,12 @@ fn overdose_section(
   // The lines under it add up to it.
   claim before prior_line(shown) {
     last total_line(_, total) returned _
-      and last share_lines(shares, _) returned _
+      and last share_lines(shares, _, _) returned _
       and shares.sum(share => share.dose) + shown == total
   }
 
   // The shares add up to the script's part of it.
-  claim before share_lines(shares, _) { shares.sum(share => share.dose) == overdose.worst.dose }
+  claim before share_lines(shares, _, _) { shares.sum(share => share.dose) == overdose.worst.dose }
 
   // So do the beams' figures, and each is all that its beam had given the point by then.
   claim before beam_line(_, doses) {
@@ -149,14 +152,13 @@ fn overdose_section(
   text += total_line(worst.point, prior + worst.dose)
   shots = outcome.shots[..overdose.shot + 1]
   beams = outcome.beam_of_shot
-  text += share_lines(dose.shares_of(worst.point, shots, outcome.footprints, beams), outcome)
+  shares = dose.shares_of(worst.point, shots, outcome.footprints, beams)
+  text += share_lines(shares, outcome, regions)
   text += prior_line(prior)
   names = outcome.beam_names
   if names.is_empty() { return text }
-  text + beam_line(
-    names,
-    dose.doses_by_beam(worst.point, shots, outcome.footprints, beams, names.size),
-  )
+  doses = dose.doses_by_beam(worst.point, shots, outcome.footprints, beams, names.size)
+  text + beam_line(names, doses)
 }
 
 const max_quote_chars = 200
@@ -193,14 +195,13 @@ fn beam_line(names: [Text], doses: [Dose]) -> Text {
 
 const shares_shown = 5
 
-fn share_lines(shares: [Share], outcome: Outcome) -> Text {
+fn share_lines(shares: [Share], outcome: Outcome, regions: Index) -> Text {
   var text = ""
   for share in shares.first_items(shares_shown) {
-    target = outcome.findings.first_where(finding => finding.region.shape.has(share.aim))
-    where_to = if target is some(finding) { "in {finding.region.name}" } else { "in no region" }
+    target = first_region_at(share.aim, outcome.findings, regions) else "no region"
     text += "    {show_dose(share.dose)} from {share.shots.with_noun("exposure", "exposures")} "
     if not outcome.beam_names.is_empty() { text += "of beam {outcome.beam_names[share.beam]} " }
-    text += "aimed at {show_point(share.aim)}, {where_to}\n"
+    text += "aimed at {show_point(share.aim)}, in {target}\n"
   }
 
   if shares.size > shares_shown {
@@ -210,6 +211,17 @@ fn share_lines(shares: [Share], outcome: Outcome) -> Text {
   }
 
   text
+}
+
+// `regions` has the bounds of each finding's region.
+fn first_region_at(point: Point, findings: [Finding], regions: Index) -> Str? {
+  var near = regions.look_up(Cell.at(point))
+  while findings.get(near.position) is some(finding) {
+    if finding.region.shape.has(point) { return finding.region.name }
+    near.advance()
+  }
+
+  none
 }
 
 fn warning_line(warning: Warning, script: Source) -> Text {

@@ -1,10 +1,11 @@
 # Shared by the scripts that run the largest sessions that the default step limit allows.
 
-# Checks a script against a setup, and then the exit code and a line of the report.
+# Checks a script against a setup, and then the exit code and a line of the report. A fifth
+# argument has any options.
 expect_report() {
   printf '%s\n' "$2" > script
   code=0
-  "$PROGRAM" check script "$1" > out || code=$?
+  "$PROGRAM" check script "$1" $5 > out || code=$?
   if [ "$code" != "$3" ] || ! grep -qF -- "$4" out; then
     echo "$2: expected exit code $3 and '$4', but got $code: $(tail -n 20 out)"
     exit 1

@@ -20,12 +20,13 @@ expect_lines() {
 
 at_each_hole() { echo "for x from 0 to 149 { for y from 0 to 149 { move x * 2, y * 2; $1 } }"; }
 
+# Going round 41 times takes more steps than the default limit allows.
 in_turn=$(at_each_hole 'repeat 41 { expose 0.1 }')
 in_rounds="repeat 41 { $(at_each_hole 'expose 0.1') }"
 for session in "$in_turn" "$in_rounds"; do
-  expect_report holes "$session" 0 'SAFE: no region exceeds its budget in 922,500 exposures.'
+  expect_report holes "$session" 0 'in 922,500 exposures.' '--max-steps 10000000'
   expect_lines 22500 ' 10 +4\.1 .* within budget$'
-  "$PROGRAM" check script holes --no-peaks > out
+  expect_report holes "$session" 0 'in 922,500 exposures.' '--max-steps 10000000 --no-peaks'
   expect_lines 22500 ' 10 +within budget$'
 done
 
