@@ -59,8 +59,7 @@ fn Tree.collect(self, cell: Cell, boxes: [Cell], edit found: List<Size>) {
   }
 }
 
-// It has the boxes from the end of the batch before it up to its own.
-type Batch { end: Size, tree: Tree }
+type Batch { start: Size, end: Size, tree: Tree }
 
 pub type Index { pub readonly boxes: List<Cell>, batches: List<Batch> }
 
@@ -74,7 +73,7 @@ pub fn Index.new(take boxes: List<Cell>, lookups: Size) -> Index {
     end = min(max(2 * start, few_boxes), boxes.size)
     positions = List.filled_by(end - start, i => Size(start + i))
     leaf_size = max(positions.size / max(lookups, 1), few_boxes)
-    batches.push(Batch { end, tree: tree_of(positions, boxes, leaf_size) })
+    batches.push(Batch { start, end, tree: tree_of(positions, boxes, leaf_size) })
     start = end
   }
 
@@ -82,14 +81,13 @@ pub fn Index.new(take boxes: List<Cell>, lookups: Size) -> Index {
 }
 
 // `position` is that of a box which meets the cell, or the number of boxes once there are no more.
-// `found` has all such positions in the last batch that was opened, and `at` is how many are past.
+// `ahead` has the later ones that come before `known_end`, with the next one last.
 pub type Lookup {
   pub readonly index: read Index,
   pub readonly cell: Cell,
   pub readonly position: Size = 0,
-  opened: Size = 0,
-  found: List<Size> = [],
-  at: Size = 0,
+  ahead: List<Size> = [],
+  known_end: Size = 0,
 }
 
 // Starts at the first box that meets the cell.
@@ -104,28 +102,26 @@ pub fn Lookup.advance(edit self) {
   @skip_misses()
 }
 
+// Where many boxes meet the cell, stepping from one to the next is quicker than opening a batch.
 fn Lookup.skip_misses(edit self) {
-  loop {
-    if @found.get(@at) is some(next) {
-      if next >= @position {
-        @position = next
-        return
-      }
-
-      @at += 1
-    } else if @opened < @index.batches.size {
-      @open_batch()
-    } else {
-      @position = @index.boxes.size
-      return
-    }
+  start = @position
+  while @position < @index.boxes.size and not @index.boxes[@position].meets(@cell) {
+    if @position >= @known_end and @position - start >= few_boxes { @open_batch() }
+    if @position < @known_end { @jump() } else { @position += 1 }
   }
 }
 
 fn Lookup.open_batch(edit self) {
-  @found.clear()
-  @index.batches[@opened].tree.collect(@cell, @index.boxes, edit @found)
-  @found.sort_by_int(position => position)
-  @opened += 1
-  @at = 0
+  batch = @index.batches.first_where(it => it.start <= @position < it.end)
+    else panic("every box is in a batch")
+  var ahead = List<Size>()
+  batch.tree.collect(@cell, @index.boxes, edit ahead)
+  ahead.sort_by_int(position => -position)
+  @ahead = ahead
+  @known_end = batch.end
+}
+
+fn Lookup.jump(edit self) {
+  while @ahead.last() is some(next) and next <= @position { _ = @ahead.pop() }
+  @position = @ahead.last() else @known_end
 }
