@@ -1,6 +1,6 @@
 // Checks a script's exposures against the regions' budgets.
 import ./dose {
-  CutShort, Effort, Overdose, Shot, Spot, is_hottest, is_right, received, stays_within,
+  CutShort, Effort, Overdose, Shot, Spot, is_hottest, is_index_of, is_right, received, stays_within,
 }
 import ./geometry { Point, is_inside }
 import ./index { Index }
@@ -116,6 +116,7 @@ pub fn check_doses(
     }
   }
 
+  claim is_index_of(result.footprints, result.shots)
   claim result.event_of_shot.size == result.shots.size
   claim every i, index in result.event_of_shot {
     index < expansion.events.size and is_shot_of(result.shots[i], expansion.events[index], setup)
@@ -220,6 +221,7 @@ fn refused(event: Event, refusal: Refusal) -> Stop {
 }
 
 fn exact_finding(region: Region, shots: [Shot], footprints: Index, wants_peak: Bool) -> Finding {
+  proved require is_index_of(footprints, shots)
   claim result.region == region and result.is_right(shots) and result.cut_short is none
   claim (result.peak is not none) == wants_peak
 
@@ -239,6 +241,7 @@ fn limited_findings(
   footprints: Index,
   max_search: Size,
 ) -> List<Finding> {
+  proved require is_index_of(footprints, shots)
   claim result.size == regions.size
   claim every i, finding in result {
     finding.region == regions[i] and finding.is_right(shots) and finding.peak is none
@@ -255,17 +258,13 @@ fn limited_findings(
 }
 
 fn searched(region: Region, shots: [Shot], footprints: Index, effort: Effort) -> Finding {
+  proved require is_index_of(footprints, shots)
   claim result.region == region and result.is_right(shots) and result.peak is none
   claim if effort is :unlimited { result.cut_short is none }
 
   if region.starts_over_budget() { return Finding { region, peak: none, overdose: none } }
-  overdose = dose.first_overdose(
-    region.shape,
-    region.allowed(),
-    shots,
-    footprints,
-    effort,
-  ) catch cut_short {
+  allowed = region.allowed()
+  overdose = dose.first_overdose(region.shape, allowed, shots, footprints, effort) catch cut_short {
     return Finding { region, peak: none, overdose: none, cut_short }
   }
 

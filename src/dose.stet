@@ -64,9 +64,33 @@ pub spec fn CutShort.is_right(self, shape: Shape, budget: Int, shots: [Shot]) ->
   @safe < count <= shots.size and not stays_within(shape, budget, shots[..count])
 }
 
+// It has a box around each shot's footprint, and may have more for later shots.
+pub spec fn is_index_of(footprints: Index, shots: [Shot]) -> Bool {
+  shots.size <= footprints.boxes.size and every i, shot in shots {
+    every point: Point {
+      if is_under(shot.footprint, point) { footprints.boxes[i].has(point) }
+    }
+  }
+}
+
 // It finds the shots near a region or a point, so that the others cost it nothing.
 pub fn index_of(shots: [Shot], lookups: Size) -> Index {
+  claim is_index_of(result, shots)
+
   Index(shots.map(shot => shot.footprint.bounds()), lookups)
+}
+
+// The shots that a lookup passes over give nothing to any point of its cell.
+proof fn misses_give_nothing(shots: [Shot], footprints: Index, cell: Cell, start: Size, end: Size) {
+  require start <= end <= shots.size
+  require is_index_of(footprints, shots) and footprints.misses(cell, start, end)
+  claim every point: Point {
+    if cell.has(point) {
+      received(point, shots[..end]) == received(point, shots[..start])
+    }
+  }
+
+  if start < end { misses_give_nothing(shots, footprints, cell, start, end - 1) }
 }
 
 // Tries twice as many shots each time, so an early overdose is found quickly even in a runaway.
@@ -77,6 +101,7 @@ pub fn first_overdose(
   footprints: Index,
   allowed: Effort,
 ) -> Overdose? {
+  proved require is_index_of(footprints, shots)
   claim if succeeds { is_right(result, shape, budget, shots) }
   claim if fails CutShort(cut) {
     allowed is not :unlimited and cut.is_right(shape, budget, shots)
@@ -89,7 +114,8 @@ pub fn first_overdose(
   // The shots that miss the region are set aside as they're met, and never looked at again.
   bounds = shape.bounds()
   var nearby = List<Shot>(), positions = List<Size>(), safe = Tally {}, effort = allowed
-  var near = footprints.look_up(bounds)
+  var near = footprints.look_up(bounds, shots.size)
+  proof misses_give_nothing(shots, footprints, bounds, 0, near.position)
   while near.position < shots.size {
     invariant positions.size == nearby.size
     invariant has_same_doses(shape, nearby, shots[..near.position])
@@ -104,13 +130,15 @@ pub fn first_overdose(
     invariant effort.follows(allowed)
     invariant if allowed is :left(limit) { work_done() <= near.position + limit - effort.amount() }
 
-    shot = shots[near.position]
+    position = near.position
+    shot = shots[position]
     if shot.footprint.covers_any_of(bounds) {
       nearby.push(shot)
-      positions.push(near.position)
+      positions.push(position)
     }
 
     near.advance()
+    proof misses_give_nothing(shots, footprints, bounds, position + 1, near.position)
     is_last = near.position == shots.size
     if nearby.size <= (if is_last { safe.count } else { 2 * safe.count }) { continue }
     answer = first_since(shape, budget, nearby, edit safe, edit effort) catch cut {
@@ -210,16 +238,20 @@ fn first_since(
 }
 
 pub fn hottest(shape: Shape, shots: [Shot], footprints: Index) -> Spot {
+  proved require is_index_of(footprints, shots)
   claim is_hottest(result, shape, shots)
 
   bounds = shape.bounds()
-  var nearby = Tally {}, effort = Effort.unlimited, near = footprints.look_up(bounds)
+  var nearby = Tally {}, effort = Effort.unlimited, near = footprints.look_up(bounds, shots.size)
+  proof misses_give_nothing(shots, footprints, bounds, 0, near.position)
   while near.position < shots.size {
     invariant has_same_doses(shape, nearby.shots, shots[..near.position])
 
-    shot = shots[near.position]
+    position = near.position
+    shot = shots[position]
     if shot.footprint.covers_any_of(bounds) { _ = nearby.add(shot) }
     near.advance()
+    proof misses_give_nothing(shots, footprints, bounds, position + 1, near.position)
   }
 
   hottest_above(shape, bounds, nearby.shots, 0, edit effort)
@@ -481,11 +513,47 @@ spec fn Share.is_share_of(self, point: Point, shots: [Shot], beams: [Size]) -> B
     and @dose == own.sum(shot => if is_aimed_over(shot, @aim, point) { shot.dose } else { 0 })
 }
 
+// The shots that a lookup passes over add nothing to a point's dose, its beams' or its shares.
+proof fn misses_have_no_share(
+  point: Point,
+  shots: [Shot],
+  footprints: Index,
+  beams: [Size],
+  start: Size,
+  end: Size,
+) {
+  require start <= end <= shots.size
+  require is_index_of(footprints, shots) and footprints.misses(Cell.at(point), start, end)
+  claim received(point, shots[..end]) == received(point, shots[..start])
+  claim every beam: Size {
+    received(point, made_by(beam, shots[..end], beams))
+      == received(point, made_by(beam, shots[..start], beams))
+  }
+
+  claim every share: Share {
+    if share.is_share_of(point, shots[..start], beams) {
+      share.is_share_of(point, shots[..end], beams)
+    }
+  }
+
+  claim every beam: Size {
+    every shot in made_by(beam, shots[..end], beams) {
+      if is_under(shot.footprint, point) { made_by(beam, shots[..start], beams).has(shot) }
+    }
+  }
+
+  if start < end {
+    prove not is_under(shots[end - 1].footprint, point)
+    misses_have_no_share(point, shots, footprints, beams, start, end - 1)
+  }
+}
+
 // Breaks a point's dose down by where each shot was aimed, and by its beam, which `beams` gives.
 // The largest share comes first. A shot doesn't hold its own beam, since that would slow the
 // search.
 pub fn shares_of(point: Point, shots: [Shot], footprints: Index, beams: [Size]) -> List<Share> {
   require beams.size >= shots.size
+  proved require is_index_of(footprints, shots)
   claim result.sum(share => share.dose) == received(point, shots)
   claim every share in result { share.is_share_of(point, shots, beams) }
   claim every i, share in result {
@@ -494,28 +562,32 @@ pub fn shares_of(point: Point, shots: [Shot], footprints: Index, beams: [Size]) 
     }
   }
 
-  var shares = Map<(Point, Size), Share>(), near = footprints.look_up(Cell.at(point))
+  var shares = Map<(Point, Size), Share>(), near = footprints.look_up(Cell.at(point), shots.size)
+  proof misses_have_no_share(point, shots, footprints, beams, 0, near.position)
   while near.position < shots.size {
-    invariant shares.values().sum(share => share.dose)
-      == received(point, shots[..min(near.position, shots.size)])
+    invariant shares.values().sum(share => share.dose) == received(point, shots[..near.position])
     invariant every key, share in shares {
-      (share.aim, share.beam) == key
-        and share.is_share_of(point, shots[..min(near.position, shots.size)], beams)
+      (share.aim, share.beam) == key and share.is_share_of(point, shots[..near.position], beams)
     }
 
     invariant every beam: Size {
-      every earlier in made_by(beam, shots[..min(near.position, shots.size)], beams) {
+      every earlier in made_by(beam, shots[..near.position], beams) {
         if is_under(earlier.footprint, point) { shares.has((earlier.footprint.center, beam)) }
       }
     }
 
-    (shot, beam) = (shots[near.position], beams[near.position])
+    position = near.position
+    shot = shots[position]
+    if shot.footprint.covers(point) {
+      (aim, beam) = (shot.footprint.center, beams[position])
+      edit share = shares.get_or_insert((aim, beam), Share { aim, beam, shots: 0, dose: 0 })
+      share.shots += 1
+      share.dose += shot.dose
+    }
+
+    prove every _, share in shares { share.is_share_of(point, shots[..position + 1], beams) }
     near.advance()
-    if not shot.footprint.covers(point) { continue }
-    aim = shot.footprint.center
-    edit share = shares.get_or_insert((aim, beam), Share { aim, beam, shots: 0, dose: 0 })
-    share.shots += 1
-    share.dose += shot.dose
+    proof misses_have_no_share(point, shots, footprints, beams, position + 1, near.position)
   }
 
   shares.values().sorted_by(share => -share.dose)
@@ -530,18 +602,22 @@ pub fn doses_by_beam(
   count: Size,
 ) -> List<Dose> {
   require beams.size >= shots.size
+  proved require is_index_of(footprints, shots)
   claim result.size == count and result.sum() == received(point, shots)
   claim every beam, dose in result { dose == received(point, made_by(beam, shots, beams)) }
 
-  var doses = List<Dose>.filled(count, 0), near = footprints.look_up(Cell.at(point))
+  var doses = List<Dose>.filled(count, 0), near = footprints.look_up(Cell.at(point), shots.size)
+  proof misses_have_no_share(point, shots, footprints, beams, 0, near.position)
   while near.position < shots.size {
     invariant every beam, dose in doses {
-      dose == received(point, made_by(beam, shots[..min(near.position, shots.size)], beams))
+      dose == received(point, made_by(beam, shots[..near.position], beams))
     }
 
-    shot = shots[near.position]
-    if shot.footprint.covers(point) { doses[beams[near.position]] += shot.dose }
+    position = near.position
+    shot = shots[position]
+    if shot.footprint.covers(point) { doses[beams[position]] += shot.dose }
     near.advance()
+    proof misses_have_no_share(point, shots, footprints, beams, position + 1, near.position)
   }
 
   doses

@@ -28,6 +28,10 @@ pub fn Cell.meets(self, other: Cell) -> Bool {
   @left <= other.right and other.left <= @right and @bottom <= other.top and other.bottom <= @top
 }
 
+pub spec fn Cell.surrounds(self, other: Cell) -> Bool {
+  @left <= other.left and other.right <= @right and @bottom <= other.bottom and other.top <= @top
+}
+
 // The smallest cell that holds both.
 pub fn Cell.joined(self, other: Cell) -> Cell {
   Cell {

@@ -1,8 +1,8 @@
 import random
 
-fn Index.all_meeting(self, cell: Cell) -> List<Size> {
-  var positions = List<Size>(), lookup = @look_up(cell)
-  while lookup.position < @boxes.size {
+fn Index.all_meeting(self, cell: Cell, end: Size) -> List<Size> {
+  var positions = List<Size>(), lookup = @look_up(cell, end)
+  while lookup.position < end {
     positions.push(lookup.position)
     lookup.advance()
   }
@@ -23,8 +23,9 @@ test "a lookup gives just the boxes that meet its cell, in order" (seed: u32) {
   index = Index(boxes, lookups: each(0, 3, 1000))
   for _ in 0..10 {
     cell = random_box(edit rng, reach)
-    expect index.all_meeting(cell)
-      == List.filled_by(boxes.size, i => Size(i)).filter(i => boxes[i].meets(cell))
+    end = if rng.chance(0.7) { boxes.size } else { rng.between(0, boxes.size) }
+    expect index.all_meeting(cell, end)
+      == List.filled_by(end, i => Size(i)).filter(i => boxes[i].meets(cell))
   }
 }
 
@@ -40,6 +41,6 @@ test "boxes may be spread ever more thinly, out to the lattice's edge" {
 
   index = Index(boxes, lookups: 1000)
   for first in 0..boxes.size by 20 {
-    expect index.all_meeting(boxes[first]) == List.filled_by(20, i => Size(first + i))
+    expect index.all_meeting(boxes[first], boxes.size) == List.filled_by(20, i => Size(first + i))
   }
 }

@@ -2,7 +2,7 @@
 import printf
 import unicode
 import ./checker { Finding, Outcome, Warning }
-import ./dose { CutShort, Dose, Overdose, Share, is_real, made_by, received }
+import ./dose { CutShort, Dose, Overdose, Share, is_index_of, is_real, made_by, received }
 import ./geometry { Cell, Point }
 import ./index { Index }
 import ./interpreter { Stop }
@@ -79,6 +79,7 @@ fn show_point(point: Point) -> Text {
 // The whole report of `check`: each overdose, earliest first, then the regions and the verdict.
 pub fn check_report(outcome: Outcome, events: [Event], script: Source) -> Text {
   proved require outcome.verdict() is not :no_exposures
+  proved require is_index_of(outcome.footprints, outcome.shots)
   proved require every finding in outcome.findings {
     if finding.overdose is some(overdose) {
       is_real(overdose, finding.region.shape, finding.region.headroom(), outcome.shots)
@@ -113,6 +114,7 @@ fn overdose_section(
   script: Source,
   script_lines: [Text],
 ) -> Text {
+  proved require is_index_of(outcome.footprints, outcome.shots)
   proved require is_real(overdose, finding.region.shape, finding.region.headroom(), outcome.shots)
 
   // The dose that's shown is the region's prior, plus all that the script had given the point.
@@ -215,7 +217,7 @@ fn share_lines(shares: [Share], outcome: Outcome, regions: Index) -> Text {
 
 // `regions` has the bounds of each finding's region.
 fn first_region_at(point: Point, findings: [Finding], regions: Index) -> Str? {
-  var near = regions.look_up(Cell.at(point))
+  var near = regions.look_up(Cell.at(point), findings.size)
   while findings.get(near.position) is some(finding) {
     if finding.region.shape.has(point) { return finding.region.name }
     near.advance()
@@ -230,6 +232,8 @@ fn warning_line(warning: Warning, script: Source) -> Text {
 }
 
 fn region_table(outcome: Outcome) -> Text {
+  proved require is_index_of(outcome.footprints, outcome.shots)
+
   has_priors = outcome.findings.any(finding => finding.region.prior > 0)
   has_peaks = outcome.findings.any(finding => finding.peak is not none)
   var heading: List<Text> = ["region", "budget"]
@@ -262,6 +266,8 @@ fn region_table(outcome: Outcome) -> Text {
 }
 
 fn beam_columns(point: Point, outcome: Outcome) -> List<Text> {
+  proved require is_index_of(outcome.footprints, outcome.shots)
+
   count = outcome.beam_names.size
   if count == 0 { return [] }
   dose.doses_by_beam(point, outcome.shots, outcome.footprints, outcome.beam_of_shot, count)
