@@ -578,11 +578,17 @@ pub fn shares_of(point: Point, shots: [Shot], footprints: Index, beams: [Size]) 
 
     position = near.position
     shot = shots[position]
+    prove every own: Size {
+      made_by(own, shots[..position + 1], beams)
+        == made_by(own, shots[..position], beams) + if own == beams[position] { [shot] } else { [] }
+    }
+
     if shot.footprint.covers(point) {
       (aim, beam) = (shot.footprint.center, beams[position])
       edit share = shares.get_or_insert((aim, beam), Share { aim, beam, shots: 0, dose: 0 })
       share.shots += 1
       share.dose += shot.dose
+      prove share.is_share_of(point, shots[..position + 1], beams)
     }
 
     prove every _, share in shares { share.is_share_of(point, shots[..position + 1], beams) }
