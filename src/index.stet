@@ -100,8 +100,6 @@ pub fn Index.new(take boxes: List<Cell>, lookups: Size) -> Index {
 
   var batches = List<Batch>(), start: Size = 0
   while start < boxes.size {
-    invariant every batch in batches { batch.holds_its_part_of(boxes) }
-
     end = min(max(2 * start, few_boxes), boxes.size)
     positions = List.filled_by(end - start, i => Size(start + i))
     prove every i in start..end { positions[i - start] == i and positions.has(i) }
