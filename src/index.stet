@@ -118,8 +118,8 @@ pub spec fn Index.misses(self, cell: Cell, start: Int, end: Int) -> Bool {
   }
 }
 
-// `position` is that of a box which meets the cell, or `end` once there are no more. `ahead` has
-// the later ones that come before `known_end`, with the next one last.
+// `position` stops at every box that meets the cell, at a few that don't, and last at `end`.
+// `ahead` has those still to come before `known_end`, with the next one last.
 pub type Lookup {
   pub readonly index: read Index,
   pub readonly cell: Cell,
@@ -147,12 +147,16 @@ pub fn Index.look_up(self, cell: Cell, end: Size) -> Lookup {
   lookup
 }
 
+const untested_run = 256
+
+// If no batch had to be opened, most boxes around here likely meet the cell. The caller has its own
+// exact test, so it gets a run of them untested. That keeps a beam over every region quick.
 pub fn Lookup.advance(edit self) {
   require @position < @end
   claim @position > old @position and @index.misses(@cell, old @position + 1, @position)
 
   @position += 1
-  @skip_misses()
+  if @position < @known_end or @position % untested_run == 0 { @skip_misses() }
 }
 
 // Where many boxes meet the cell, stepping from one to the next is quicker than opening a batch.

@@ -3,7 +3,7 @@ import random
 fn Index.all_meeting(self, cell: Cell, end: Size) -> List<Size> {
   var positions = List<Size>(), lookup = @look_up(cell, end)
   while lookup.position < end {
-    positions.push(lookup.position)
+    if @boxes[lookup.position].meets(cell) { positions.push(lookup.position) }
     lookup.advance()
   }
 
@@ -16,7 +16,7 @@ fn random_box(edit rng: random.Rng, reach: Int) -> Cell {
   Cell { left, right: left + rng.below(side), bottom, top: bottom + rng.below(side) }
 }
 
-test "a lookup gives just the boxes that meet its cell, in order" (seed: u32) {
+test "a lookup stops once at each box that meets its cell, in order" (seed: u32) {
   var rng = random.new(seed)
   reach = rng.below(30)
   boxes = List.filled_by(rng.below(400), _ => random_box(edit rng, reach))
