@@ -85,8 +85,9 @@ What a stopped script did until then is still checked, but that search is limite
 seconds' work. `--max-search N` changes the limit from 1,000,000,000 tests. If it's cut short, the
 table says how many exposures each region was searched through, all of which are within its budget.
 If a later overdose was seen, the region is "over budget by" that exposure, and no statement is
-blamed. Picking out each region's exposures comes on top of the limit, and takes about 15 seconds for
-1,000 regions and a million exposures. A script that reaches its end is always searched in full.
+blamed. Picking out each region's exposures comes on top of the limit, and takes under a second
+unless many regions are each near most of them. A script that reaches its end is always searched in
+full.
 
 ## Setup files
 
@@ -260,11 +261,13 @@ The approximations are:
 - **The beam is even and has a sharp edge,** and the specimen is flat and stays centered as it
   tilts. To allow for fringes or drift, give a larger diameter.
 
-A session of 1,024 targets at 121 tilts is checked in a second or two. With three beams it takes
-about 4 seconds, or 15 if every target goes over budget. Footprints that just touch on a slant are
-slow to tell apart, and a honeycomb of 40,000 takes 30 to 45 seconds. A script that reaches its end
-with hundreds of thousands of different, overlapping footprints in one region can take over ten
-minutes. `--no-peaks` avoids both, unless the dose also stays close to the budget over a wide area.
+Each region looks only at the exposures near it, so you can list every hole of a grid. A session of
+1,024 targets at 121 tilts is checked in under a second, and so are 22,500 holes with 41 exposures
+each. (Going round them all 41 times needs `--max-steps 10000000`.) With three beams, the 1,024
+targets take a few seconds, or about 10 if every one goes over budget. Footprints that just touch on a
+slant are slow to tell apart, and a honeycomb of 40,000 takes 30 to 45 seconds. A script that reaches
+its end with hundreds of thousands of different, overlapping footprints in one region can take over
+ten minutes. `--no-peaks` avoids both, unless the dose also stays close to the budget over a wide area.
 
 ## What's proved, and what's tested
 
@@ -297,6 +300,10 @@ the script had given it. That dose is broken into shares, largest first. Each is
 gave the point while aimed at one place. Before rounding, the shares and the prior add up to the
 dose. The order of equal shares, and the `aimed elsewhere` line, are only tested, against a model.
 
+**Many regions** (src/index.stet, src/dose.stet). The index that picks out a region's exposures passes
+over none that reaches it, so these rules hold however many regions there are. Which region a share's
+aim is said to be in is only tested, against a model.
+
 **The warning** (src/setup.stet, src/checker.stet). There's one just when an exposure that's counted
 earns it, and it has the first such exposure's place and the rows on each side of its tilt. The rules
 for doses, blame, the verdict and the exit code hold with or without it.
@@ -319,8 +326,8 @@ So are the stop's message and place, and the calls and loops that it lists.
 **A stopped script** (src/checker.stet, src/dose.stet). Its overdoses are found just as exactly,
 unless a region's search is cut short. Then the region is within its budget as far as it was
 searched, and if it's called "over budget by" an exposure, it really is. A search keeps to the limit
-that it's given, apart from one look at each exposure to see whether it's near the region. That each
-region is given its share of `--max-search`, and doesn't give up early, is only tested.
+that it's given, apart from picking out the exposures that are near the region. That each region is
+given its share of `--max-search`, and doesn't give up early, is only tested.
 
 **Ranges** (src/ranges.stet). A range's values are its start and each whole step up to its end, and
 then the end itself just when the rule for a rounded step says so. None is beyond the end, and none

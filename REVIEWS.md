@@ -80,3 +80,7 @@ the list above, and the beam, multipliers and region are as they were there.
     `move 5, 5; expose 11` reads `never dosed`, but with `--no-peaks` it reads `within budget`.
 11. **A comment runs on past a Unicode line separator (U+2028),** which some editors show as a new
     line. `expose 1 # note`, that character and `expose 11` are SAFE on a budget of 10, in 1 exposure.
+
+## Since those reviews
+The owner has settled points 2, 4, 6, 8, 9 and 11, and README.md and NOTES.md have today's rules.
+Points 1, 3, 5, 7 and 10 are still open.
