@@ -1,7 +1,8 @@
 # Notes
 
 ## Open questions
-None.
+- Should the default limit on steps be higher? Going round 22,500 holes 41 times takes 9.3 million,
+  so it's stopped as a runaway unless it's given `--max-steps`. For now the limit stays at 5,000,000.
 
 ## Rules that must always hold
 1. If any point of a region has more than its budget, prior included, my script isn't called safe.
