@@ -955,3 +955,213 @@ test "the warning names the first such exposure, wherever it's aimed, just befor
     }
   })
 }
+
+test "a runaway is stopped after 5,000,000 steps by default" with scenarios {
+  script = """
+    expose 1
+    while true \{}
+    """
+  setup = """
+    beam diameter 1 rate 1
+    tilt -60 stretch 1 multiplier 1
+    tilt 60 stretch 1 multiplier 1
+    region pore rectangle from 0, 0 to 0, 0 budget 10
+    """
+  with_script(script, () => {
+    scenarios.write_file("setup", setup)
+    expect run_command("check s.tilt setup") == CommandResult {
+      exit_code: 3,
+      stdout: """
+        s.tilt:2:1: runaway script: it used up its steps (--max-steps allows more)
+            in iteration 2499999 of `while` at s.tilt:2:1
+
+        region  budget  result
+        pore        10  unknown
+
+        UNFINISHED: the script was stopped after 1 exposure, so the rest of it is unchecked.
+
+        """,
+    }
+  })
+}
+
+test "a stop, a search that's cut short and a warning come in that order" with scenarios {
+  script = """
+    move 9, 9; expose 1
+    move 0, 0; tilt 30; expose 20
+    tilt 1 / 0
+    """
+  setup = """
+    beam diameter 1 rate 1
+    tilt 0 stretch 1 multiplier 1
+    tilt 60 stretch 2 multiplier 0.5
+    region pore rectangle from 0, 0 to 0, 0 budget 10
+    region far rectangle from 5, 0 to 5, 0 budget 10
+    region used rectangle from 0, 0 to 0, 0 budget 10 prior 11
+    """
+  with_script(script, () => {
+    scenarios.write_file("setup", setup)
+    expect run_command("check s.tilt setup --max-search 0") == CommandResult {
+      exit_code: 1,
+      stdout: """
+        s.tilt:3:8: this divides by zero
+
+        The search for overdoses was cut short (--max-search allows more).
+
+        s.tilt:2:21: warning: the tilt table has no row between 0° and 60°, so doses may be too low
+
+        region  budget  prior  result
+        pore        10      0  unknown, searched through 1 exposure
+        far         10      0  unknown
+        used        10     11  over budget before the script
+
+        OVERDOSE: 1 region goes over budget, and the script was stopped after 2 exposures.
+
+        """,
+    }
+  })
+}
+
+test "with --no-peaks, a region that the script missed is within budget" with scenarios {
+  script = `for x from 0 to 3 { move x, 0; expose 10 }`
+  setup = """
+    beam diameter 1 rate 1
+    tilt -60 stretch 1 multiplier 1
+    tilt 60 stretch 1 multiplier 1
+    region strip rectangle from -1, -1 to 4, 1 budget 10
+    region missed circle at 9, 9 radius 1 budget 10
+    """
+  with_script(script, () => {
+    scenarios.write_file("setup", setup)
+    expect run_command("check s.tilt setup --no-peaks") == CommandResult {
+      stdout: """
+        region  budget  result
+        strip       10  within budget
+        missed      10  within budget
+
+        SAFE: no region exceeds its budget in 4 exposures.
+
+        """,
+    }
+  })
+}
+
+test "a duration that's rounded up can take a region over its budget" with scenarios {
+  script = `repeat 41 { expose 130 / 41 }`
+  setup = """
+    beam diameter 1 rate 1
+    tilt -60 stretch 1 multiplier 1
+    tilt 60 stretch 1 multiplier 1
+    region pore rectangle from 0, 0 to 0, 0 budget 130
+    """
+  with_script(script, () => {
+    scenarios.write_file("setup", setup)
+    expect run_command("check s.tilt setup") == CommandResult {
+      exit_code: 1,
+      stdout: """
+        s.tilt:1:13: region pore first exceeds its budget of 130 e/Å²
+            1 | repeat 41 \{ expose 130 / 41 }
+            in iteration 41 of `repeat` at s.tilt:1:1
+          That's exposure 41, or action 41: expose 3.170732 s at (0, 0), tilt 0°.
+          It brings the point (0, 0) to 130.000012 e/Å²:
+            130.000012 from 41 exposures aimed at (0, 0), in pore
+
+        region  budget        peak  peak at  result
+        pore       130  130.000012  (0, 0)   over budget from exposure 41
+
+        OVERDOSE: 1 region goes over budget in 41 exposures.
+
+        """,
+    }
+  })
+}
+
+test "a rounded step can miss a branch" with scenarios {
+  script = """
+    for a from -60 to 60 step 120 / 18 \{
+      if a == 0 \{ expose 11 } else if abs(a) < 1 \{ tilt a }
+    }
+    """
+  with_script(script, () => {
+    expect run_command("expand s.tilt") == CommandResult {
+      stdout: """
+             1  2:48    tilt to 0.000003°
+
+        """,
+    }
+  })
+}
+
+test "an exposure in a while loop's test belongs to the iteration that it's for" with scenarios {
+  script = """
+    proc more() \{ expose 2; return true }
+    let n = 0
+    while more() \{
+      n = n + 1
+      if n == 3 \{ break }
+    }
+    """
+  setup = """
+    beam diameter 1 rate 1
+    tilt -60 stretch 1 multiplier 1
+    tilt 60 stretch 1 multiplier 1
+    region rim rectangle from 0.4, 0 to 0.4, 0 budget 5
+    region cell circle at 0, 0 radius 2 budget 6
+    region pore rectangle from 0, 0 to 0, 0 budget 4
+    """
+  with_script(script, () => {
+    scenarios.write_file("setup", setup)
+    expect run_command("check s.tilt setup --no-peaks") == CommandResult {
+      exit_code: 1,
+      stdout: """
+        s.tilt:1:15: region rim first exceeds its budget of 5 e/Å²
+            1 | proc more() \{ expose 2; return true }
+            in more(), called at s.tilt:3:7
+            in iteration 3 of `while` at s.tilt:3:1
+          That's exposure 3, or action 3: expose 2 s at (0, 0), tilt 0°.
+          It brings the point (0.4, 0) to 6 e/Å²:
+            6 from 3 exposures aimed at (0, 0), in cell
+
+        s.tilt:1:15: region pore first exceeds its budget of 4 e/Å²
+            1 | proc more() \{ expose 2; return true }
+            in more(), called at s.tilt:3:7
+            in iteration 3 of `while` at s.tilt:3:1
+          That's exposure 3, or action 3: expose 2 s at (0, 0), tilt 0°.
+          It brings the point (0, 0) to 6 e/Å²:
+            6 from 3 exposures aimed at (0, 0), in cell
+
+        region  budget  result
+        rim          5  over budget from exposure 3
+        cell         6  within budget
+        pore         4  over budget from exposure 3
+
+        OVERDOSE: 2 regions go over budget in 3 exposures.
+
+        """,
+    }
+  })
+}
+
+test "a region is never dosed only if it has no prior either" with scenarios {
+  script = "expose 0"
+  setup = """
+    beam diameter 1 rate 1
+    tilt -60 stretch 1 multiplier 1
+    tilt 60 stretch 1 multiplier 1
+    region pore rectangle from 0, 0 to 0, 0 budget 0
+    region full rectangle from 0, 0 to 0, 0 budget 2 prior 2
+    """
+  with_script(script, () => {
+    scenarios.write_file("setup", setup)
+    expect run_command("check s.tilt setup") == CommandResult {
+      stdout: """
+        region  budget  prior  peak  peak at  result
+        pore         0      0     0  -        never dosed
+        full         2      2     2  -        within budget
+
+        SAFE: no region exceeds its budget in 1 exposure.
+
+        """,
+    }
+  })
+}
