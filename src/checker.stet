@@ -1,9 +1,9 @@
 // Checks a script's exposures against the regions' budgets.
 import ./dose {
-  CutShort, Effort, Overdose, Shot, Spot, is_hottest, is_index_of, is_right, received, stays_within,
+  CutShort, Effort, Overdose, Shot, Spot, is_hottest, is_right, received, stays_within,
 }
+import ./exposures { Exposures }
 import ./geometry { Point, is_inside }
-import ./index { Index }
 import ./interpreter { Expansion, Stop }
 import ./numbers { show }
 import ./setup { Gap, Refusal, Region, Setup, is_wide_gap }
@@ -24,12 +24,9 @@ pub data Finding { region: Region, peak: Spot?, overdose: Overdose?, cut_short: 
 pub data Warning { place: Place, gap: Gap }
 
 pub data Outcome {
-  shots: List<Shot>,
-  footprints: Index,          // finds the shots near a place
-  event_of_shot: List<Size>,  // each shot's position in the expansion
-  beam_of_shot: List<Size>,   // the position of each shot's beam in the setup
-  beam_names: List<Text>,     // in the setup's order, and empty if its beam is unnamed
-  findings: List<Finding>,    // one for each region, in the setup's order
+  exposures: Exposures,
+  beam_names: List<Text>,   // in the setup's order, and empty if its beam is unnamed
+  findings: List<Finding>,  // one for each region, in the setup's order
   stop: Stop?,
   warning: Warning?,
 }
@@ -98,10 +95,12 @@ pub fn check_doses(
 ) -> Outcome {
   claim terminates
 
-  // Each region's finding is right, and each shot is traced to the exposure that made it.
+  spec counted = result.exposures
+
+  // Each region's finding is right.
   claim result.findings.size == setup.regions.size
   claim every i, region in setup.regions {
-    result.findings[i].region == region and result.findings[i].is_right(result.shots)
+    result.findings[i].region == region and result.findings[i].is_right(counted.shots)
   }
 
   claim every finding in result.findings {
@@ -111,31 +110,30 @@ pub fn check_doses(
   // An exposure is only blamed if it took the region over its budget, prior included.
   claim every finding in result.findings {
     if finding.overdose is some(overdose) {
-      fits_budget(finding.region, result.shots[..overdose.shot])
-        and not fits_budget(finding.region, result.shots[..overdose.shot + 1])
+      fits_budget(finding.region, counted.shots[..overdose.shot])
+        and not fits_budget(finding.region, counted.shots[..overdose.shot + 1])
     }
   }
 
-  claim is_index_of(result.footprints, result.shots)
-  claim result.event_of_shot.size == result.shots.size
-  claim every i, index in result.event_of_shot {
-    index < expansion.events.size and is_shot_of(result.shots[i], expansion.events[index], setup)
+  // Each shot is traced to the exposure that made it.
+  claim every i, index in counted.events {
+    index < expansion.events.size and is_shot_of(counted.shots[i], expansion.events[index], setup)
   }
 
   // Each shot is put down to the beam that made it.
-  claim result.beam_names == setup.beams.names() and result.beam_of_shot.size == result.shots.size
-  claim every i, index in result.event_of_shot {
-    setup.beams.is_at(expansion.events[index].beam, result.beam_of_shot[i])
+  claim result.beam_names == setup.beams.names()
+  claim every i, index in counted.events {
+    setup.beams.is_at(expansion.events[index].beam, counted.beams[i])
   }
 
   // No exposure is left out before any shot, nor anywhere before the check stopped.
-  claim every i, index in result.event_of_shot {
+  claim every i, index in counted.events {
     expansion.events[..index].count(event => event.action is :expose(_)) == i
   }
 
   spec end =
     expansion.events.find_where(event => is_refused(event, setup)) else expansion.events.size
-  claim result.shots.size == expansion.events[..end].count(event => event.action is :expose(_))
+  claim counted.shots.size == expansion.events[..end].count(event => event.action is :expose(_))
 
   // The check stops just where the script did, or else at its first exposure that's refused.
   claim if expansion.events.first_where(event => is_refused(event, setup)) is some(event) {
@@ -147,7 +145,7 @@ pub fn check_doses(
   // A script is safe just when it ran to its end, made an exposure and gave no point too much.
   spec is_whole =
     expansion.stop is none and not expansion.events.any(event => is_refused(event, setup))
-  spec is_harmless = every region in setup.regions { fits_budget(region, result.shots) }
+  spec is_harmless = every region in setup.regions { fits_budget(region, counted.shots) }
   spec exposes = expansion.events.any(event => event.action is :expose(_))
   claim (result.verdict() == :safe) == (is_whole and is_harmless and exposes)
   claim (result.verdict() == :no_exposures) == (is_whole and is_harmless and not exposes)
@@ -160,11 +158,42 @@ pub fn check_doses(
   claim if is_whole { is_settled }
 
   // None of the claims above depends on the warning.
-  claim is_warning_for(result.warning, expansion.events, result.event_of_shot, setup)
+  claim is_warning_for(result.warning, expansion.events, counted.events, setup)
 
-  var shots = List<Shot>(), event_of_shot = List<Size>(), beam_of_shot = List<Size>()
-  var stop = expansion.stop
+  (exposures, stop) = count_exposures(expansion, setup)
+  findings = if stop is none {
+    setup.regions.map(region => exact_finding(region, exposures, wants_peaks))
+  } else {
+    limited_findings(setup.regions, exposures, max_search)
+  }
+
+  prove every finding in findings {
+    if finding.is_over_budget() {
+      not stays_within(finding.region.shape, finding.region.headroom(), exposures.shots)
+    }
+  } by {
+    // A finding is about the first shots, and this carries it to all of them.
+    over_budget_stays_over(finding, exposures.shots)
+  }
+
+  beam_names = setup.beams.names()
+  warning = first_warning(expansion.events, exposures.events, setup)
+  Outcome { exposures, beam_names, findings, stop, warning }
+}
+
+// Counts the exposures up to the first that's refused, which then stops the check.
+fn count_exposures(expansion: Expansion, setup: Setup) -> (Exposures, Stop?) {
+  var shots = List<Shot>(), events = List<Size>(), beams = List<Size>(), stop = expansion.stop
   for index, event in expansion.events {
+    invariant shots.size == expansion.events[..index].count(it => it.action is :expose(_))
+    invariant events.size == shots.size and beams.size == shots.size
+    invariant every i, earlier in events {
+      earlier < index
+        and is_shot_of(shots[i], expansion.events[earlier], setup)
+        and setup.beams.is_at(expansion.events[earlier].beam, beams[i])
+        and expansion.events[..earlier].count(it => it.action is :expose(_)) == i
+    }
+
     :expose(seconds) = event.action else continue
     (shot, beam) = setup.shot(event.beam, event.stage, seconds) catch refusal {
       stop = refused(event, refusal)
@@ -172,29 +201,11 @@ pub fn check_doses(
     }
 
     shots.push(shot)
-    event_of_shot.push(index)
-    beam_of_shot.push(beam)
+    events.push(index)
+    beams.push(beam)
   }
 
-  footprints = dose.index_of(shots, lookups: setup.regions.size)
-  findings = if stop is none {
-    setup.regions.map(region => exact_finding(region, shots, footprints, wants_peaks))
-  } else {
-    limited_findings(setup.regions, shots, footprints, max_search)
-  }
-
-  prove every finding in findings {
-    if finding.is_over_budget() {
-      not stays_within(finding.region.shape, finding.region.headroom(), shots)
-    }
-  } by {
-    // A finding is about the first shots, and this carries it to all of them.
-    over_budget_stays_over(finding, shots)
-  }
-
-  beam_names = setup.beams.names()
-  warning = first_warning(expansion.events, event_of_shot, setup)
-  Outcome { shots, footprints, event_of_shot, beam_of_shot, beam_names, findings, stop, warning }
+  (Exposures(shots, events, beams, lookups: setup.regions.size), stop)
 }
 
 fn first_warning(events: [Event], counted: [Size], setup: Setup) -> Warning? {
@@ -220,51 +231,42 @@ fn refused(event: Event, refusal: Refusal) -> Stop {
   Stop { reason, place: event.place, trail: event.trail }
 }
 
-fn exact_finding(region: Region, shots: [Shot], footprints: Index, wants_peak: Bool) -> Finding {
-  proved require is_index_of(footprints, shots)
-  claim result.region == region and result.is_right(shots) and result.cut_short is none
+fn exact_finding(region: Region, exposures: Exposures, wants_peak: Bool) -> Finding {
+  claim result.region == region and result.is_right(exposures.shots) and result.cut_short is none
   claim (result.peak is not none) == wants_peak
 
-  peak: Spot? = if wants_peak { dose.hottest(region.shape, shots, footprints) } else { none }
+  peak: Spot? = if wants_peak { dose.hottest(region.shape, exposures) } else { none }
   if peak is some(spot) and not region.starts_over_budget() and spot.dose <= region.allowed() {
     return Finding { region, peak, overdose: none }
   }
 
-  Finding { ..searched(region, shots, footprints, :unlimited), peak }
+  Finding { ..searched(region, exposures, :unlimited), peak }
 }
 
 // Each region gets an equal share of the effort, so that a hard one can't hide another's overdose.
 // Then those that need more share it again, so that easy ones don't starve a hard one.
-fn limited_findings(
-  regions: [Region],
-  shots: [Shot],
-  footprints: Index,
-  max_search: Size,
-) -> List<Finding> {
-  proved require is_index_of(footprints, shots)
+fn limited_findings(regions: [Region], exposures: Exposures, max_search: Size) -> List<Finding> {
   claim result.size == regions.size
   claim every i, finding in result {
-    finding.region == regions[i] and finding.is_right(shots) and finding.peak is none
+    finding.region == regions[i] and finding.is_right(exposures.shots) and finding.peak is none
   }
 
-  findings =
-    regions.map(region => searched(region, shots, footprints, :left(max_search / regions.size)))
+  findings = regions.map(region => searched(region, exposures, :left(max_search / regions.size)))
   hard = findings.count(finding => finding.cut_short is not none)
   if hard == 0 or hard == regions.size { return findings }
   findings.map(finding => {
     if finding.cut_short is none { return finding }
-    searched(finding.region, shots, footprints, :left(max_search / hard))
+    searched(finding.region, exposures, :left(max_search / hard))
   })
 }
 
-fn searched(region: Region, shots: [Shot], footprints: Index, effort: Effort) -> Finding {
-  proved require is_index_of(footprints, shots)
-  claim result.region == region and result.is_right(shots) and result.peak is none
+fn searched(region: Region, exposures: Exposures, effort: Effort) -> Finding {
+  claim result.region == region and result.is_right(exposures.shots) and result.peak is none
   claim if effort is :unlimited { result.cut_short is none }
 
   if region.starts_over_budget() { return Finding { region, peak: none, overdose: none } }
   allowed = region.allowed()
-  overdose = dose.first_overdose(region.shape, allowed, shots, footprints, effort) catch cut_short {
+  overdose = dose.first_overdose(region.shape, allowed, exposures, effort) catch cut_short {
     return Finding { region, peak: none, overdose: none, cut_short }
   }
 
@@ -290,7 +292,7 @@ proof fn over_budget_stays_over(finding: Finding, shots: [Shot]) {
 pub fn Outcome.verdict(self) -> Verdict {
   if @findings.any(finding => finding.is_over_budget()) { return :overdose }
   if @stop is not none { return :unfinished }
-  if @shots.is_empty() { :no_exposures } else { :safe }
+  if @exposures.shots.is_empty() { :no_exposures } else { :safe }
 }
 
 pub fn Outcome.is_cut_short(self) -> Bool {

@@ -3,8 +3,8 @@
 // The search is a branch and bound. It halves the region's rectangle again and again, and drops a
 // cell when even all the shots that touch it can't beat the best point so far. So it gives the
 // answer that trying every point of the lattice would.
+import ./exposures { Exposures }
 import ./geometry { Cell, Footprint, Point, Shape, is_inside, is_under }
-import ./index { Index }
 
 // In units of 10^-18 e/Å², which holds rate × duration × multiplier with no rounding.
 pub type Dose = i128 where it >= 0
@@ -64,58 +64,40 @@ pub spec fn CutShort.is_right(self, shape: Shape, budget: Int, shots: [Shot]) ->
   @safe < count <= shots.size and not stays_within(shape, budget, shots[..count])
 }
 
-// It has a box around each shot's footprint, and may have more for later shots.
-pub spec fn is_index_of(footprints: Index, shots: [Shot]) -> Bool {
-  shots.size <= footprints.boxes.size and every i, shot in shots {
-    every point: Point {
-      if is_under(shot.footprint, point) { footprints.boxes[i].has(point) }
-    }
-  }
-}
-
-// It finds the shots near a region or a point, so that the others cost it nothing.
-pub fn index_of(shots: [Shot], lookups: Size) -> Index {
-  claim is_index_of(result, shots)
-
-  Index(shots.map(shot => shot.footprint.bounds()), lookups)
-}
-
 // The shots that a lookup passes over give nothing to any point of its cell.
-proof fn misses_give_nothing(shots: [Shot], footprints: Index, cell: Cell, start: Size, end: Size) {
-  require start <= end <= shots.size
-  require is_index_of(footprints, shots) and footprints.misses(cell, start, end)
+proof fn misses_give_nothing(exposures: Exposures, cell: Cell, start: Size, end: Size) {
+  require start <= end <= exposures.shots.size and exposures.index.misses(cell, start, end)
   claim every point: Point {
     if cell.has(point) {
-      received(point, shots[..end]) == received(point, shots[..start])
+      received(point, exposures.shots[..end]) == received(point, exposures.shots[..start])
     }
   }
 
-  if start < end { misses_give_nothing(shots, footprints, cell, start, end - 1) }
+  if start < end { misses_give_nothing(exposures, cell, start, end - 1) }
 }
 
 // Tries twice as many shots each time, so an early overdose is found quickly even in a runaway.
 pub fn first_overdose(
   shape: Shape,
   budget: Dose,
-  shots: [Shot],
-  footprints: Index,
+  exposures: Exposures,
   allowed: Effort,
 ) -> Overdose? {
-  proved require is_index_of(footprints, shots)
-  claim if succeeds { is_right(result, shape, budget, shots) }
+  claim if succeeds { is_right(result, shape, budget, exposures.shots) }
   claim if fails CutShort(cut) {
-    allowed is not :unlimited and cut.is_right(shape, budget, shots)
+    allowed is not :unlimited and cut.is_right(shape, budget, exposures.shots)
   }
 
   // One look at each shot is free. All other work has to fit in the limit.
-  claim if succeeds and allowed is :left(limit) { work_done() <= shots.size + limit }
-  claim if fails and allowed is :left(limit) { work_done() <= shots.size + limit }
+  claim if succeeds and allowed is :left(limit) { work_done() <= exposures.shots.size + limit }
+  claim if fails and allowed is :left(limit) { work_done() <= exposures.shots.size + limit }
 
   // The shots that miss the region are set aside as they're met, and never looked at again.
+  shots = exposures.shots[..]
   bounds = shape.bounds()
   var nearby = List<Shot>(), positions = List<Size>(), safe = Tally {}, effort = allowed
-  var near = footprints.look_up(bounds, shots.size)
-  proof misses_give_nothing(shots, footprints, bounds, 0, near.position)
+  var near = exposures.index.look_up(bounds, shots.size)
+  proof misses_give_nothing(exposures, bounds, 0, near.position)
   while near.position < shots.size {
     invariant positions.size == nearby.size
     invariant has_same_doses(shape, nearby, shots[..near.position])
@@ -138,7 +120,7 @@ pub fn first_overdose(
     }
 
     near.advance()
-    proof misses_give_nothing(shots, footprints, bounds, position + 1, near.position)
+    proof misses_give_nothing(exposures, bounds, position + 1, near.position)
     is_last = near.position == shots.size
     if nearby.size <= (if is_last { safe.count } else { 2 * safe.count }) { continue }
     answer = first_since(shape, budget, nearby, edit safe, edit effort) catch cut {
@@ -237,13 +219,15 @@ fn first_since(
   earliest
 }
 
-pub fn hottest(shape: Shape, shots: [Shot], footprints: Index) -> Spot {
-  proved require is_index_of(footprints, shots)
-  claim is_hottest(result, shape, shots)
+pub fn hottest(shape: Shape, exposures: Exposures) -> Spot {
+  claim is_hottest(result, shape, exposures.shots)
 
+  shots = exposures.shots[..]
   bounds = shape.bounds()
-  var nearby = Tally {}, effort = Effort.unlimited, near = footprints.look_up(bounds, shots.size)
-  proof misses_give_nothing(shots, footprints, bounds, 0, near.position)
+  var nearby = Tally {}
+  var effort = Effort.unlimited
+  var near = exposures.index.look_up(bounds, shots.size)
+  proof misses_give_nothing(exposures, bounds, 0, near.position)
   while near.position < shots.size {
     invariant has_same_doses(shape, nearby.shots, shots[..near.position])
 
@@ -251,7 +235,7 @@ pub fn hottest(shape: Shape, shots: [Shot], footprints: Index) -> Spot {
     shot = shots[position]
     if shot.footprint.covers_any_of(bounds) { _ = nearby.add(shot) }
     near.advance()
-    proof misses_give_nothing(shots, footprints, bounds, position + 1, near.position)
+    proof misses_give_nothing(exposures, bounds, position + 1, near.position)
   }
 
   hottest_above(shape, bounds, nearby.shots, 0, edit effort)
@@ -514,16 +498,12 @@ spec fn Share.is_share_of(self, point: Point, shots: [Shot], beams: [Size]) -> B
 }
 
 // The shots that a lookup passes over add nothing to a point's dose, its beams' or its shares.
-proof fn misses_have_no_share(
-  point: Point,
-  shots: [Shot],
-  footprints: Index,
-  beams: [Size],
-  start: Size,
-  end: Size,
-) {
-  require start <= end <= shots.size
-  require is_index_of(footprints, shots) and footprints.misses(Cell.at(point), start, end)
+proof fn misses_have_no_share(point: Point, exposures: Exposures, start: Size, end: Size) {
+  require start <= end <= exposures.shots.size
+  require exposures.index.misses(Cell.at(point), start, end)
+
+  spec shots = exposures.shots
+  spec beams = exposures.beams
   claim received(point, shots[..end]) == received(point, shots[..start])
   claim every beam: Size {
     received(point, made_by(beam, shots[..end], beams))
@@ -544,27 +524,28 @@ proof fn misses_have_no_share(
 
   if start < end {
     prove not is_under(shots[end - 1].footprint, point)
-    misses_have_no_share(point, shots, footprints, beams, start, end - 1)
+    misses_have_no_share(point, exposures, start, end - 1)
   }
 }
 
-// Breaks a point's dose down by where each shot was aimed, and by its beam, which `beams` gives.
-// The largest share comes first. A shot doesn't hold its own beam, since that would slow the
-// search.
-pub fn shares_of(point: Point, shots: [Shot], footprints: Index, beams: [Size]) -> List<Share> {
-  require beams.size >= shots.size
-  proved require is_index_of(footprints, shots)
-  claim result.sum(share => share.dose) == received(point, shots)
-  claim every share in result { share.is_share_of(point, shots, beams) }
+// Breaks down what the exposures before `end` gave a point, by each one's aim and beam. The largest
+// share comes first.
+pub fn shares_of(point: Point, exposures: Exposures, end: Size) -> List<Share> {
+  require end <= exposures.shots.size
+
+  spec so_far = exposures.shots[..end]
+  claim result.sum(share => share.dose) == received(point, so_far)
+  claim every share in result { share.is_share_of(point, so_far, exposures.beams) }
   claim every i, share in result {
     every earlier in result[..i] {
       earlier.dose >= share.dose and (earlier.aim, earlier.beam) != (share.aim, share.beam)
     }
   }
 
-  var shares = Map<(Point, Size), Share>(), near = footprints.look_up(Cell.at(point), shots.size)
-  proof misses_have_no_share(point, shots, footprints, beams, 0, near.position)
-  while near.position < shots.size {
+  (shots, beams) = (exposures.shots[..], exposures.beams[..])
+  var shares = Map<(Point, Size), Share>(), near = exposures.index.look_up(Cell.at(point), end)
+  proof misses_have_no_share(point, exposures, 0, near.position)
+  while near.position < end {
     invariant shares.values().sum(share => share.dose) == received(point, shots[..near.position])
     invariant every key, share in shares {
       (share.aim, share.beam) == key and share.is_share_of(point, shots[..near.position], beams)
@@ -593,28 +574,26 @@ pub fn shares_of(point: Point, shots: [Shot], footprints: Index, beams: [Size]) 
 
     prove every _, share in shares { share.is_share_of(point, shots[..position + 1], beams) }
     near.advance()
-    proof misses_have_no_share(point, shots, footprints, beams, position + 1, near.position)
+    proof misses_have_no_share(point, exposures, position + 1, near.position)
   }
 
   shares.values().sorted_by(share => -share.dose)
 }
 
-// What each of `count` beams gave a point.
-pub fn doses_by_beam(
-  point: Point,
-  shots: [Shot],
-  footprints: Index,
-  beams: [Size],
-  count: Size,
-) -> List<Dose> {
-  require beams.size >= shots.size
-  proved require is_index_of(footprints, shots)
-  claim result.size == count and result.sum() == received(point, shots)
-  claim every beam, dose in result { dose == received(point, made_by(beam, shots, beams)) }
+// What each of `count` beams gave a point, in the exposures before `end`.
+pub fn doses_by_beam(point: Point, exposures: Exposures, end: Size, count: Size) -> List<Dose> {
+  require end <= exposures.shots.size
 
-  var doses = List<Dose>.filled(count, 0), near = footprints.look_up(Cell.at(point), shots.size)
-  proof misses_have_no_share(point, shots, footprints, beams, 0, near.position)
-  while near.position < shots.size {
+  spec so_far = exposures.shots[..end]
+  claim result.size == count and result.sum() == received(point, so_far)
+  claim every beam, dose in result {
+    dose == received(point, made_by(beam, so_far, exposures.beams))
+  }
+
+  (shots, beams) = (exposures.shots[..], exposures.beams[..])
+  var doses = List<Dose>.filled(count, 0), near = exposures.index.look_up(Cell.at(point), end)
+  proof misses_have_no_share(point, exposures, 0, near.position)
+  while near.position < end {
     invariant every beam, dose in doses {
       dose == received(point, made_by(beam, shots[..near.position], beams))
     }
@@ -623,7 +602,7 @@ pub fn doses_by_beam(
     shot = shots[position]
     if shot.footprint.covers(point) { doses[beams[position]] += shot.dose }
     near.advance()
-    proof misses_have_no_share(point, shots, footprints, beams, position + 1, near.position)
+    proof misses_have_no_share(point, exposures, position + 1, near.position)
   }
 
   doses

@@ -14,13 +14,17 @@ fn round_shot(x: Picometers, y: Picometers, diameter: Length, dose: Dose) -> Sho
   Shot { footprint: Footprint { center: Point { x, y }, diameter, stretch: 1_000_000 }, dose }
 }
 
-fn overdose_in(shape: Shape, budget: Dose, shots: [Shot], allowed: Effort) -> Overdose? {
-  first_overdose(shape, budget, shots, index_of(shots, lookups: 1), allowed)
+// Three beams take turns.
+fn exposures_of(shots: [Shot]) -> Exposures {
+  positions = List.filled_by(shots.size, i => Size(i))
+  Exposures(copy shots, positions, positions.map(i => Size(i % 3)), lookups: 1)
 }
 
-fn hottest_in(shape: Shape, shots: [Shot]) -> Spot {
-  hottest(shape, shots, index_of(shots, lookups: 1))
+fn overdose_in(shape: Shape, budget: Dose, shots: [Shot], allowed: Effort) -> Overdose? {
+  first_overdose(shape, budget, exposures_of(shots), allowed)
 }
+
+fn hottest_in(shape: Shape, shots: [Shot]) -> Spot { hottest(shape, exposures_of(shots)) }
 
 test "a dose equal to the budget is safe, and the least bit more isn't" {
   shots = [round_shot(0, 0, micron, 5), round_shot(0, 0, micron, 5), round_shot(0, 0, micron, 1)]
@@ -133,8 +137,7 @@ test "the search agrees with adding up every point" (seed: u32) {
     expect limited == found
     Overdose { shot, worst } = found else continue
     expect worst.dose == peaks[shot]
-    beams = List.filled_by(shot + 1, i => Size(i % 3))
-    shares = shares_of(worst.point, shots[..shot + 1], index_of(shots, lookups: 1), beams)
+    shares = shares_of(worst.point, exposures_of(shots), shot + 1)
     expect shares.sum(share => share.dose) == worst.dose
     expect doses[shot].get((worst.point.x, worst.point.y)) == peaks[shot]
   }

@@ -2,7 +2,7 @@
 import printf
 import unicode
 import ./checker { Finding, Outcome, Warning }
-import ./dose { CutShort, Dose, Overdose, Share, is_index_of, is_real, made_by, received }
+import ./dose { CutShort, Dose, Overdose, Share, is_real, made_by, received }
 import ./geometry { Cell, Point }
 import ./index { Index }
 import ./interpreter { Stop }
@@ -79,10 +79,9 @@ fn show_point(point: Point) -> Text {
 // The whole report of `check`: each overdose, earliest first, then the regions and the verdict.
 pub fn check_report(outcome: Outcome, events: [Event], script: Source) -> Text {
   proved require outcome.verdict() is not :no_exposures
-  proved require is_index_of(outcome.footprints, outcome.shots)
   proved require every finding in outcome.findings {
     if finding.overdose is some(overdose) {
-      is_real(overdose, finding.region.shape, finding.region.headroom(), outcome.shots)
+      is_real(overdose, finding.region.shape, finding.region.headroom(), outcome.exposures.shots)
     }
   }
 
@@ -114,11 +113,15 @@ fn overdose_section(
   script: Source,
   script_lines: [Text],
 ) -> Text {
-  proved require is_index_of(outcome.footprints, outcome.shots)
-  proved require is_real(overdose, finding.region.shape, finding.region.headroom(), outcome.shots)
+  proved require is_real(
+    overdose,
+    finding.region.shape,
+    finding.region.headroom(),
+    outcome.exposures.shots,
+  )
 
   // The dose that's shown is the region's prior, plus all that the script had given the point.
-  spec so_far = outcome.shots[..overdose.shot + 1]
+  spec so_far = outcome.exposures.shots[..overdose.shot + 1]
   claim before total_line(point, total) {
     point == overdose.worst.point
       and total == finding.region.exact_prior() + received(point, so_far)
@@ -137,12 +140,12 @@ fn overdose_section(
   // So do the beams' figures, and each is all that its beam had given the point by then.
   claim before beam_line(_, doses) {
     doses.sum() == overdose.worst.dose and every beam, figure in doses {
-      figure == received(overdose.worst.point, made_by(beam, so_far, outcome.beam_of_shot))
+      figure == received(overdose.worst.point, made_by(beam, so_far, outcome.exposures.beams))
     }
   }
 
   region = finding.region
-  index = outcome.event_of_shot[overdose.shot]
+  index = outcome.exposures.events[overdose.shot]
   event = events[index]
   statement = quote(script_lines[event.place.line - 1], event.place.column)
   var text = "{script.locate(event.place)}: region {region.name} first exceeds its budget of "
@@ -152,14 +155,12 @@ fn overdose_section(
   text += "  That's exposure {overdose.shot + 1}, or action {index + 1}: {action(event)}.\n"
   (worst, prior) = (overdose.worst, region.prior_dose())
   text += total_line(worst.point, prior + worst.dose)
-  shots = outcome.shots[..overdose.shot + 1]
-  beams = outcome.beam_of_shot
-  shares = dose.shares_of(worst.point, shots, outcome.footprints, beams)
+  shares = dose.shares_of(worst.point, outcome.exposures, overdose.shot + 1)
   text += share_lines(shares, outcome, regions)
   text += prior_line(prior)
   names = outcome.beam_names
   if names.is_empty() { return text }
-  doses = dose.doses_by_beam(worst.point, shots, outcome.footprints, beams, names.size)
+  doses = dose.doses_by_beam(worst.point, outcome.exposures, overdose.shot + 1, names.size)
   text + beam_line(names, doses)
 }
 
@@ -232,8 +233,6 @@ fn warning_line(warning: Warning, script: Source) -> Text {
 }
 
 fn region_table(outcome: Outcome) -> Text {
-  proved require is_index_of(outcome.footprints, outcome.shots)
-
   has_priors = outcome.findings.any(finding => finding.region.prior > 0)
   has_peaks = outcome.findings.any(finding => finding.peak is not none)
   var heading: List<Text> = ["region", "budget"]
@@ -266,12 +265,9 @@ fn region_table(outcome: Outcome) -> Text {
 }
 
 fn beam_columns(point: Point, outcome: Outcome) -> List<Text> {
-  proved require is_index_of(outcome.footprints, outcome.shots)
-
   count = outcome.beam_names.size
   if count == 0 { return [] }
-  dose.doses_by_beam(point, outcome.shots, outcome.footprints, outcome.beam_of_shot, count)
-    .map(show_dose)
+  dose.doses_by_beam(point, outcome.exposures, outcome.exposures.shots.size, count).map(show_dose)
 }
 
 fn region_result(finding: Finding, is_finished: Bool) -> Text {
@@ -293,7 +289,7 @@ fn partial_result(cut: CutShort) -> Text {
 }
 
 fn verdict_line(outcome: Outcome) -> Text {
-  exposures = outcome.shots.size.with_noun("exposure", "exposures")
+  exposures = outcome.exposures.shots.size.with_noun("exposure", "exposures")
   stopped = "the script was stopped after {exposures}"
   match outcome.verdict() {
     :no_exposures => panic("this verdict has no report")
