@@ -1,4 +1,5 @@
 import random
+import ./breakdown { shares_of }
 import ./geometry { Circle, Length, Picometers }
 
 const micron = 1_000_000

@@ -1,8 +1,9 @@
 // Words the results for the user.
 import printf
 import unicode
+import ./breakdown { Share, made_by }
 import ./checker { Finding, Outcome, Warning }
-import ./dose { CutShort, Dose, Overdose, Share, is_real, made_by, received }
+import ./dose { CutShort, Dose, Overdose, is_real, received }
 import ./geometry { Cell, Point }
 import ./index { Index }
 import ./interpreter { Stop }
@@ -155,12 +156,12 @@ fn overdose_section(
   text += "  That's exposure {overdose.shot + 1}, or action {index + 1}: {action(event)}.\n"
   (worst, prior) = (overdose.worst, region.prior_dose())
   text += total_line(worst.point, prior + worst.dose)
-  shares = dose.shares_of(worst.point, outcome.exposures, overdose.shot + 1)
+  shares = breakdown.shares_of(worst.point, outcome.exposures, overdose.shot + 1)
   text += share_lines(shares, outcome, regions)
   text += prior_line(prior)
   names = outcome.beam_names
   if names.is_empty() { return text }
-  doses = dose.doses_by_beam(worst.point, outcome.exposures, overdose.shot + 1, names.size)
+  doses = breakdown.doses_by_beam(worst.point, outcome.exposures, overdose.shot + 1, names.size)
   text + beam_line(names, doses)
 }
 
@@ -267,7 +268,8 @@ fn region_table(outcome: Outcome) -> Text {
 fn beam_columns(point: Point, outcome: Outcome) -> List<Text> {
   count = outcome.beam_names.size
   if count == 0 { return [] }
-  dose.doses_by_beam(point, outcome.exposures, outcome.exposures.shots.size, count).map(show_dose)
+  breakdown.doses_by_beam(point, outcome.exposures, outcome.exposures.shots.size, count)
+    .map(show_dose)
 }
 
 fn region_result(finding: Finding, is_finished: Bool) -> Text {
