@@ -1,10 +1,36 @@
 // Breaks a point's dose down by where each exposure was aimed, and by its beam.
-import ./dose { Dose, Shot, received }
+import ./dose { Dose, Overdose, Shot, received }
 import ./exposures { Exposures }
 import ./geometry { Cell, Point, is_under }
 
 // What one beam's shots that were aimed at one point gave to another.
 pub data Share { aim: Point, beam: Size, shots: Int, dose: Dose }
+
+// Where a point's dose came from. `by_beam` has a figure for each named beam, in the setup's order.
+pub data Breakdown {
+  point: Point,
+  total: Dose,
+  shares: List<Share>,
+  prior: Dose,
+  by_beam: List<Dose>,
+}
+
+// Breaks down the dose of an overdose's worst point, just after the exposure that's blamed.
+pub fn Breakdown.new(
+  overdose: Overdose,
+  prior: Dose,
+  exposures: Exposures,
+  named_beams: Size,
+) -> Breakdown {
+  (point, end) = (overdose.worst.point, overdose.shot + 1)
+  Breakdown {
+    point,
+    total: prior + overdose.worst.dose,
+    shares: shares_of(point, exposures, end),
+    prior,
+    by_beam: if named_beams == 0 { [] } else { doses_by_beam(point, exposures, end, named_beams) },
+  }
+}
 
 // Just the shots that one beam made, where `beams` gives each shot's beam.
 pub spec fn made_by(beam: Int, shots: [Shot], beams: [Size]) -> [Shot] {

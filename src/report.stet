@@ -1,13 +1,14 @@
 // Words the results for the user.
 import printf
 import unicode
-import ./breakdown { Share, made_by }
+import ./breakdown { Breakdown, Share, doses_by_beam, made_by }
 import ./checker { Finding, Outcome, Warning }
 import ./dose { CutShort, Dose, Overdose, is_real, received }
 import ./geometry { Cell, Point }
 import ./index { Index }
 import ./interpreter { Stop }
 import ./numbers { Number, show }
+import ./setup { Region }
 import ./source { Source }
 import ./stage { Event, Stage }
 import ./trails { Binding, Frame }
@@ -86,14 +87,11 @@ pub fn check_report(outcome: Outcome, events: [Event], script: Source) -> Text {
     }
   }
 
-  var overdosed = outcome.findings.filter_map(finding => (finding, try finding.overdose))
+  var overdosed = outcome.findings.filter_map(finding => (finding.region, try finding.overdose))
   overdosed.sort_by(((_, overdose)) => overdose.shot)
-  script_lines = script.lines()
   regions = Index(outcome.findings.map(it => it.region.shape.bounds()), lookups: overdosed.size)
-  var sections = overdosed.map(((finding, overdose)) => {
-    overdose_section(finding, overdose, outcome, regions, events, script, script_lines)
-  })
-
+  writer = OverdoseWriter { outcome, events, script, script_lines: script.lines(), regions }
+  var sections = overdosed.map(((region, overdose)) => writer.section(region, overdose))
   if outcome.stop is some(stopped) { sections.push(stop(stopped, script)) }
   if outcome.is_cut_short() {
     sections.push("The search for overdoses was cut short (--max-search allows more).\n")
@@ -105,64 +103,65 @@ pub fn check_report(outcome: Outcome, events: [Event], script: Source) -> Text {
   sections.join("\n")
 }
 
-fn overdose_section(
-  finding: Finding,
-  overdose: Overdose,
-  outcome: Outcome,
-  regions: Index,
+// What the sections on overdoses all draw on.
+type OverdoseWriter {
+  outcome: read Outcome,
   events: [Event],
-  script: Source,
-  script_lines: [Text],
-) -> Text {
-  proved require is_real(
-    overdose,
-    finding.region.shape,
-    finding.region.headroom(),
-    outcome.exposures.shots,
-  )
+  script: read Source,
+  script_lines: List<Text>,
+  regions: Index,  // has the bounds of each finding's region
+}
+
+fn OverdoseWriter.section(self, region: Region, overdose: Overdose) -> Text {
+  proved require is_real(overdose, region.shape, region.headroom(), @outcome.exposures.shots)
 
   // The dose that's shown is the region's prior, plus all that the script had given the point.
-  spec so_far = outcome.exposures.shots[..overdose.shot + 1]
+  spec so_far = @outcome.exposures.shots[..overdose.shot + 1]
   claim before total_line(point, total) {
-    point == overdose.worst.point
-      and total == finding.region.exact_prior() + received(point, so_far)
+    point == overdose.worst.point and total == region.exact_prior() + received(point, so_far)
   }
 
   // The lines under it add up to it.
   claim before prior_line(shown) {
     last total_line(_, total) returned _
-      and last share_lines(shares, _, _) returned _
+      and last OverdoseWriter.share_lines(_, shares) returned _
       and shares.sum(share => share.dose) + shown == total
   }
 
   // The shares add up to the script's part of it.
-  claim before share_lines(shares, _, _) { shares.sum(share => share.dose) == overdose.worst.dose }
+  claim before OverdoseWriter.share_lines(_, shares) {
+    shares.sum(share => share.dose) == overdose.worst.dose
+  }
 
   // So do the beams' figures, and each is all that its beam had given the point by then.
   claim before beam_line(_, doses) {
     doses.sum() == overdose.worst.dose and every beam, figure in doses {
-      figure == received(overdose.worst.point, made_by(beam, so_far, outcome.exposures.beams))
+      figure == received(overdose.worst.point, made_by(beam, so_far, @outcome.exposures.beams))
     }
   }
 
-  region = finding.region
-  index = outcome.exposures.events[overdose.shot]
-  event = events[index]
-  statement = quote(script_lines[event.place.line - 1], event.place.column)
-  var text = "{script.locate(event.place)}: region {region.name} first exceeds its budget of "
+  parts = Breakdown(overdose, region.prior_dose(), @outcome.exposures, @outcome.beam_names.size)
+  @blame_lines(region, overdose.shot) + @dose_lines(parts)
+}
+
+// Names the exposure's statement, and the calls and loops around it.
+fn OverdoseWriter.blame_lines(self, region: Region, shot: Size) -> Text {
+  index = @outcome.exposures.events[shot]
+  event = @events[index]
+  statement = quote(@script_lines[event.place.line - 1], event.place.column)
+  var text = "{@script.locate(event.place)}: region {region.name} first exceeds its budget of "
   text += "{show(region.budget)} e/Å²\n"
   text += "    {event.place.line} | {statement}\n"
-  for frame in event.trail.frames() { text += frame_line(frame, script) }
-  text += "  That's exposure {overdose.shot + 1}, or action {index + 1}: {action(event)}.\n"
-  (worst, prior) = (overdose.worst, region.prior_dose())
-  text += total_line(worst.point, prior + worst.dose)
-  shares = breakdown.shares_of(worst.point, outcome.exposures, overdose.shot + 1)
-  text += share_lines(shares, outcome, regions)
-  text += prior_line(prior)
-  names = outcome.beam_names
-  if names.is_empty() { return text }
-  doses = breakdown.doses_by_beam(worst.point, outcome.exposures, overdose.shot + 1, names.size)
-  text + beam_line(names, doses)
+  for frame in event.trail.frames() { text += frame_line(frame, @script) }
+  text + "  That's exposure {shot + 1}, or action {index + 1}: {action(event)}.\n"
+}
+
+fn OverdoseWriter.dose_lines(self, parts: Breakdown) -> Text {
+  var text = total_line(parts.point, parts.total)
+  text += @share_lines(parts.shares)
+  text += prior_line(parts.prior)
+  if not parts.by_beam.is_empty() { text += beam_line(@outcome.beam_names, parts.by_beam) }
+  text
 }
 
 const max_quote_chars = 200
@@ -199,12 +198,12 @@ fn beam_line(names: [Text], doses: [Dose]) -> Text {
 
 const shares_shown = 5
 
-fn share_lines(shares: [Share], outcome: Outcome, regions: Index) -> Text {
+fn OverdoseWriter.share_lines(self, shares: [Share]) -> Text {
   var text = ""
   for share in shares.first_items(shares_shown) {
-    target = first_region_at(share.aim, outcome.findings, regions) else "no region"
+    target = @first_region_at(share.aim) else "no region"
     text += "    {show_dose(share.dose)} from {share.shots.with_noun("exposure", "exposures")} "
-    if not outcome.beam_names.is_empty() { text += "of beam {outcome.beam_names[share.beam]} " }
+    if not @outcome.beam_names.is_empty() { text += "of beam {@outcome.beam_names[share.beam]} " }
     text += "aimed at {show_point(share.aim)}, in {target}\n"
   }
 
@@ -217,10 +216,9 @@ fn share_lines(shares: [Share], outcome: Outcome, regions: Index) -> Text {
   text
 }
 
-// `regions` has the bounds of each finding's region.
-fn first_region_at(point: Point, findings: [Finding], regions: Index) -> Str? {
-  var near = regions.look_up(Cell.at(point), findings.size)
-  while findings.get(near.position) is some(finding) {
+fn OverdoseWriter.first_region_at(self, point: Point) -> Str? {
+  var near = @regions.look_up(Cell.at(point), @outcome.findings.size)
+  while @outcome.findings.get(near.position) is some(finding) {
     if finding.region.shape.has(point) { return finding.region.name }
     near.advance()
   }
@@ -268,8 +266,7 @@ fn region_table(outcome: Outcome) -> Text {
 fn beam_columns(point: Point, outcome: Outcome) -> List<Text> {
   count = outcome.beam_names.size
   if count == 0 { return [] }
-  breakdown.doses_by_beam(point, outcome.exposures, outcome.exposures.shots.size, count)
-    .map(show_dose)
+  doses_by_beam(point, outcome.exposures, outcome.exposures.shots.size, count).map(show_dose)
 }
 
 fn region_result(finding: Finding, is_finished: Bool) -> Text {
