@@ -14,11 +14,16 @@ import ./syntax { Script }
 // A script that would be safe, but makes no exposures, is likely not the one that was meant.
 pub type Verdict = safe | overdose | unfinished | no_exposures
 
-// `peak` is the region's hottest point, at the end of the script, if it was looked for.
-// A search that was cut short has no `overdose`, since it doesn't know which exposure was the
-// first. Nor has a region that starts over its budget, since no exposure took it there. The doses
+// How a region stands after the exposures that were counted.
+pub type Status =
+  | within_budget
+  | over_before_script  // Its prior alone is too much, so no exposure is blamed.
+  | overdosed(Overdose)
+  | cut_short(CutShort)  // The search didn't find which exposure, if any, was first too much.
+
+// `peak` is the region's hottest point, at the end of the script, if it was looked for. The doses
 // here are what the script gave, and the region's prior comes on top of them.
-pub data Finding { region: Region, peak: Spot?, overdose: Overdose?, cut_short: CutShort? = none }
+pub data Finding { region: Region, peak: Spot?, status: Status }
 
 // An exposure whose dose may be too low, since its tilt is in a wide gap of the table.
 pub data Warning { place: Place, gap: Gap }
@@ -53,12 +58,12 @@ spec fn fits_budget(region: Region, shots: [Shot]) -> Bool {
 spec fn Finding.is_right(self, shots: [Shot]) -> Bool {
   (shape, headroom) = (@region.shape, @region.headroom())
   if @peak is some(peak) and not is_hottest(peak, shape, shots) { return false }
-  if headroom < 0 { return @overdose is none and @cut_short is none }
-  if @cut_short is some(cut) {
-    return @overdose is none and cut.is_right(shape, headroom, shots)
+  match @status {
+    :within_budget => headroom >= 0 and stays_within(shape, headroom, shots)
+    :over_before_script => headroom < 0
+    :overdosed(overdose) => headroom >= 0 and is_right(overdose, shape, headroom, shots)
+    :cut_short(cut) => headroom >= 0 and cut.is_right(shape, headroom, shots)
   }
-
-  is_right(@overdose, shape, headroom, shots)
 }
 
 // It names the first of the counted events whose tilt is in a wide gap, if there is one.
@@ -109,7 +114,7 @@ pub fn check_doses(
 
   // An exposure is only blamed if it took the region over its budget, prior included.
   claim every finding in result.findings {
-    if finding.overdose is some(overdose) {
+    if finding.status is :overdosed(overdose) {
       fits_budget(finding.region, counted.shots[..overdose.shot])
         and not fits_budget(finding.region, counted.shots[..overdose.shot + 1])
     }
@@ -152,7 +157,7 @@ pub fn check_doses(
 
   // An overdose is never invented. Only a search that was cut short can miss one, and only a
   // stopped script's can be cut short.
-  spec is_settled = every finding in result.findings { finding.cut_short is none }
+  spec is_settled = every finding in result.findings { finding.status is not :cut_short(_) }
   claim if result.verdict() == :overdose { not is_harmless }
   claim if is_settled and not is_harmless { result.verdict() == :overdose }
   claim if is_whole { is_settled }
@@ -162,7 +167,7 @@ pub fn check_doses(
 
   (exposures, stop) = count_exposures(expansion, setup)
   findings = if stop is none {
-    setup.regions.map(region => exact_finding(region, exposures, wants_peaks))
+    setup.regions.map(region => check_region(region, exposures, :unlimited, wants_peaks))
   } else {
     limited_findings(setup.regions, exposures, max_search)
   }
@@ -231,18 +236,6 @@ fn refused(event: Event, refusal: Refusal) -> Stop {
   Stop { reason, place: event.place, trail: event.trail }
 }
 
-fn exact_finding(region: Region, exposures: Exposures, wants_peak: Bool) -> Finding {
-  claim result.region == region and result.is_right(exposures.shots) and result.cut_short is none
-  claim (result.peak is not none) == wants_peak
-
-  peak: Spot? = if wants_peak { dose.hottest(region.shape, exposures) } else { none }
-  if peak is some(spot) and not region.starts_over_budget() and spot.dose <= region.allowed() {
-    return Finding { region, peak, overdose: none }
-  }
-
-  Finding { ..searched(region, exposures, :unlimited), peak }
-}
-
 // Each region gets an equal share of the effort, so that a hard one can't hide another's overdose.
 // Then those that need more share it again, so that easy ones don't starve a hard one.
 fn limited_findings(regions: [Region], exposures: Exposures, max_search: Size) -> List<Finding> {
@@ -251,32 +244,47 @@ fn limited_findings(regions: [Region], exposures: Exposures, max_search: Size) -
     finding.region == regions[i] and finding.is_right(exposures.shots) and finding.peak is none
   }
 
-  findings = regions.map(region => searched(region, exposures, :left(max_search / regions.size)))
-  hard = findings.count(finding => finding.cut_short is not none)
+  findings =
+    regions.map(region => check_region(region, exposures, :left(max_search / regions.size)))
+  hard = findings.count(finding => finding.status is :cut_short(_))
   if hard == 0 or hard == regions.size { return findings }
   findings.map(finding => {
-    if finding.cut_short is none { return finding }
-    searched(finding.region, exposures, :left(max_search / hard))
+    if finding.status is not :cut_short(_) { return finding }
+    check_region(finding.region, exposures, :left(max_search / hard))
   })
 }
 
-fn searched(region: Region, exposures: Exposures, effort: Effort) -> Finding {
-  claim result.region == region and result.is_right(exposures.shots) and result.peak is none
-  claim if effort is :unlimited { result.cut_short is none }
+fn check_region(
+  region: Region,
+  exposures: Exposures,
+  effort: Effort,
+  wants_peak: Bool = false,
+) -> Finding {
+  claim result.region == region and result.is_right(exposures.shots)
+  claim (result.peak is not none) == wants_peak
+  claim if effort is :unlimited { result.status is not :cut_short(_) }
 
-  if region.starts_over_budget() { return Finding { region, peak: none, overdose: none } }
-  allowed = region.allowed()
-  overdose = dose.first_overdose(region.shape, allowed, exposures, effort) catch cut_short {
-    return Finding { region, peak: none, overdose: none, cut_short }
+  peak: Spot? = if wants_peak { dose.hottest(region.shape, exposures) } else { none }
+  Finding { region, peak, status: status_of(region, peak, exposures, effort) }
+}
+
+// A peak that fits the budget saves a search.
+fn status_of(region: Region, peak: Spot?, exposures: Exposures, effort: Effort) -> Status {
+  if region.starts_over_budget() { return :over_before_script }
+  if peak is some(spot) and spot.dose <= region.allowed() { return :within_budget }
+  found = dose.first_overdose(region.shape, region.allowed(), exposures, effort) catch cut {
+    return :cut_short(cut)
   }
 
-  Finding { region, peak: none, overdose }
+  if found is some(overdose) { :overdosed(overdose) } else { :within_budget }
 }
 
 pub fn Finding.is_over_budget(self) -> Bool {
-  @region.starts_over_budget()
-    or @overdose is not none
-    or (@cut_short is some(cut) and cut.too_many is not none)
+  match @status {
+    :within_budget => false
+    :over_before_script | :overdosed(_) => true
+    :cut_short(cut) => cut.too_many is not none
+  }
 }
 
 // Later shots can't take dose away.
@@ -296,5 +304,5 @@ pub fn Outcome.verdict(self) -> Verdict {
 }
 
 pub fn Outcome.is_cut_short(self) -> Bool {
-  @findings.any(finding => finding.cut_short is not none)
+  @findings.any(finding => finding.status is :cut_short(_))
 }

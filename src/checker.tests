@@ -15,14 +15,18 @@ fn outcome_of(script: Str, setup_text: Str = two_regions) -> Outcome {
   regions = setup_parser.parse(setup_text)
   outcome = check_doses(expansion, regions, wants_peaks: true, max_search: default_max_search)
   quick = check_doses(expansion, regions, wants_peaks: false, max_search: default_max_search)
-  expect quick.findings.map(it => it.overdose) == outcome.findings.map(it => it.overdose)
+  expect quick.findings.map(it => it.status) == outcome.findings.map(it => it.status)
   outcome
+}
+
+fn Finding.blamed_shot(self) -> Size? {
+  if @status is :overdosed(overdose) { overdose.shot } else { none }
 }
 
 // For each region, the number of the exposure that was too much, or 0 if none was.
 fn culprits(script: Str, setup_text: Str = two_regions) -> List<Int> {
   outcome_of(script, setup_text).findings
-    .map(finding => finding.overdose.map(it => it.shot + 1) else 0)
+    .map(finding => finding.blamed_shot().map(shot => shot + 1) else 0)
 }
 
 test "a script may use all of each budget" {
@@ -127,14 +131,14 @@ test "only a stopped script's search is cut short" {
   ending = each(`while true {}`, "tilt 1 / 0", "tilt 1; expose 1")
   outcome = limited_outcome("{touch_then_overlap}; {ending}", hard_region, 10_000)
   expect outcome.verdict() == :unfinished
-  expect outcome.findings[0].cut_short == CutShort { safe: 1, too_many: none }
+  expect outcome.findings[0].status == :cut_short(CutShort { safe: 1, too_many: none })
 }
 
 test "a hard region doesn't hide another's overdose, in either order" {
   regions = each(hard_region + easy_region, easy_region + hard_region)
   outcome = limited_outcome(touch_then_overlap + `; while true {}`, regions, 10_000)
   expect outcome.is_cut_short() and outcome.verdict() == :overdose
-  expect outcome.findings.filter_map(finding => finding.overdose?.shot) == [3]
+  expect outcome.findings.filter_map(finding => finding.blamed_shot()) == [3]
 }
 
 test "a hard region gets the effort that easy ones don't need" {

@@ -82,12 +82,16 @@ fn show_point(point: Point) -> Text {
 pub fn check_report(outcome: Outcome, events: [Event], script: Source) -> Text {
   proved require outcome.verdict() is not :no_exposures
   proved require every finding in outcome.findings {
-    if finding.overdose is some(overdose) {
+    if finding.status is :overdosed(overdose) {
       is_real(overdose, finding.region.shape, finding.region.headroom(), outcome.exposures.shots)
     }
   }
 
-  var overdosed = outcome.findings.filter_map(finding => (finding.region, try finding.overdose))
+  var overdosed = outcome.findings.filter_map(finding => {
+    :overdosed(overdose) = finding.status else return none
+    (finding.region, overdose)
+  })
+
   overdosed.sort_by(((_, overdose)) => overdose.shot)
   regions = Index(outcome.findings.map(it => it.region.shape.bounds()), lookups: overdosed.size)
   writer = OverdoseWriter { outcome, events, script, script_lines: script.lines(), regions }
@@ -270,12 +274,14 @@ fn beam_columns(point: Point, outcome: Outcome) -> List<Text> {
 }
 
 fn region_result(finding: Finding, is_finished: Bool) -> Text {
-  if finding.region.starts_over_budget() { return "over budget before the script" }
-  if finding.overdose is some(first) { return "over budget from exposure {first.shot + 1}" }
-  if finding.cut_short is some(cut) { return partial_result(cut) }
-  if not is_finished { return "unknown" }
-  if finding.peak?.dose == 0 and finding.region.prior == 0 { return "never dosed" }
-  "within budget"
+  match finding.status {
+    :over_before_script => "over budget before the script"
+    :overdosed(first) => "over budget from exposure {first.shot + 1}"
+    :cut_short(cut) => partial_result(cut)
+    :within_budget if not is_finished => "unknown"
+    :within_budget if finding.peak?.dose == 0 and finding.region.prior == 0 => "never dosed"
+    :within_budget => "within budget"
+  }
 }
 
 fn partial_result(cut: CutShort) -> Text {
