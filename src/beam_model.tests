@@ -82,7 +82,11 @@ fn report_of(session: Session, budget: Int, prior: Int) -> Text {
   expansion = interpreter.expand(parser.parse(session.script), 1000)
   outcome =
     checker.check_doses(expansion, setup_parser.parse(setup), wants_peaks: true, max_search: 0)
-  report.check_report(outcome, expansion.events, Source { name: "s", text: session.script })
+  verdict = outcome.verdict() else panic("the script makes no exposures")
+  report.check_report(outcome, verdict, expansion.events, Source {
+    name: "s",
+    text: session.script,
+  })
 }
 
 test "each beam's figures are the model's, whichever exposure is too much" (seed: u32) {

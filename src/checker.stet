@@ -11,8 +11,7 @@ import ./source { Mistake, Place }
 import ./stage { Event }
 import ./syntax { Script }
 
-// A script that would be safe, but makes no exposures, is likely not the one that was meant.
-pub type Verdict = safe | overdose | unfinished | no_exposures
+pub type Verdict = safe | overdose | unfinished
 
 // How a region stands after the exposures that were counted.
 pub type Status =
@@ -153,7 +152,7 @@ pub fn check_doses(
   spec is_harmless = every region in setup.regions { fits_budget(region, counted.shots) }
   spec exposes = expansion.events.any(event => event.action is :expose(_))
   claim (result.verdict() == :safe) == (is_whole and is_harmless and exposes)
-  claim (result.verdict() == :no_exposures) == (is_whole and is_harmless and not exposes)
+  claim (result.verdict() is none) == (is_whole and is_harmless and not exposes)
 
   // An overdose is never invented. Only a search that was cut short can miss one, and only a
   // stopped script's can be cut short.
@@ -297,10 +296,12 @@ proof fn over_budget_stays_over(finding: Finding, shots: [Shot]) {
   prove is_inside(finding.region.shape, center) and received(center, shots) >= 0
 }
 
-pub fn Outcome.verdict(self) -> Verdict {
+// A script that would be safe, but makes no exposures, gets no verdict. It's likely not the one
+// that was meant.
+pub fn Outcome.verdict(self) -> Verdict? {
   if @findings.any(finding => finding.is_over_budget()) { return :overdose }
   if @stop is not none { return :unfinished }
-  if @exposures.shots.is_empty() { :no_exposures } else { :safe }
+  if @exposures.shots.is_empty() { none } else { :safe }
 }
 
 pub fn Outcome.is_cut_short(self) -> Bool {

@@ -34,10 +34,9 @@ const exit_bad_input: u8 = 2
 const exit_stopped: u8 = 3
 
 table exit_code(verdict: Verdict) -> u8 {
-  :safe         => exit_ok
-  :overdose     => exit_overdose
-  :unfinished   => exit_stopped
-  :no_exposures => exit_bad_input
+  :safe       => exit_ok
+  :overdose   => exit_overdose
+  :unfinished => exit_stopped
 }
 
 // A mistake in one of the input files, worded with the file's name.
@@ -77,13 +76,14 @@ fn answer_for(script: Source, setup_source: Source, options: Options) -> Answer 
       and every mention in expanded.beams { setup.beams.called(mention.name) is not none }
   }
 
-  // The exit code is the one that README.md gives for the verdict.
+  // The exit code is the one that README.md gives for the verdict. A script with no verdict is
+  // a failure, whose message and exit code are only tested.
   claim if succeeds {
     last checker.check_doses returned outcome
-      and result.exit_code == match outcome.verdict() {
+      and outcome.verdict() is some(verdict)
+      and result.exit_code == match verdict {
         :safe => 0
         :overdose => 1
-        :no_exposures => 2
         :unfinished => 3
       }
   }
@@ -104,13 +104,11 @@ fn answer_for(script: Source, setup_source: Source, options: Options) -> Answer 
     wants_peaks: not options.no_peaks,
     max_search: options.max_search,
   )
-  if outcome.verdict() is :no_exposures {
-    fail BadInput { message: "{script.name}: the script makes no exposures" }
-  }
-
+  verdict = outcome.verdict()
+    else fail BadInput { message: "{script.name}: the script makes no exposures" }
   Answer {
-    report: report.check_report(outcome, expansion.events, script),
-    exit_code: exit_code(outcome.verdict()),
+    report: report.check_report(outcome, verdict, expansion.events, script),
+    exit_code: exit_code(verdict),
   }
 }
 

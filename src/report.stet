@@ -2,7 +2,7 @@
 import printf
 import unicode
 import ./breakdown { Breakdown, Share, doses_by_beam, made_by }
-import ./checker { Finding, Outcome, Warning }
+import ./checker { Finding, Outcome, Verdict, Warning }
 import ./dose { CutShort, Dose, Overdose, is_real, received }
 import ./geometry { Cell, Point }
 import ./index { Index }
@@ -79,8 +79,8 @@ fn show_point(point: Point) -> Text {
 }
 
 // The whole report of `check`: each overdose, earliest first, then the regions and the verdict.
-pub fn check_report(outcome: Outcome, events: [Event], script: Source) -> Text {
-  proved require outcome.verdict() is not :no_exposures
+pub fn check_report(outcome: Outcome, verdict: Verdict, events: [Event], script: Source) -> Text {
+  proved require outcome.verdict() == verdict
   proved require every finding in outcome.findings {
     if finding.status is :overdosed(overdose) {
       is_real(overdose, finding.region.shape, finding.region.headroom(), outcome.exposures.shots)
@@ -103,7 +103,7 @@ pub fn check_report(outcome: Outcome, events: [Event], script: Source) -> Text {
 
   if outcome.warning is some(warning) { sections.push(warning_line(warning, script)) }
   sections.push(region_table(outcome))
-  sections.push(verdict_line(outcome))
+  sections.push(verdict_line(outcome, verdict))
   sections.join("\n")
 }
 
@@ -293,11 +293,10 @@ fn partial_result(cut: CutShort) -> Text {
   }
 }
 
-fn verdict_line(outcome: Outcome) -> Text {
+fn verdict_line(outcome: Outcome, verdict: Verdict) -> Text {
   exposures = outcome.exposures.shots.size.with_noun("exposure", "exposures")
   stopped = "the script was stopped after {exposures}"
-  match outcome.verdict() {
-    :no_exposures => panic("this verdict has no report")
+  match verdict {
     :safe => "SAFE: no region exceeds its budget in {exposures}.\n"
     :unfinished if outcome.is_cut_short() =>
       "UNFINISHED: {stopped}, and not all of those were checked.\n"

@@ -5,7 +5,8 @@ import ./setup_parser
 fn report_of(script: Str, setup: Str, max_search: Size = 1000) -> Text {
   expansion = interpreter.expand(parser.parse(script), 10_000)
   outcome = checker.check_doses(expansion, setup_parser.parse(setup), wants_peaks: true, max_search)
-  check_report(outcome, expansion.events, Source { name: "s", text: script })
+  verdict = outcome.verdict() else panic("the script makes no exposures")
+  check_report(outcome, verdict, expansion.events, Source { name: "s", text: script })
 }
 
 const no_budget = """
