@@ -1,7 +1,6 @@
 // Checks a script's exposures against the regions' budgets.
-import ./dose {
-  CutShort, Effort, Overdose, Shot, Spot, is_hottest, is_right, received, stays_within,
-}
+import ./dose { CutShort, Overdose, Shot, Spot, is_hottest, is_right, received, stays_within }
+import ./effort { Effort }
 import ./exposures { Exposures }
 import ./geometry { Point, is_inside }
 import ./interpreter { Expansion, Stop }

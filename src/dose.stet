@@ -3,6 +3,7 @@
 // The search is a branch and bound. It halves the region's rectangle again and again, and drops a
 // cell when even all the shots that touch it can't beat the best point so far. So it gives the
 // answer that trying every point of the lattice would.
+import ./effort { Effort, effort_per_footprint, effort_per_shot, effort_per_split }
 import ./exposures { Exposures }
 import ./geometry { Cell, Footprint, Point, Shape, is_inside, is_under }
 
@@ -17,9 +18,6 @@ pub data Spot { point: Point, dose: Dose }
 
 // `shot` is the position of the first shot that was too much, and `worst` is just after that shot.
 pub data Overdose { shot: Size, worst: Spot }
-
-// How much more a search may do. Testing one shot against one cell is a unit of effort.
-pub type Effort = unlimited | left(Size) | used_up
 
 // A search used up its effort before it found a first overdose or ruled one out. The first `safe`
 // shots are within the budget. If there's a `too_many`, that many shots are over it.
@@ -241,10 +239,6 @@ pub fn hottest(shape: Shape, exposures: Exposures) -> Spot {
   hottest_above(shape, bounds, nearby.shots, 0, edit effort)
 }
 
-// Copying or tallying a shot takes about as long as this many tests, and a new footprint adds more.
-const effort_per_shot = 4
-const effort_per_footprint = 16
-
 // Returns the hottest point, if any is over the budget, and otherwise the shots are all safe. Such
 // a point can only be under the shots after the safe ones, so no search repeats the last. If the
 // effort is used up, the point may be missed, or not be the hottest.
@@ -316,29 +310,6 @@ fn hottest_above(
   best
 }
 
-spec fn Effort.amount(self) -> Int {
-  if self is :left(left) { left } else { 0 }
-}
-
-spec fn Effort.has_paid(self, work: Int, earlier: Effort) -> Bool {
-  earlier is :unlimited or work <= earlier.amount() - @amount()
-}
-
-// Effort never comes back, and only a limited one runs out.
-spec fn Effort.follows(self, earlier: Effort) -> Bool {
-  match earlier {
-    :unlimited | :used_up => self == earlier
-    :left(before) => self is :used_up or (self is :left(now) and now <= before)
-  }
-}
-
-// Returns false if there isn't that much left.
-fn Effort.spend(edit self, amount: Int) -> Bool {
-  if self is :unlimited { return true }
-  self = if self is :left(left) and left >= amount { :left(left - amount) } else { :used_up }
-  self is not :used_up
-}
-
 fn dose_at(point: Point, shots: [Shot]) -> Dose {
   claim result == received(point, shots)
 
@@ -389,9 +360,6 @@ fn patch_of(cell: Cell, base: Dose, shots: [Shot]) -> Patch {
 
   Patch { cell, least, most, partial }
 }
-
-// Splitting a cell takes about as long as this many tests, beside those of its shots.
-const effort_per_split = 8
 
 fn search(
   shape: Shape,
