@@ -5,6 +5,7 @@ import ./exposures { Exposures }
 import ./geometry { Point, is_inside }
 import ./interpreter { Expansion, Stop }
 import ./numbers { show }
+import ./search
 import ./setup { Gap, Refusal, Region, Setup, is_wide_gap }
 import ./source { Mistake, Place }
 import ./stage { Event }
@@ -262,7 +263,7 @@ fn check_region(
   claim (result.peak is not none) == wants_peak
   claim if effort is :unlimited { result.status is not :cut_short(_) }
 
-  peak: Spot? = if wants_peak { dose.hottest(region.shape, exposures) } else { none }
+  peak: Spot? = if wants_peak { search.hottest(region.shape, exposures) } else { none }
   Finding { region, peak, status: status_of(region, peak, exposures, effort) }
 }
 
@@ -270,7 +271,7 @@ fn check_region(
 fn status_of(region: Region, peak: Spot?, exposures: Exposures, effort: Effort) -> Status {
   if region.starts_over_budget() { return :over_before_script }
   if peak is some(spot) and spot.dose <= region.allowed() { return :within_budget }
-  found = dose.first_overdose(region.shape, region.allowed(), exposures, effort) catch cut {
+  found = search.first_overdose(region.shape, region.allowed(), exposures, effort) catch cut {
     return :cut_short(cut)
   }
 
