@@ -91,8 +91,10 @@ spec fn Batch.holds_its_part_of(self, boxes: [Cell]) -> Bool {
 pub type Index { pub readonly boxes: List<Cell>, batches: List<Batch> }
   claim every batch in @batches { batch.holds_its_part_of(@boxes) }
 
+const first_batch_size = 16
+
 // It's quicker to look at this many boxes than to split them.
-const few_boxes = 16
+const min_leaf_size = 16
 
 // The trees are only as fine as so many lookups will repay. Any number gives the same answers.
 pub fn Index.new(take boxes: List<Cell>, lookups: Size) -> Index {
@@ -100,10 +102,10 @@ pub fn Index.new(take boxes: List<Cell>, lookups: Size) -> Index {
 
   var batches = List<Batch>(), start: Size = 0
   while start < boxes.size {
-    end = min(max(2 * start, few_boxes), boxes.size)
+    end = min(max(2 * start, first_batch_size), boxes.size)
     positions = List.filled_by(end - start, i => Size(start + i))
     prove every i in start..end { positions[i - start] == i and positions.has(i) }
-    leaf_size = max(positions.size / max(lookups, 1), few_boxes)
+    leaf_size = max(positions.size / max(lookups, 1), min_leaf_size)
     batches.push(Batch { start, end, tree: tree_of(positions, boxes, leaf_size) })
     start = end
   }
@@ -118,7 +120,8 @@ pub spec fn Index.misses(self, cell: Cell, start: Int, end: Int) -> Bool {
   }
 }
 
-// `position` stops at every box that meets the cell, at a few that don't, and last at `end`.
+// `position` stops at every box that meets the cell, and last at `end`. It may also stop at boxes
+// that miss the cell, up to `untested_run - 1` in a row, so the caller has to test each one.
 // `ahead` has those still to come before `known_end`, with the next one last.
 pub type Lookup {
   pub readonly index: read Index,
@@ -160,6 +163,8 @@ pub fn Lookup.advance(edit self) {
 }
 
 // Where many boxes meet the cell, stepping from one to the next is quicker than opening a batch.
+const misses_before_opening = 16
+
 fn Lookup.skip_misses(edit self) {
   claim @position >= old @position and @index.misses(@cell, old @position, @position)
 
@@ -167,7 +172,7 @@ fn Lookup.skip_misses(edit self) {
   while @position < @end and not @index.boxes[@position].meets(@cell) {
     decreases @end - @position
 
-    if @position >= @known_end and @position - start >= few_boxes { @open_batch() }
+    if @position >= @known_end and @position - start >= misses_before_opening { @open_batch() }
     if @position < @known_end { @jump() } else { @position += 1 }
   }
 }

@@ -32,7 +32,8 @@ pub fn first_overdose(
     allowed is not :unlimited and cut.is_right(shape, budget, exposures.shots)
   }
 
-  // One look at each shot is free. All other work has to fit in the limit.
+  // Picking out the shots near the region is outside the limit. That's one test of each shot, and
+  // the lookup in the index, which isn't counted here at all. The rest has to fit in the limit.
   claim if succeeds and allowed is :left(limit) { work_done() <= exposures.shots.size + limit }
   claim if fails and allowed is :left(limit) { work_done() <= exposures.shots.size + limit }
 
