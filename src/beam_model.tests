@@ -1,12 +1,7 @@
 // Generates sessions with named beams and priors, and compares their reports with a plain model's.
 // The model works in whole µm and e/Å², and has one region, which is the point (0, 0).
 import random
-import ./checker
-import ./interpreter
-import ./parser
-import ./report
-import ./setup_parser
-import ./source { Source }
+import ./helpers { checked }
 
 data Beam { name: Text, diameter: Int, rate: Int, x: Int, y: Int }
 
@@ -79,14 +74,7 @@ fn report_of(session: Session, budget: Int, prior: Int) -> Text {
     setup += "beam {name} diameter {diameter} rate {rate} offset {x}, {y}\n"
   }
 
-  expansion = interpreter.expand(parser.parse(session.script), 1000)
-  outcome =
-    checker.check_doses(expansion, setup_parser.parse(setup), wants_peaks: true, max_search: 0)
-  verdict = outcome.verdict() else panic("the script makes no exposures")
-  report.check_report(outcome, verdict, expansion.events, Source {
-    name: "s",
-    text: session.script,
-  })
+  checked(session.script, setup, max_search: 0).report()
 }
 
 test "each beam's figures are the model's, whichever exposure is too much" (seed: u32) {

@@ -1,5 +1,4 @@
-import ./parser
-import ./setup_parser
+import ./helpers { checked }
 
 // Each second gives 1 e/Å² when flat, and 0.5 at 60°. The regions' edges are 1.2 µm apart.
 const two_regions = """
@@ -10,11 +9,10 @@ const two_regions = """
   region b rectangle from -0.4, 1.6 to 0.4, 2.4 budget 3
   """
 
+// It also tests that leaving out the peaks changes no region's status.
 fn outcome_of(script: Str, setup_text: Str = two_regions) -> Outcome {
-  expansion = interpreter.expand(parser.parse(script), 1000)
-  regions = setup_parser.parse(setup_text)
-  outcome = check_doses(expansion, regions, wants_peaks: true, max_search: default_max_search)
-  quick = check_doses(expansion, regions, wants_peaks: false, max_search: default_max_search)
+  outcome = checked(script, setup_text).outcome
+  quick = checked(script, setup_text, wants_peaks: false).outcome
   expect quick.findings.map(it => it.status) == outcome.findings.map(it => it.status)
   outcome
 }
@@ -118,12 +116,8 @@ const hard_region = "region hard rectangle from -1, -1 to 2, 2 budget 1\n"
 const easy_region = "region easy circle at 9, 9 radius 0.1 budget 1\n"
 
 fn limited_outcome(script: Str, regions: Str, max_search: Size) -> Outcome {
-  check_doses(
-    interpreter.expand(parser.parse(script), 1000),
-    setup_parser.parse("beam diameter 1 rate 1; tilt 0 stretch 1 multiplier 1\n{regions}"),
-    wants_peaks: false,
-    max_search,
-  )
+  setup_text = "beam diameter 1 rate 1; tilt 0 stretch 1 multiplier 1\n{regions}"
+  checked(script, setup_text, wants_peaks: false, max_search).outcome
 }
 
 test "only a stopped script's search is cut short" {

@@ -1,13 +1,5 @@
 import random
-import ./parser
-import ./setup_parser
-
-fn report_of(script: Str, setup: Str, max_search: Size = 1000) -> Text {
-  expansion = interpreter.expand(parser.parse(script), 10_000)
-  outcome = checker.check_doses(expansion, setup_parser.parse(setup), wants_peaks: true, max_search)
-  verdict = outcome.verdict() else panic("the script makes no exposures")
-  check_report(outcome, verdict, expansion.events, Source { name: "s", text: script })
-}
+import ./helpers { checked }
 
 const no_budget = """
   beam diameter 1 rate 1
@@ -40,7 +32,7 @@ test "a quote is its whole line, or at most 200 characters from its statement on
 
   (indent, padding) = (" \t".repeat(rng.below(3)), " ".repeat(rng.below(3) * 150))
   for (above, number) in [("", 1), ("\u{feff}", 1), ("# Å\r\n", 2), ("# Å\r", 2)] {
-    report = report_of("{above}{indent}{line}{padding}\ntilt 0", no_budget)
+    report = checked("{above}{indent}{line}{padding}\ntilt 0", no_budget).report()
     expect report.lines()[1] == "    {number} | {expected}"
   }
 }
@@ -83,7 +75,7 @@ test "only the first counted exposure in a wide gap gets a warning" (seed: u32) 
     exposures.push(Exposure { angle, is_aimed_too_far })
   }
 
-  report = report_of(script, setup, max_search: each(0, 1000))
+  report = checked(script, setup, max_search: each(0, 1000)).report()
   paragraphs = report.split_text("\n\n")
   if model_warning(rows, exposures) is some(warning) {
     expect report.count("warning") == 1 and paragraphs[paragraphs.size - 3] == warning
@@ -111,7 +103,8 @@ test "each of many regions gets every exposure that reaches it" (seed: u32) {
 
   script = visits.map(it => "beam b{it.diameter}; move {it.x}, {it.y}; expose 1\n").join("")
   is_stopped = rng.chance(0.3)
-  report = report_of(if is_stopped { script + "tilt 91" } else { script }, setup, 1_000_000_000)
+  ending = if is_stopped { "tilt 91" } else { "" }
+  report = checked(script + ending, setup, max_steps: 10_000).report()
   paragraphs = report.split_text("\n\n")
   rows = paragraphs[paragraphs.size - 2].lines().map(row => row.words().list().join(" "))
   for i, (x, y) in dots {

@@ -1,11 +1,8 @@
+import ./helpers { mistake_in }
+
 // Lists each token's text and place. The end of a line or of the file has no text.
 fn spelled(text: Str) -> Text {
   Tokens(text).all.map(token => "{token.text}@{token.place}").join(" ")
-}
-
-fn mistake_in(text: Str) -> Text {
-  _ = Tokens(text) catch mistake { return "{mistake.place}: {mistake.message}" }
-  "none"
 }
 
 test "tokens know their lines and columns" {
@@ -35,8 +32,8 @@ fn expect_nothing_hidden(comment: [Char]) {
   }
 
   if text.char_list().filter_map(char => other_breaks.get(char)).first() is some(name) {
-    expect mistake_in("{text}\nb") == "1:3: unexpected character {name} in this comment"
-    expect mistake_in(text) == mistake_in("{text}\nb")
+    expect mistake_in(Tokens.new, "{text}\nb") == "1:3: unexpected character {name} in this comment"
+    expect mistake_in(Tokens.new, text) == mistake_in(Tokens.new, "{text}\nb")
   } else {
     expect spelled("{text}\nb") == "a@1:1 @1:3 b@2:1 @2:2"
   }
@@ -62,7 +59,7 @@ test "a byte-order mark is skipped" { expect spelled("\u{feff}a") == "a@1:1 @1:2
 test "a number is read exactly or refused" {
   expect Tokens("0.000001").peek().kind == :number(0.000001)
   bad = each("0.0000001", "1.2.3", "2s", ".", "99999999999999")
-  expect mistake_in(bad)
+  expect mistake_in(Tokens.new, bad)
     == "1:1: `{bad}` isn't a number with at most 12 digits and 6 decimal places"
 }
 
@@ -72,9 +69,9 @@ test "an exponent may have a sign" {
 }
 
 test "a stray character is named safely" {
-  expect mistake_in("a $") == "1:3: unexpected character `$`"
-  expect mistake_in("\u{1b}") == "1:1: unexpected character U+001B"
-  expect mistake_in("tilt −3") == "1:6: unexpected character U+2212"
+  expect mistake_in(Tokens.new, "a $") == "1:3: unexpected character `$`"
+  expect mistake_in(Tokens.new, "\u{1b}") == "1:1: unexpected character U+001B"
+  expect mistake_in(Tokens.new, "tilt −3") == "1:6: unexpected character U+2212"
 }
 
-test "any text gives tokens or a mistake" (text: Text) { _ = mistake_in(text) }
+test "any text gives tokens or a mistake" (text: Text) { _ = mistake_in(Tokens.new, text) }
