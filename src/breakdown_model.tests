@@ -77,7 +77,7 @@ fn report_of(session: Session, budget: Int, prior: Int) -> Text {
   checked(session.script, setup, max_search: 0).report()
 }
 
-test "each beam's figures are the model's, whichever exposure is too much" (seed: u32) {
+test "the shares, beams and prior are the model's, whichever exposure is too much" (seed: u32) {
   session = generated(seed)
   prior = each(0, 1 + Int(seed % 50))
   Session { beams, hits, .. } = session
