@@ -1,7 +1,38 @@
 // These tests run the real main on a simulated machine.
 import server/scenarios { CommandResult, run_command }
 
-const two_regions = """
+// The scene can run commands on the files s.tilt and s.setup.
+pub fn with_files(script: Str, setup: Str, scene: fn()) {
+  scenarios.run(main, autostart: false, files: [("s.tilt", script), ("s.setup", setup)], scene)
+}
+
+pub fn setup_of(beams: Str, regions: Str, tilts: Str = coarse_table) -> Text {
+  "{beams}\n{tilts}\n{regions}\n"
+}
+
+const coarse_table = """
+  tilt -60 stretch 2 multiplier 0.5
+  tilt 0 stretch 1 multiplier 1
+  tilt 60 stretch 2 multiplier 0.5
+  """
+
+pub const flat_table = """
+  tilt -60 stretch 1 multiplier 1
+  tilt 60 stretch 1 multiplier 1
+  """
+
+pub const unit_beam = "beam diameter 1 rate 1"
+pub const one_beam = "beam diameter 1.2 rate 3"
+
+pub const three_beams = """
+  beam view diameter 12 rate 0.05
+  beam focus diameter 0.8 rate 6 offset 1.5, 0
+  beam record diameter 1.2 rate 3
+  """
+
+pub const pore = "region pore rectangle from 0, 0 to 0, 0 budget 9"
+
+pub const two_regions = """
   beam diameter 2 rate 1
   tilt 0 stretch 1 multiplier 1
   tilt 60 stretch 2 multiplier 0.5
@@ -9,12 +40,8 @@ const two_regions = """
   region b circle at 0, 2 radius 0.4 budget 3
   """
 
-fn with_script(script: Str, scene: fn()) {
-  scenarios.run(main, autostart: false, files: [("s.tilt", script), ("setup", two_regions)], scene)
-}
-
 test "expand lists each move and exposure with its statement" with scenarios {
-  with_script("move 1, -2\ntilt 30; expose 0.5\n", () => {
+  with_files("move 1, -2\ntilt 30; expose 0.5\n", two_regions, () => {
     expect run_command("expand s.tilt") == CommandResult {
       stdout: """
              1  1:1     move to (1, -2)
@@ -39,7 +66,7 @@ test "expand lists each switch, and the beam of each exposure after the first" w
     shift 1, 0
     expose beam
     """
-  with_script(script, () => {
+  with_files(script, two_regions, () => {
     expect run_command("expand s.tilt") == CommandResult {
       stdout: """
              1  3:1     expose 1 s at (0, 0), tilt 0°
@@ -56,7 +83,7 @@ test "expand lists each switch, and the beam of each exposure after the first" w
 }
 
 test "expand lists what came before an error, and exits with 3" with scenarios {
-  with_script("tilt 1\ntilt 91\ntilt 2", () => {
+  with_files("tilt 1\ntilt 91\ntilt 2", two_regions, () => {
     expect run_command("expand s.tilt") == CommandResult {
       exit_code: 3,
       stdout: "     1  1:1     tilt to 1°\n",
@@ -66,7 +93,7 @@ test "expand lists what came before an error, and exits with 3" with scenarios {
 }
 
 test "a script that can't be read or parsed exits with 2" with scenarios {
-  with_script("expose 1\nmove 1", () => {
+  with_files("expose 1\nmove 1", two_regions, () => {
     expect run_command("expand s.tilt") == CommandResult {
       exit_code: 2,
       stderr: "s.tilt:2:7: expected `,`, but found the end of the file\n",
@@ -78,7 +105,7 @@ test "a script that can't be read or parsed exits with 2" with scenarios {
 }
 
 test "a runaway is stopped, with the loops that it was in" with scenarios {
-  with_script("for a in 5, 7 \{\n  while a == 7 \{ repeat 1 \{} }\n}", () => {
+  with_files("for a in 5, 7 \{\n  while a == 7 \{ repeat 1 \{} }\n}", two_regions, () => {
     expect run_command("expand s.tilt --max-steps 100") == CommandResult {
       exit_code: 3,
       stderr: """
@@ -93,7 +120,7 @@ test "a runaway is stopped, with the loops that it was in" with scenarios {
 }
 
 test "a runaway recursion's calls are shown in brief" with scenarios {
-  with_script(`proc f(n) { f(n + 1) }; f(1)`, () => {
+  with_files(`proc f(n) { f(n + 1) }; f(1)`, two_regions, () => {
     result = run_command("expand s.tilt")
     lines = result.stderr.lines()
     expect result.exit_code == 3 and lines.size == 22
@@ -104,8 +131,8 @@ test "a runaway recursion's calls are shown in brief" with scenarios {
 }
 
 test "a safe script gets each region's peak, and exits with 0" with scenarios {
-  with_script("expose 2.5", () => {
-    expect run_command("check s.tilt setup") == CommandResult {
+  with_files("expose 2.5", two_regions, () => {
+    expect run_command("check s.tilt s.setup") == CommandResult {
       stdout: """
         region  budget  peak  peak at  result
         a            3   2.5  (0, 0)   within budget
@@ -119,8 +146,8 @@ test "a safe script gets each region's peak, and exits with 0" with scenarios {
 }
 
 test "--no-peaks leaves the peaks out" with scenarios {
-  with_script("expose 4", () => {
-    result = run_command("check s.tilt setup --no-peaks")
+  with_files("expose 4", two_regions, () => {
+    result = run_command("check s.tilt s.setup --no-peaks")
     expect result.exit_code == 1
     expect result.stdout.lines()[6..9] == [
       "region  budget  result",
@@ -145,8 +172,8 @@ test "an overdose names its statement, its calls and every loop's iteration" wit
       round_number = round_number + 1
     }
     """
-  with_script(script, () => {
-    expect run_command("check s.tilt setup") == CommandResult {
+  with_files(script, two_regions, () => {
+    expect run_command("check s.tilt s.setup") == CommandResult {
       exit_code: 1,
       stdout: """
         s.tilt:2:14: region b first exceeds its budget of 3 e/Å²
@@ -173,8 +200,8 @@ test "an overdose names its statement, its calls and every loop's iteration" wit
 }
 
 test "the report says how much came from shots at a neighbor" with scenarios {
-  with_script("expose 2.5; move 0, 2; tilt 60; expose 2", () => {
-    report = run_command("check s.tilt setup").stdout
+  with_files("expose 2.5; move 0, 2; tilt 60; expose 2", two_regions, () => {
+    report = run_command("check s.tilt s.setup").stdout
     expect report.starts_with("s.tilt:1:33: region a first exceeds")
     expect report.lines()[4..7] == [
       "    2.5 from 1 exposure aimed at (0, 0), in a",
@@ -185,8 +212,8 @@ test "the report says how much came from shots at a neighbor" with scenarios {
 }
 
 test "only the largest shares of a dose get a line each" with scenarios {
-  with_script(`for i from 1 to 8 { move i / 10, 0; expose i / 10 }`, () => {
-    expect run_command("check s.tilt setup").stdout.lines()[5..11] == [
+  with_files(`for i from 1 to 8 { move i / 10, 0; expose i / 10 }`, two_regions, () => {
+    expect run_command("check s.tilt s.setup").stdout.lines()[5..11] == [
       "    0.8 from 1 exposure aimed at (0.8, 0), in no region",
       "    0.7 from 1 exposure aimed at (0.7, 0), in no region",
       "    0.6 from 1 exposure aimed at (0.6, 0), in no region",
@@ -198,21 +225,19 @@ test "only the largest shares of a dose get a line each" with scenarios {
 }
 
 test "overdoses are reported earliest first, without the loops that have ended" with scenarios {
-  with_script(
-    `proc f() { repeat 2 { return } }; f(); move 0, 2; expose 4; move 0, 0; expose 4`,
-    () => {
-      lines = run_command("check s.tilt setup").stdout.lines()
-      expect lines.filter(line => line.starts_with("s.tilt") or line.starts_with("    in ")) == [
-        "s.tilt:1:51: region b first exceeds its budget of 3 e/Å²",
-        "s.tilt:1:72: region a first exceeds its budget of 3 e/Å²",
-      ]
-    },
-  )
+  script = `proc f() { repeat 2 { return } }; f(); move 0, 2; expose 4; move 0, 0; expose 4`
+  with_files(script, two_regions, () => {
+    lines = run_command("check s.tilt s.setup").stdout.lines()
+    expect lines.filter(line => line.starts_with("s.tilt") or line.starts_with("    in ")) == [
+      "s.tilt:1:51: region b first exceeds its budget of 3 e/Å²",
+      "s.tilt:1:72: region a first exceeds its budget of 3 e/Å²",
+    ]
+  })
 }
 
 test "an overdose deep in a recursion shows every call" with scenarios {
-  with_script(`proc f() { expose 0.01; f() }; f()`, () => {
-    result = run_command("check s.tilt setup")
+  with_files(`proc f() { expose 0.01; f() }; f()`, two_regions, () => {
+    result = run_command("check s.tilt s.setup")
     (overdose, _) = result.stdout.cut_text("\n\n")
     expect result.exit_code == 1 and overdose.count("in f(), called at") == 301
     expect result.stdout.ends_with(
@@ -222,8 +247,8 @@ test "an overdose deep in a recursion shows every call" with scenarios {
 }
 
 test "a stopped script's regions are unknown, and it exits with 3" with scenarios {
-  with_script("expose 1; tilt -1; expose 1", () => {
-    expect run_command("check s.tilt setup") == CommandResult {
+  with_files("expose 1; tilt -1; expose 1", two_regions, () => {
+    expect run_command("check s.tilt s.setup") == CommandResult {
       exit_code: 3,
       stdout: """
         s.tilt:1:20: this exposure is at -1°, which the tilt table doesn't reach
@@ -239,17 +264,11 @@ test "a stopped script's regions are unknown, and it exits with 3" with scenario
   })
 }
 
-const one_cell = """
-  beam diameter 1 rate 2
-  tilt -60 stretch 1 multiplier 1
-  tilt 60 stretch 1 multiplier 1
-  region cell circle at 0, 0 radius 0.2 budget 91
-  """
-
 test "the last tilt of a range with a rounded step can be the one to blame" with scenarios {
-  with_script(`for a from -60 to 60 step 120 / 45 { tilt a; expose 1 }`, () => {
-    scenarios.write_file("setup", one_cell)
-    expect run_command("check s.tilt setup --no-peaks") == CommandResult {
+  cell = "region cell circle at 0, 0 radius 0.2 budget 91"
+  setup = setup_of("beam diameter 1 rate 2", cell, flat_table)
+  with_files(`for a from -60 to 60 step 120 / 45 { tilt a; expose 1 }`, setup, () => {
+    expect run_command("check s.tilt s.setup --no-peaks") == CommandResult {
       exit_code: 1,
       stdout: """
         s.tilt:1:46: region cell first exceeds its budget of 91 e/Å²
@@ -277,9 +296,10 @@ test "a range that steps away is an error, with the calls and loops around it" w
     expose 1
     repeat 2 \{ sweep(60, -60) }
     """
-  with_script(script, () => {
-    scenarios.write_file("setup", one_cell)
-    expect run_command("check s.tilt setup") == CommandResult {
+  cell = "region cell circle at 0, 0 radius 0.2 budget 91"
+  setup = setup_of("beam diameter 1 rate 2", cell, flat_table)
+  with_files(script, setup, () => {
+    expect run_command("check s.tilt s.setup") == CommandResult {
       exit_code: 3,
       stdout: """
         s.tilt:2:3: this range steps away from its end
@@ -297,8 +317,8 @@ test "a range that steps away is an error, with the calls and loops around it" w
 }
 
 test "a mistake in the setup names that file" with scenarios {
-  with_script("expose 1", () => {
-    expect run_command("check setup s.tilt") == CommandResult {
+  with_files("expose 1", two_regions, () => {
+    expect run_command("check s.setup s.tilt") == CommandResult {
       exit_code: 2,
       stderr: "s.tilt:1:1: expected `beam`, `tilt` or `region`, but found `expose`\n",
     }
@@ -309,8 +329,8 @@ test "a mistake in the setup names that file" with scenarios {
 const touching = "move -0.6, -0.8; expose 3; move 0.6, 0.8; expose 3"
 
 test "a runaway whose search is cut short says how far it got" with scenarios {
-  with_script(touching + `; while true {}`, () => {
-    expect run_command("check s.tilt setup --max-steps 99 --max-search 1000") == CommandResult {
+  with_files(touching + `; while true {}`, two_regions, () => {
+    expect run_command("check s.tilt s.setup --max-steps 99 --max-search 1000") == CommandResult {
       exit_code: 3,
       stdout: """
         s.tilt:1:59: runaway script: it used up its steps (--max-steps allows more)
@@ -330,8 +350,8 @@ test "a runaway whose search is cut short says how far it got" with scenarios {
 }
 
 test "an overdose is still reported if the search for the first one is cut short" with scenarios {
-  with_script(touching + "; move 0, 0; expose 4; tilt 1 / 0", () => {
-    result = run_command("check s.tilt setup --max-search 1000")
+  with_files(touching + "; move 0, 0; expose 4; tilt 1 / 0", two_regions, () => {
+    result = run_command("check s.tilt s.setup --max-search 1000")
     expect result.exit_code == 1
     expect result.stdout.lines()[5..] == [
       "a            3  over budget by exposure 3, searched through 1 exposure",
@@ -342,30 +362,9 @@ test "an overdose is still reported if the search for the first one is cut short
   })
 }
 
-const tilt_table = """
-  tilt -60 stretch 2 multiplier 0.5
-  tilt 0 stretch 1 multiplier 1
-  tilt 60 stretch 2 multiplier 0.5
-  """
-
-const three_beams = """
-  beam view diameter 12 rate 0.05
-  beam focus diameter 0.8 rate 6 offset 1.5, 0
-  beam record diameter 1.2 rate 3
-  """
-
-const pore = "region pore rectangle from 0, 0 to 0, 0 budget 9"
-
-fn with_setup(script: Str, beams: Str, regions: Str, scene: fn()) {
-  with_script(script, () => {
-    scenarios.write_file("s.setup", "{beams}\n{tilt_table}\n{regions}\n")
-    scene()
-  })
-}
-
 test "a named beam is never guessed, even if it's the only one" with scenarios {
   script = "repeat 2 \{\n  tilt 70\n  expose 1\n  beam record\n}\n"
-  with_setup(script, "beam record diameter 1.2 rate 3", pore, () => {
+  with_files(script, setup_of("beam record diameter 1.2 rate 3", pore), () => {
     expect run_command("check s.tilt s.setup") == CommandResult {
       exit_code: 3,
       stdout: """
@@ -383,7 +382,8 @@ test "a named beam is never guessed, even if it's the only one" with scenarios {
 }
 
 test "a setup that mixes named and unnamed beams exits with 2" with scenarios {
-  with_setup("expose 1\n", "beam diameter 1 rate 1\nbeam view diameter 12 rate 0.05", pore, () => {
+  setup = setup_of("beam diameter 1 rate 1\nbeam view diameter 12 rate 0.05", pore)
+  with_files("expose 1\n", setup, () => {
     expect run_command("check s.tilt s.setup") == CommandResult {
       exit_code: 2,
       stderr: "s.setup:2:1: named and unnamed beams can't be mixed\n",
@@ -397,15 +397,15 @@ test "check refuses the first name in the file that the setup lacks" with scenar
     (`proc f() { beam trial }; beam search; beam trial`, "1:17"),
     (`beam trial; proc f() { beam search }`, "1:6"),
   )
-  with_setup(script, three_beams, pore, () => {
+  with_files(script, setup_of(three_beams, pore), () => {
     expect run_command("check s.tilt s.setup")
       == CommandResult { exit_code: 2, stderr: "s.tilt:{place}: the setup has no beam trial\n" }
   })
 }
 
 test "`beam diameter` in a script is a mistake for both commands" with scenarios {
-  with_script("beam diameter", () => {
-    expect run_command(each("expand s.tilt", "check s.tilt setup")) == CommandResult {
+  with_files("beam diameter", two_regions, () => {
+    expect run_command(each("expand s.tilt", "check s.tilt s.setup")) == CommandResult {
       exit_code: 2,
       stderr: "s.tilt:1:6: expected a beam's name, but found `diameter`\n",
     }
@@ -413,8 +413,8 @@ test "`beam diameter` in a script is a mistake for both commands" with scenarios
 }
 
 test "an unnamed beam answers to no name" with scenarios {
-  with_script("beam view", () => {
-    expect run_command("check s.tilt setup")
+  with_files("beam view", two_regions, () => {
+    expect run_command("check s.tilt s.setup")
       == CommandResult { exit_code: 2, stderr: "s.tilt:1:6: the setup has no beam view\n" }
   })
 }
@@ -425,7 +425,7 @@ test "an aim includes its offset, and one that's too far stops the check" with s
     region edge rectangle from 10000, 0 to 10000, 0 budget 5
     region pore rectangle from 0, 0 to 0, 0 budget 0
     """
-  with_setup(script, three_beams, regions, () => {
+  with_files(script, setup_of(three_beams, regions), () => {
     expect run_command("check s.tilt s.setup") == CommandResult {
       exit_code: 1,
       stdout: """
@@ -455,7 +455,7 @@ test "beams are ordered by exact dose, rounded up singly, and left out if they g
     with scenarios {
   beams = ["a", "b", "c", "d"].map(name => "beam {name} diameter 1 rate 0.1").join("\n")
   script = "beam c; expose 0; beam a; expose 0.000001; beam d; expose 0.000002; beam b; expose 90"
-  with_setup(script, beams, pore, () => {
+  with_files(script, setup_of(beams, pore), () => {
     expect run_command("check s.tilt s.setup").stdout.lines()[3..9] == [
       "  It brings the point (0, 0) to 9.000001 e/Å²:",
       "    9 from 1 exposure of beam b aimed at (0, 0), in pore",
@@ -484,7 +484,8 @@ test "the table gives each beam's dose at the peak" with scenarios {
     region next rectangle from 0, 8 to 0, 8 budget 1
     region far circle at 20, 0 radius 1 budget 1
     """
-  with_setup(three_images, three_beams + "\nbeam spare diameter 1 rate 1", regions, () => {
+  setup = setup_of(three_beams + "\nbeam spare diameter 1 rate 1", regions)
+  with_files(three_images, setup, () => {
     expect run_command("check s.tilt s.setup") == CommandResult {
       stdout: """
         region  budget  peak  view  focus  record  spare  peak at     result
@@ -505,7 +506,7 @@ test "an overdose has each beam's dose so far, and the table has it at the end" 
     region pore rectangle from 0, 0 to 0, 0 budget 9
     region next rectangle from 1.5, 0 to 1.5, 0 budget 6
     """
-  with_setup(three_images + "\nimage(0)\n", three_beams, regions, () => {
+  with_files(three_images + "\nimage(0)\n", setup_of(three_beams, regions), () => {
     expect run_command("check s.tilt s.setup") == CommandResult {
       exit_code: 1,
       stdout: """
@@ -554,7 +555,7 @@ test "equal shares go in the script's order, and equal beams in the setup's" wit
     beam a diameter 2 rate 1
     beam b diameter 2 rate 1
     """
-  with_setup(script, beams, "region cell rectangle from 0, 0 to 0, 0 budget 8.25", () => {
+  with_files(script, setup_of(beams, "region cell rectangle from 0, 0 to 0, 0 budget 8.25"), () => {
     expect run_command("check s.tilt s.setup") == CommandResult {
       exit_code: 1,
       stdout: """
@@ -581,7 +582,7 @@ test "equal shares go in the script's order, and equal beams in the setup's" wit
 }
 
 test "--no-peaks leaves out the beams' columns, but not an overdose's beams" with scenarios {
-  with_setup("beam record; expose 4", three_beams, pore, () => {
+  with_files("beam record; expose 4", setup_of(three_beams, pore), () => {
     expect run_command("check s.tilt s.setup --no-peaks").stdout.lines()[5..9] == [
       "  By beam: record 12",
       "",
@@ -591,14 +592,12 @@ test "--no-peaks leaves out the beams' columns, but not an overdose's beams" wit
   })
 }
 
-const one_beam = "beam diameter 1.2 rate 3"
-
 test "a prior of 0 changes nothing, and `prior` can still be a name" with scenarios {
   regions = """
     region prior rectangle from 0, 0 to 0, 0 budget 6 prior 0
     region far circle at 5, 0 radius 1 budget 1 prior 0
     """
-  with_setup("let prior = 2\nexpose prior\n", one_beam, regions, () => {
+  with_files("let prior = 2\nexpose prior\n", setup_of(one_beam, regions), () => {
     expect run_command("check s.tilt s.setup") == CommandResult {
       stdout: """
         region  budget  peak  peak at  result
@@ -614,14 +613,14 @@ test "a prior of 0 changes nothing, and `prior` can still be a name" with scenar
 
 test "a negative prior exits with 2" with scenarios {
   region = "region pore circle at 0, 0 radius 0.4 budget 10 prior -1"
-  with_setup("expose 1\n", one_beam, region, () => {
+  with_files("expose 1\n", setup_of(one_beam, region), () => {
     expect run_command("check s.tilt s.setup")
       == CommandResult { exit_code: 2, stderr: "s.setup:5:55: a prior dose can't be negative\n" }
   })
 }
 
 test "an overdose's total includes the prior, which has its own line" with scenarios {
-  with_setup("expose 1", one_beam, "{pore} prior 7", () => {
+  with_files("expose 1", setup_of(one_beam, "{pore} prior 7"), () => {
     expect run_command("check s.tilt s.setup").stdout.lines()[3..7] == [
       "  It brings the point (0, 0) to 10 e/Å²:",
       "    3 from 1 exposure aimed at (0, 0), in pore",
@@ -636,7 +635,7 @@ test "a prior counts for its own region alone, and gets a column" with scenarios
     region pore rectangle from 0, 0 to 0, 0 budget 10 prior 4.5
     region same rectangle from 0, 0 to 0, 0 budget 10
     """
-  with_setup(`repeat 3 { expose 1 }`, one_beam, regions, () => {
+  with_files(`repeat 3 { expose 1 }`, setup_of(one_beam, regions), () => {
     expect run_command("check s.tilt s.setup") == CommandResult {
       exit_code: 1,
       stdout: """
@@ -666,7 +665,7 @@ test "a peak includes the prior, and is the prior where the script gave nothing"
     region mapped circle at 5, 0 radius 1 budget 10 prior 2
     region fresh circle at 5, 0 radius 2 budget 1
     """
-  with_setup(`for a in 0, 60, -60 { tilt a; expose 1 }`, one_beam, regions, () => {
+  with_files(`for a in 0, 60, -60 { tilt a; expose 1 }`, setup_of(one_beam, regions), () => {
     expect run_command("check s.tilt s.setup") == CommandResult {
       stdout: """
         region  budget  prior  peak  peak at  result
@@ -685,7 +684,8 @@ test "a peak includes the prior, and is the prior where the script gave nothing"
 test "a prior's line follows all the shares, and it belongs to no beam" with scenarios {
   script = "beam view; expose 1\nbeam record\nrepeat 6 \{ expose 1; shift 0.1, 0 }"
   beams = "beam view diameter 12 rate 0.05\nbeam record diameter 1.2 rate 3"
-  with_setup(script, beams, "region pore rectangle from 0, 0 to 0, 0 budget 38 prior 20", () => {
+  setup = setup_of(beams, "region pore rectangle from 0, 0 to 0, 0 budget 38 prior 20")
+  with_files(script, setup, () => {
     expect run_command("check s.tilt s.setup") == CommandResult {
       exit_code: 1,
       stdout: """
@@ -718,7 +718,7 @@ test "--no-peaks keeps the priors' column" with scenarios {
     region pore circle at 0, 0 radius 0.4 budget 3.000001 prior 0.000001
     region cell rectangle from -1, -1 to 1, 1 budget 130 prior 127
     """
-  with_setup("expose 1", one_beam, regions, () => {
+  with_files("expose 1", setup_of(one_beam, regions), () => {
     expect run_command("--no-peaks check s.tilt s.setup") == CommandResult {
       stdout: """
         region    budget     prior  result
@@ -738,7 +738,7 @@ test "a stopped script's search counts the priors too" with scenarios {
     region next rectangle from 0, 1 to 0, 1 budget 5 prior 3.5
     region mapped circle at 5, 0 radius 1 budget 5 prior 2
     """
-  with_setup(`for a in 0, 60, 70 { tilt a; expose 1 }`, one_beam, regions, () => {
+  with_files(`for a in 0, 60, 70 { tilt a; expose 1 }`, setup_of(one_beam, regions), () => {
     expect run_command("check s.tilt s.setup") == CommandResult {
       exit_code: 1,
       stdout: """
@@ -768,7 +768,7 @@ test "a stopped script's search counts the priors too" with scenarios {
 test "a region that starts over its budget is an overdose, whether or not it's dosed"
     with scenarios {
   regions = "{pore} prior 10\nregion far circle at 5, 0 radius 1 budget 1 prior 1.5"
-  with_setup("expose 1", one_beam, regions, () => {
+  with_files("expose 1", setup_of(one_beam, regions), () => {
     expect run_command("check s.tilt s.setup") == CommandResult {
       exit_code: 1,
       stdout: """
@@ -788,7 +788,7 @@ test "a prior above its budget is an overdose even with no exposures" with scena
     region used rectangle from 0, 0 to 0, 0 budget 2 prior 2.000001
     region full rectangle from 5, 0 to 5, 0 budget 2 prior 2
     """
-  with_setup("", one_beam, regions, () => {
+  with_files("", setup_of(one_beam, regions), () => {
     expect run_command("check s.tilt s.setup") == CommandResult {
       exit_code: 1,
       stdout: """
@@ -804,15 +804,16 @@ test "a prior above its budget is an overdose even with no exposures" with scena
 }
 
 test "a wrong command line exits with 2, and not as a verdict" with scenarios {
-  with_script("expose 1", () => {
-    result = run_command("check s.tilt {each("", "setup --max-steps 0", "setup --max-search -1")}")
+  with_files("expose 1", two_regions, () => {
+    result =
+      run_command("check s.tilt {each("", "s.setup --max-steps 0", "s.setup --max-search -1")}")
     expect result.exit_code == 2 and result.stdout == ""
   })
 }
 
 test "a script that makes no exposures gets no report, and exits with 2" with scenarios {
   script = each("", "move 0, 0\nfor a from 0 to -3 step 3 \{ tilt a; expose 6 }\n")
-  with_setup(script, one_beam, pore, () => {
+  with_files(script, setup_of(one_beam, pore), () => {
     expect run_command("check s.tilt s.setup {each("", "--no-peaks")}")
       == CommandResult { exit_code: 2, stderr: "s.tilt: the script makes no exposures\n" }
     expect run_command("expand s.tilt").exit_code == 0
@@ -820,7 +821,7 @@ test "a script that makes no exposures gets no report, and exits with 2" with sc
 }
 
 test "an exposure counts even if it gives no region any dose" with scenarios {
-  with_setup(each("expose 0", "move 9, 9; expose 1"), one_beam, pore, () => {
+  with_files(each("expose 0", "move 9, 9; expose 1"), setup_of(one_beam, pore), () => {
     result = run_command("check s.tilt s.setup")
     expect result.exit_code == 0
     expect result.stdout.ends_with("\nSAFE: no region exceeds its budget in 1 exposure.\n")
@@ -828,8 +829,8 @@ test "an exposure counts even if it gives no region any dose" with scenarios {
 }
 
 test "a comment can't hide an exposure from either command" with scenarios {
-  with_script("expose 1 # 3 e/Å² # note\u{2028}expose 11\u{2029}\n", () => {
-    expect run_command(each("check s.tilt setup", "expand s.tilt")) == CommandResult {
+  with_files("expose 1 # 3 e/Å² # note\u{2028}expose 11\u{2029}\n", two_regions, () => {
+    expect run_command(each("check s.tilt s.setup", "expand s.tilt")) == CommandResult {
       exit_code: 2,
       stderr: "s.tilt:1:10: unexpected character U+2028 in this comment\n",
     }
@@ -838,7 +839,7 @@ test "a comment can't hide an exposure from either command" with scenarios {
 
 test "a comment can't hide a region" with scenarios {
   hidden = "# the fragile one\u{85}region cell rectangle from 0, 0 to 0, 0 budget 1"
-  with_setup("expose 1\n", one_beam, "{pore}\n{hidden}", () => {
+  with_files("expose 1\n", setup_of(one_beam, "{pore}\n{hidden}"), () => {
     expect run_command("check s.tilt s.setup") == CommandResult {
       exit_code: 2,
       stderr: "s.setup:6:1: unexpected character U+0085 in this comment\n",
@@ -859,7 +860,7 @@ test "a line of over 200 characters is quoted from its statement on" with scenar
   regions = [("a", 0), ("b", 5), ("c", 10), ("d", 20)].map(
     ((name, x)) => "region {name} rectangle from {x}, 0 to {x}, 0 budget 2"
   )
-  with_setup(script, one_beam, regions.join("\n"), () => {
+  with_files(script, setup_of(one_beam, regions.join("\n")), () => {
     result = run_command("check s.tilt s.setup")
     expect result.exit_code == 1
     expect result.stdout.lines().filter(line => line.contains(" | ")).join("\n") == """
@@ -873,7 +874,8 @@ test "a line of over 200 characters is quoted from its statement on" with scenar
 
 test "a coarse tilt table gets a warning, and the script is still safe" with scenarios {
   script = `for a from -60 to 60 step 3 { tilt a; expose 1 }`
-  with_setup(script, one_beam, "region pore rectangle from 0, 0 to 0, 0 budget 95", () => {
+  setup = setup_of(one_beam, "region pore rectangle from 0, 0 to 0, 0 budget 95")
+  with_files(script, setup, () => {
     expect run_command("check s.tilt s.setup") == CommandResult {
       stdout: """
         s.tilt:1:39: warning: the tilt table has no row between -60° and 0°, so doses may be too low
@@ -907,9 +909,8 @@ test "there's no warning on a row, in a gap of 15°, or between rows that change
     tilt 60 stretch 2 multiplier 0.5
     region edge rectangle from 0, 0 to 0.1, 0 budget 20
     """
-  with_script(script, () => {
-    scenarios.write_file("setup", setup)
-    expect run_command("check s.tilt setup") == CommandResult {
+  with_files(script, setup, () => {
+    expect run_command("check s.tilt s.setup") == CommandResult {
       stdout: """
         region  budget     peak  record   focus  peak at   result
         edge        20  15.5205  10.347  5.1735  (0.1, 0)  within budget
@@ -931,9 +932,8 @@ test "the warning names the first such exposure, wherever it's aimed, just befor
     tilt 15.000001 stretch 1 multiplier 0.9
     region pore rectangle from 0, 0 to 0, 0 budget 2
     """
-  with_script(script, () => {
-    scenarios.write_file("setup", setup)
-    expect run_command("check s.tilt setup") == CommandResult {
+  with_files(script, setup, () => {
+    expect run_command("check s.tilt s.setup") == CommandResult {
       exit_code: 1,
       stdout: """
         s.tilt:1:1: region pore first exceeds its budget of 2 e/Å²
@@ -961,15 +961,9 @@ test "a runaway is stopped after 5,000,000 steps by default" with scenarios {
     expose 1
     while true \{}
     """
-  setup = """
-    beam diameter 1 rate 1
-    tilt -60 stretch 1 multiplier 1
-    tilt 60 stretch 1 multiplier 1
-    region pore rectangle from 0, 0 to 0, 0 budget 10
-    """
-  with_script(script, () => {
-    scenarios.write_file("setup", setup)
-    expect run_command("check s.tilt setup") == CommandResult {
+  regions = "region pore rectangle from 0, 0 to 0, 0 budget 10"
+  with_files(script, setup_of(unit_beam, regions, flat_table), () => {
+    expect run_command("check s.tilt s.setup") == CommandResult {
       exit_code: 3,
       stdout: """
         s.tilt:2:1: runaway script: it used up its steps (--max-steps allows more)
@@ -999,9 +993,8 @@ test "a stop, a search that's cut short and a warning come in that order" with s
     region far rectangle from 5, 0 to 5, 0 budget 10
     region used rectangle from 0, 0 to 0, 0 budget 10 prior 11
     """
-  with_script(script, () => {
-    scenarios.write_file("setup", setup)
-    expect run_command("check s.tilt setup --max-search 0") == CommandResult {
+  with_files(script, setup, () => {
+    expect run_command("check s.tilt s.setup --max-search 0") == CommandResult {
       exit_code: 1,
       stdout: """
         s.tilt:3:8: this divides by zero
@@ -1024,16 +1017,12 @@ test "a stop, a search that's cut short and a warning come in that order" with s
 
 test "with --no-peaks, a region that the script missed is within budget" with scenarios {
   script = `for x from 0 to 3 { move x, 0; expose 10 }`
-  setup = """
-    beam diameter 1 rate 1
-    tilt -60 stretch 1 multiplier 1
-    tilt 60 stretch 1 multiplier 1
+  regions = """
     region strip rectangle from -1, -1 to 4, 1 budget 10
     region missed circle at 9, 9 radius 1 budget 10
     """
-  with_script(script, () => {
-    scenarios.write_file("setup", setup)
-    expect run_command("check s.tilt setup --no-peaks") == CommandResult {
+  with_files(script, setup_of(unit_beam, regions, flat_table), () => {
+    expect run_command("check s.tilt s.setup --no-peaks") == CommandResult {
       stdout: """
         region  budget  result
         strip       10  within budget
@@ -1048,15 +1037,9 @@ test "with --no-peaks, a region that the script missed is within budget" with sc
 
 test "a duration that's rounded up can take a region over its budget" with scenarios {
   script = `repeat 41 { expose 130 / 41 }`
-  setup = """
-    beam diameter 1 rate 1
-    tilt -60 stretch 1 multiplier 1
-    tilt 60 stretch 1 multiplier 1
-    region pore rectangle from 0, 0 to 0, 0 budget 130
-    """
-  with_script(script, () => {
-    scenarios.write_file("setup", setup)
-    expect run_command("check s.tilt setup") == CommandResult {
+  regions = "region pore rectangle from 0, 0 to 0, 0 budget 130"
+  with_files(script, setup_of(unit_beam, regions, flat_table), () => {
+    expect run_command("check s.tilt s.setup") == CommandResult {
       exit_code: 1,
       stdout: """
         s.tilt:1:13: region pore first exceeds its budget of 130 e/Å²
@@ -1082,7 +1065,7 @@ test "a rounded step can miss a branch" with scenarios {
       if a == 0 \{ expose 11 } else if abs(a) < 1 \{ tilt a }
     }
     """
-  with_script(script, () => {
+  with_files(script, two_regions, () => {
     expect run_command("expand s.tilt") == CommandResult {
       stdout: """
              1  2:48    tilt to 0.000003°
@@ -1101,17 +1084,13 @@ test "an exposure in a while loop's test belongs to the iteration that it's for"
       if n == 3 \{ break }
     }
     """
-  setup = """
-    beam diameter 1 rate 1
-    tilt -60 stretch 1 multiplier 1
-    tilt 60 stretch 1 multiplier 1
+  regions = """
     region rim rectangle from 0.4, 0 to 0.4, 0 budget 5
     region cell circle at 0, 0 radius 2 budget 6
     region pore rectangle from 0, 0 to 0, 0 budget 4
     """
-  with_script(script, () => {
-    scenarios.write_file("setup", setup)
-    expect run_command("check s.tilt setup --no-peaks") == CommandResult {
+  with_files(script, setup_of(unit_beam, regions, flat_table), () => {
+    expect run_command("check s.tilt s.setup --no-peaks") == CommandResult {
       exit_code: 1,
       stdout: """
         s.tilt:1:15: region rim first exceeds its budget of 5 e/Å²
@@ -1144,16 +1123,12 @@ test "an exposure in a while loop's test belongs to the iteration that it's for"
 
 test "a region is never dosed only if it has no prior either" with scenarios {
   script = "expose 0"
-  setup = """
-    beam diameter 1 rate 1
-    tilt -60 stretch 1 multiplier 1
-    tilt 60 stretch 1 multiplier 1
+  regions = """
     region pore rectangle from 0, 0 to 0, 0 budget 0
     region full rectangle from 0, 0 to 0, 0 budget 2 prior 2
     """
-  with_script(script, () => {
-    scenarios.write_file("setup", setup)
-    expect run_command("check s.tilt setup") == CommandResult {
+  with_files(script, setup_of(unit_beam, regions, flat_table), () => {
+    expect run_command("check s.tilt s.setup") == CommandResult {
       stdout: """
         region  budget  prior  peak  peak at  result
         pore         0      0     0  -        never dosed
