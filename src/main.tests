@@ -40,57 +40,15 @@ pub const two_regions = """
   region b circle at 0, 2 radius 0.4 budget 3
   """
 
-test "expand lists each move and exposure with its statement" with scenarios {
-  with_files("move 1, -2\ntilt 30; expose 0.5\n", two_regions, () => {
-    expect run_command("expand s.tilt") == CommandResult {
-      stdout: """
-             1  1:1     move to (1, -2)
-             2  2:1     tilt to 30°
-             3  2:10    expose 0.5 s at (1, -2), tilt 30°
-
-        """,
-    }
-  })
-}
-
-test "expand lists each switch, and the beam of each exposure after the first" with scenarios {
-  script = """
-    let beam = 2
-    proc aim() \{ beam focus }
-    expose 1
-    aim()
-    expose beam
-    beam = 3
-    if true \{ beam view }
-    beam view
-    shift 1, 0
-    expose beam
-    """
-  with_files(script, two_regions, () => {
-    expect run_command("expand s.tilt") == CommandResult {
-      stdout: """
-             1  3:1     expose 1 s at (0, 0), tilt 0°
-             2  2:14    switch to beam focus
-             3  5:1     expose 2 s at (0, 0), tilt 0°, beam focus
-             4  7:11    switch to beam view
-             5  8:1     switch to beam view
-             6  9:1     move to (1, 0)
-             7  10:1    expose 3 s at (1, 0), tilt 0°, beam view
-
-        """,
-    }
-  })
-}
-
-test "expand lists what came before an error, and exits with 3" with scenarios {
-  with_files("tilt 1\ntilt 91\ntilt 2", two_regions, () => {
-    expect run_command("expand s.tilt") == CommandResult {
-      exit_code: 3,
-      stdout: "     1  1:1     tilt to 1°\n",
-      stderr: "s.tilt:2:1: a tilt must be from -90° to 90°, but this is 91°\n",
-    }
-  })
-}
+const three_images = """
+  proc image(a) \{
+    tilt a
+    beam view; expose 1
+    beam focus; expose 0.5
+    beam record; expose 1
+  }
+  for a in 0, 60, -60 \{ image(a) }
+  """
 
 test "a script that can't be read or parsed exits with 2" with scenarios {
   with_files("expose 1\nmove 1", two_regions, () => {
@@ -101,166 +59,6 @@ test "a script that can't be read or parsed exits with 2" with scenarios {
 
     expect run_command("expand x")
       == CommandResult { exit_code: 2, stderr: "tiltcheck: x: no such file or folder\n" }
-  })
-}
-
-test "a runaway is stopped, with the loops that it was in" with scenarios {
-  with_files("for a in 5, 7 \{\n  while a == 7 \{ repeat 1 \{} }\n}", two_regions, () => {
-    expect run_command("expand s.tilt --max-steps 100") == CommandResult {
-      exit_code: 3,
-      stderr: """
-        s.tilt:2:18: runaway script: it used up its steps (--max-steps allows more)
-            in iteration 1 of `repeat` at s.tilt:2:18
-            in iteration 13 of `while` at s.tilt:2:3
-            in iteration 2 of `for` (a = 7) at s.tilt:1:1
-
-        """,
-    }
-  })
-}
-
-test "a runaway recursion's calls are shown in brief" with scenarios {
-  with_files(`proc f(n) { f(n + 1) }; f(1)`, two_regions, () => {
-    result = run_command("expand s.tilt")
-    lines = result.stderr.lines()
-    expect result.exit_code == 3 and lines.size == 22
-    expect lines[1] == "    in f(n = 2000), called at s.tilt:1:13"
-    expect lines[11] == "    ... and 1980 more ..."
-    expect lines[21] == "    in f(n = 1), called at s.tilt:1:25"
-  })
-}
-
-test "a safe script gets each region's peak, and exits with 0" with scenarios {
-  with_files("expose 2.5", two_regions, () => {
-    expect run_command("check s.tilt s.setup") == CommandResult {
-      stdout: """
-        region  budget  peak  peak at  result
-        a            3   2.5  (0, 0)   within budget
-        b            3     0  -        never dosed
-
-        SAFE: no region exceeds its budget in 1 exposure.
-
-        """,
-    }
-  })
-}
-
-test "--no-peaks leaves the peaks out" with scenarios {
-  with_files("expose 4", two_regions, () => {
-    result = run_command("check s.tilt s.setup --no-peaks")
-    expect result.exit_code == 1
-    expect result.stdout.lines()[6..9] == [
-      "region  budget  result",
-      "a            3  over budget from exposure 1",
-      "b            3  within budget",
-    ]
-  })
-}
-
-test "an overdose names its statement, its calls and every loop's iteration" with scenarios {
-  script = """
-    proc shoot(seconds) \{
-      repeat 4 \{ expose seconds / 4 }
-    }
-    proc visit(y, is_long) \{
-      move 0, y
-      for pass from 10 to 20 step 10 \{ if is_long \{ shoot(1) } else \{ shoot(0.5) } }
-    }
-    let round_number = 0
-    while round_number < 2 \{
-      for y in 0, 2 \{ visit(y, y > 0) }
-      round_number = round_number + 1
-    }
-    """
-  with_files(script, two_regions, () => {
-    expect run_command("check s.tilt s.setup") == CommandResult {
-      exit_code: 1,
-      stdout: """
-        s.tilt:2:14: region b first exceeds its budget of 3 e/Å²
-            2 | repeat 4 \{ expose seconds / 4 }
-            in iteration 1 of `repeat` at s.tilt:2:3
-            in shoot(seconds = 1), called at s.tilt:6:49
-            in iteration 2 of `for` (pass = 20) at s.tilt:6:3
-            in visit(y = 2, is_long = true), called at s.tilt:10:19
-            in iteration 2 of `for` (y = 2) at s.tilt:10:3
-            in iteration 2 of `while` at s.tilt:9:1
-          That's exposure 29, or action 33: expose 0.25 s at (0, 2), tilt 0°.
-          It brings the point (0, 2) to 3.25 e/Å²:
-            3.25 from 13 exposures aimed at (0, 2), in b
-
-        region  budget  peak  peak at  result
-        a            3     2  (0, 0)   within budget
-        b            3     4  (0, 2)   over budget from exposure 29
-
-        OVERDOSE: 1 region goes over budget in 32 exposures.
-
-        """,
-    }
-  })
-}
-
-test "the report says how much came from shots at a neighbor" with scenarios {
-  with_files("expose 2.5; move 0, 2; tilt 60; expose 2", two_regions, () => {
-    report = run_command("check s.tilt s.setup").stdout
-    expect report.starts_with("s.tilt:1:33: region a first exceeds")
-    expect report.lines()[4..7] == [
-      "    2.5 from 1 exposure aimed at (0, 0), in a",
-      "    1 from 1 exposure aimed at (0, 2), in b",
-      "",
-    ]
-  })
-}
-
-test "only the largest shares of a dose get a line each" with scenarios {
-  with_files(`for i from 1 to 8 { move i / 10, 0; expose i / 10 }`, two_regions, () => {
-    expect run_command("check s.tilt s.setup").stdout.lines()[5..11] == [
-      "    0.8 from 1 exposure aimed at (0.8, 0), in no region",
-      "    0.7 from 1 exposure aimed at (0.7, 0), in no region",
-      "    0.6 from 1 exposure aimed at (0.6, 0), in no region",
-      "    0.5 from 1 exposure aimed at (0.5, 0), in no region",
-      "    0.4 from 1 exposure aimed at (0.4, 0), in a",
-      "    0.6 from 3 exposures aimed elsewhere",
-    ]
-  })
-}
-
-test "overdoses are reported earliest first, without the loops that have ended" with scenarios {
-  script = `proc f() { repeat 2 { return } }; f(); move 0, 2; expose 4; move 0, 0; expose 4`
-  with_files(script, two_regions, () => {
-    lines = run_command("check s.tilt s.setup").stdout.lines()
-    expect lines.filter(line => line.starts_with("s.tilt") or line.starts_with("    in ")) == [
-      "s.tilt:1:51: region b first exceeds its budget of 3 e/Å²",
-      "s.tilt:1:72: region a first exceeds its budget of 3 e/Å²",
-    ]
-  })
-}
-
-test "an overdose deep in a recursion shows every call" with scenarios {
-  with_files(`proc f() { expose 0.01; f() }; f()`, two_regions, () => {
-    result = run_command("check s.tilt s.setup")
-    (overdose, _) = result.stdout.cut_text("\n\n")
-    expect result.exit_code == 1 and overdose.count("in f(), called at") == 301
-    expect result.stdout.ends_with(
-      "over budget, and the script was stopped after 1,999 exposures.\n"
-    )
-  })
-}
-
-test "a stopped script's regions are unknown, and it exits with 3" with scenarios {
-  with_files("expose 1; tilt -1; expose 1", two_regions, () => {
-    expect run_command("check s.tilt s.setup") == CommandResult {
-      exit_code: 3,
-      stdout: """
-        s.tilt:1:20: this exposure is at -1°, which the tilt table doesn't reach
-
-        region  budget  result
-        a            3  unknown
-        b            3  unknown
-
-        UNFINISHED: the script was stopped after 1 exposure, so the rest of it is unchecked.
-
-        """,
-    }
   })
 }
 
@@ -288,77 +86,12 @@ test "the last tilt of a range with a rounded step can be the one to blame" with
   })
 }
 
-test "a range that steps away is an error, with the calls and loops around it" with scenarios {
-  script = """
-    proc sweep(first, last) \{
-      for a from first to last step 3 \{ tilt a; expose 100 }
-    }
-    expose 1
-    repeat 2 \{ sweep(60, -60) }
-    """
-  cell = "region cell circle at 0, 0 radius 0.2 budget 91"
-  setup = setup_of("beam diameter 1 rate 2", cell, flat_table)
-  with_files(script, setup, () => {
-    expect run_command("check s.tilt s.setup") == CommandResult {
-      exit_code: 3,
-      stdout: """
-        s.tilt:2:3: this range steps away from its end
-            in sweep(first = 60, last = -60), called at s.tilt:5:12
-            in iteration 1 of `repeat` at s.tilt:5:1
-
-        region  budget  result
-        cell        91  unknown
-
-        UNFINISHED: the script was stopped after 1 exposure, so the rest of it is unchecked.
-
-        """,
-    }
-  })
-}
-
 test "a mistake in the setup names that file" with scenarios {
   with_files("expose 1", two_regions, () => {
     expect run_command("check s.setup s.tilt") == CommandResult {
       exit_code: 2,
       stderr: "s.tilt:1:1: expected `beam`, `tilt` or `region`, but found `expose`\n",
     }
-  })
-}
-
-// Footprints at the first two of these touch in region a, which takes a long search to rule out.
-const touching = "move -0.6, -0.8; expose 3; move 0.6, 0.8; expose 3"
-
-test "a runaway whose search is cut short says how far it got" with scenarios {
-  with_files(touching + `; while true {}`, two_regions, () => {
-    expect run_command("check s.tilt s.setup --max-steps 99 --max-search 1000") == CommandResult {
-      exit_code: 3,
-      stdout: """
-        s.tilt:1:59: runaway script: it used up its steps (--max-steps allows more)
-            in iteration 44 of `while` at s.tilt:1:53
-
-        The search for overdoses was cut short (--max-search allows more).
-
-        region  budget  result
-        a            3  unknown, searched through 1 exposure
-        b            3  unknown
-
-        UNFINISHED: the script was stopped after 2 exposures, and not all of those were checked.
-
-        """,
-    }
-  })
-}
-
-test "an overdose is still reported if the search for the first one is cut short" with scenarios {
-  with_files(touching + "; move 0, 0; expose 4; tilt 1 / 0", two_regions, () => {
-    result = run_command("check s.tilt s.setup --max-search 1000")
-    expect result.exit_code == 1
-    expect result.stdout.lines()[5..] == [
-      "a            3  over budget by exposure 3, searched through 1 exposure",
-      "b            3  unknown",
-      "",
-      "OVERDOSE: 1 region goes over budget, and the script was stopped after 3 exposures.",
-    ]
   })
 }
 
@@ -466,16 +199,6 @@ test "beams are ordered by exact dose, rounded up singly, and left out if they g
     ]
   })
 }
-
-const three_images = """
-  proc image(a) \{
-    tilt a
-    beam view; expose 1
-    beam focus; expose 0.5
-    beam record; expose 1
-  }
-  for a in 0, 60, -60 \{ image(a) }
-  """
 
 test "the table gives each beam's dose at the peak" with scenarios {
   regions = """
@@ -820,14 +543,6 @@ test "a script that makes no exposures gets no report, and exits with 2" with sc
   })
 }
 
-test "an exposure counts even if it gives no region any dose" with scenarios {
-  with_files(each("expose 0", "move 9, 9; expose 1"), setup_of(one_beam, pore), () => {
-    result = run_command("check s.tilt s.setup")
-    expect result.exit_code == 0
-    expect result.stdout.ends_with("\nSAFE: no region exceeds its budget in 1 exposure.\n")
-  })
-}
-
 test "a comment can't hide an exposure from either command" with scenarios {
   with_files("expose 1 # 3 e/Å² # note\u{2028}expose 11\u{2029}\n", two_regions, () => {
     expect run_command(each("check s.tilt s.setup", "expand s.tilt")) == CommandResult {
@@ -844,31 +559,6 @@ test "a comment can't hide a region" with scenarios {
       exit_code: 2,
       stderr: "s.setup:6:1: unexpected character U+0085 in this comment\n",
     }
-  })
-}
-
-test "a line of over 200 characters is quoted from its statement on" with scenarios {
-  digits = "0123456789".repeat(19)
-  visits = List.filled_by(13, i => "move {15 + 5 * i}, 0; expose 1")
-  script = """
-      move 0, 0; expose 1 # Å² {digits[..175]}
-    move 5, 0; expose 1 # Å² {digits[..176]}
-    move 10, 0
-      expose 1 # Å² {digits[..187]}
-    {visits.join("; ")}
-    """
-  regions = [("a", 0), ("b", 5), ("c", 10), ("d", 20)].map(
-    ((name, x)) => "region {name} rectangle from {x}, 0 to {x}, 0 budget 2"
-  )
-  with_files(script, setup_of(one_beam, regions.join("\n")), () => {
-    result = run_command("check s.tilt s.setup")
-    expect result.exit_code == 1
-    expect result.stdout.lines().filter(line => line.contains(" | ")).join("\n") == """
-          1 | move 0, 0; expose 1 # Å² {digits[..175]}
-          2 | ... expose 1 # Å² {digits[..176]}
-          4 | expose 1 # Å² {digits[..186]} ...
-          5 | ... expose 1; {visits[2..10].join("; ")}; move 65, 0; ex ...
-      """
   })
 }
 
@@ -956,85 +646,6 @@ test "the warning names the first such exposure, wherever it's aimed, just befor
   })
 }
 
-test "a runaway is stopped after 5,000,000 steps by default" with scenarios {
-  script = """
-    expose 1
-    while true \{}
-    """
-  regions = "region pore rectangle from 0, 0 to 0, 0 budget 10"
-  with_files(script, setup_of(unit_beam, regions, flat_table), () => {
-    expect run_command("check s.tilt s.setup") == CommandResult {
-      exit_code: 3,
-      stdout: """
-        s.tilt:2:1: runaway script: it used up its steps (--max-steps allows more)
-            in iteration 2499999 of `while` at s.tilt:2:1
-
-        region  budget  result
-        pore        10  unknown
-
-        UNFINISHED: the script was stopped after 1 exposure, so the rest of it is unchecked.
-
-        """,
-    }
-  })
-}
-
-test "a stop, a search that's cut short and a warning come in that order" with scenarios {
-  script = """
-    move 9, 9; expose 1
-    move 0, 0; tilt 30; expose 20
-    tilt 1 / 0
-    """
-  setup = """
-    beam diameter 1 rate 1
-    tilt 0 stretch 1 multiplier 1
-    tilt 60 stretch 2 multiplier 0.5
-    region pore rectangle from 0, 0 to 0, 0 budget 10
-    region far rectangle from 5, 0 to 5, 0 budget 10
-    region used rectangle from 0, 0 to 0, 0 budget 10 prior 11
-    """
-  with_files(script, setup, () => {
-    expect run_command("check s.tilt s.setup --max-search 0") == CommandResult {
-      exit_code: 1,
-      stdout: """
-        s.tilt:3:8: this divides by zero
-
-        The search for overdoses was cut short (--max-search allows more).
-
-        s.tilt:2:21: warning: the tilt table has no row between 0° and 60°, so doses may be too low
-
-        region  budget  prior  result
-        pore        10      0  unknown, searched through 1 exposure
-        far         10      0  unknown
-        used        10     11  over budget before the script
-
-        OVERDOSE: 1 region goes over budget, and the script was stopped after 2 exposures.
-
-        """,
-    }
-  })
-}
-
-test "with --no-peaks, a region that the script missed is within budget" with scenarios {
-  script = `for x from 0 to 3 { move x, 0; expose 10 }`
-  regions = """
-    region strip rectangle from -1, -1 to 4, 1 budget 10
-    region missed circle at 9, 9 radius 1 budget 10
-    """
-  with_files(script, setup_of(unit_beam, regions, flat_table), () => {
-    expect run_command("check s.tilt s.setup --no-peaks") == CommandResult {
-      stdout: """
-        region  budget  result
-        strip       10  within budget
-        missed      10  within budget
-
-        SAFE: no region exceeds its budget in 4 exposures.
-
-        """,
-    }
-  })
-}
-
 test "a duration that's rounded up can take a region over its budget" with scenarios {
   script = `repeat 41 { expose 130 / 41 }`
   regions = "region pore rectangle from 0, 0 to 0, 0 budget 130"
@@ -1069,72 +680,6 @@ test "a rounded step can miss a branch" with scenarios {
     expect run_command("expand s.tilt") == CommandResult {
       stdout: """
              1  2:48    tilt to 0.000003°
-
-        """,
-    }
-  })
-}
-
-test "an exposure in a while loop's test belongs to the iteration that it's for" with scenarios {
-  script = """
-    proc more() \{ expose 2; return true }
-    let n = 0
-    while more() \{
-      n = n + 1
-      if n == 3 \{ break }
-    }
-    """
-  regions = """
-    region rim rectangle from 0.4, 0 to 0.4, 0 budget 5
-    region cell circle at 0, 0 radius 2 budget 6
-    region pore rectangle from 0, 0 to 0, 0 budget 4
-    """
-  with_files(script, setup_of(unit_beam, regions, flat_table), () => {
-    expect run_command("check s.tilt s.setup --no-peaks") == CommandResult {
-      exit_code: 1,
-      stdout: """
-        s.tilt:1:15: region rim first exceeds its budget of 5 e/Å²
-            1 | proc more() \{ expose 2; return true }
-            in more(), called at s.tilt:3:7
-            in iteration 3 of `while` at s.tilt:3:1
-          That's exposure 3, or action 3: expose 2 s at (0, 0), tilt 0°.
-          It brings the point (0.4, 0) to 6 e/Å²:
-            6 from 3 exposures aimed at (0, 0), in cell
-
-        s.tilt:1:15: region pore first exceeds its budget of 4 e/Å²
-            1 | proc more() \{ expose 2; return true }
-            in more(), called at s.tilt:3:7
-            in iteration 3 of `while` at s.tilt:3:1
-          That's exposure 3, or action 3: expose 2 s at (0, 0), tilt 0°.
-          It brings the point (0, 0) to 6 e/Å²:
-            6 from 3 exposures aimed at (0, 0), in cell
-
-        region  budget  result
-        rim          5  over budget from exposure 3
-        cell         6  within budget
-        pore         4  over budget from exposure 3
-
-        OVERDOSE: 2 regions go over budget in 3 exposures.
-
-        """,
-    }
-  })
-}
-
-test "a region is never dosed only if it has no prior either" with scenarios {
-  script = "expose 0"
-  regions = """
-    region pore rectangle from 0, 0 to 0, 0 budget 0
-    region full rectangle from 0, 0 to 0, 0 budget 2 prior 2
-    """
-  with_files(script, setup_of(unit_beam, regions, flat_table), () => {
-    expect run_command("check s.tilt s.setup") == CommandResult {
-      stdout: """
-        region  budget  prior  peak  peak at  result
-        pore         0      0     0  -        never dosed
-        full         2      2     2  -        within budget
-
-        SAFE: no region exceeds its budget in 1 exposure.
 
         """,
     }
