@@ -7,12 +7,8 @@ set -e
   echo 'beam view diameter 12 rate 0.001'
   echo 'beam focus diameter 0.5 rate 6 offset 1, 0'
   echo 'beam record diameter 1 rate 1'
-  grep tilt beam
-  for x in $(seq 0 31); do
-    for y in $(seq 0 31); do
-      echo "region r${x}_$y circle at $((x * 2)), $((y * 2)) radius 0.45 budget 130"
-    done
-  done
+  tilt_table
+  grid_of_circles 32 32 2 'radius 0.45 budget 130'
 } > three
 
 image='move x * 2, y * 2; beam view; expose 1; beam focus; expose 1; beam record; expose seconds'
@@ -22,7 +18,7 @@ expect_report three "let seconds = 1.1; $targets" 1 '1,024 regions go over budge
 
 {
   seq 100000 | sed 's/.*/beam b& diameter 1 rate 1/'
-  grep tilt beam
+  tilt_table
   echo 'region dot circle at 0, 0 radius 0.1 budget 999999'
 } > crowd
 

@@ -6,17 +6,8 @@ set -e
 # A check needs a few seconds of processor time. Trying every exposure in every hole takes minutes.
 ulimit -t 20
 
-awk 'BEGIN {
-  for (x = 0; x < 150; x++) for (y = 0; y < 150; y++)
-    printf "region r%d_%d circle at %d, %d radius 0.4 budget 10\n", x, y, 2 * x, 2 * y
-}' > circles
-cat beam circles > holes
-
-# Checks that so many lines of the last report match a pattern.
-expect_lines() {
-  count=$(grep -cE -- "$2" out) || true
-  [ "$count" -eq "$1" ] || { echo "expected $1 lines like '$2', but got $count"; exit 1; }
-}
+grid_of_circles 150 150 2 'radius 0.4 budget 10' > circles
+{ unit_beam; tilt_table; cat circles; } > holes
 
 at_each_hole() { echo "for x from 0 to 149 { for y from 0 to 149 { move x * 2, y * 2; $1 } }"; }
 
@@ -40,7 +31,7 @@ expect_lines 22501 ' 10 +1 .* within budget$'
 expect_report holes "while true { $(at_each_hole 'expose 0.1') }" 3 'so the rest of it is unchecked'
 
 # One that covers the whole grid takes each hole over budget at once, so the rest is never looked at.
-{ echo 'beam diameter 1000 rate 1'; grep tilt beam; cat circles; } > atlas
+{ echo 'beam diameter 1000 rate 1'; tilt_table; cat circles; } > atlas
 expect_report atlas 'while true { shift 0.000001, 0; expose 1 }' 1 '22,500 regions go over budget'
 expect_lines 22500 'over budget from exposure 11$'
 
@@ -48,7 +39,7 @@ expect_lines 22500 'over budget from exposure 11$'
 {
   echo 'beam record diameter 1 rate 1'
   for i in 1 2 3 4; do echo "beam side$i diameter 2 rate 1 offset 0.5, 0"; done
-  grep tilt beam
+  tilt_table
   cat circles
 } > named
 

@@ -3,10 +3,8 @@
 set -e
 . "$(dirname "$0")/large_helpers.sh"
 
-cp beam many
-for i in $(seq 0 3999); do
-  echo "region r$i circle at $((i * 2)), 0 radius 0.4 budget 1"
-done >> many
+row_of_targets() { unit_beam; tilt_table; grid_of_circles "$1" 1 2 'radius 0.4 budget 1'; }
+row_of_targets 4000 > many
 
 # Writes a line for each target, with 400 lines of padding after it, and checks every quoted line.
 expect_quotes() {
@@ -35,7 +33,7 @@ done
 # first 40 regions are tried alone before all 4,000 are.
 awk 'BEGIN { for (i = 0; i < 4000 * 41; i++) printf "move %d, 0; expose 0.1; ", i % 4000 * 2 }' > script
 for count in 40 4000; do
-  { cat beam; grep -m "$count" region many; } > some
+  row_of_targets "$count" > some
   code=0
   timeout 30 "$PROGRAM" check script some > out || code=$?
   [ "$code" = 1 ] || { echo "one line: expected exit code 1, but got $code"; exit 1; }

@@ -3,6 +3,9 @@
 set -e
 . "$(dirname "$0")/large_helpers.sh"
 
+{ unit_beam; tilt_table; wide_region 1; } > tight
+{ unit_beam; tilt_table; wide_region 1000000; } > loose
+
 expect_report loose 'while true { expose 1 }' 1 'in iteration 1000001 of `while`'
 expect_report loose 'while true { shift 0.0006, 0.0008; expose 1 }' 3 'UNFINISHED'
 expect_report tight 'while true { shift 0.0006, 0.0008; expose 1 }' 1 'from exposure 2'

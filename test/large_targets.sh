@@ -3,12 +3,7 @@
 set -e
 . "$(dirname "$0")/large_helpers.sh"
 
-cp beam many
-for x in $(seq 0 31); do
-  for y in $(seq 0 31); do
-    echo "region r${x}_$y circle at $((x * 2)), $((y * 2)) radius 0.45 budget 120" >> many
-  done
-done
+{ unit_beam; tilt_table; grid_of_circles 32 32 2 'radius 0.45 budget 120'; } > many
 
 targets='tilt a; for x from 0 to 31 { for y from 0 to 31 { move x * 2, y * 2; expose 1 } }'
 expect_report many "for a from -60 to 59 { $targets }" 0 'SAFE'
@@ -18,4 +13,4 @@ expect_report many "for a from -60 to 60 { $targets }" 1 '1,024 regions go over 
 sed 's/budget 120/budget 999999999999 prior 999999999879/' many > used
 expect_report used "for a from -60 to 59 { $targets }" 0 'SAFE'
 expect_report used "for a from -60 to 60 { $targets }" 1 '1,024 regions go over budget'
-[ "$(grep -c ' to 1000000000000 e/' out)" -eq 1024 ]
+expect_lines 1024 ' to 1000000000000 e/'

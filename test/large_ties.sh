@@ -4,5 +4,5 @@
 set -e
 . "$(dirname "$0")/large_helpers.sh"
 
-{ cat beam; echo 'region all rectangle from -5000, -5000 to 5000, 5000 budget 1000'; } > tied
+{ unit_beam; tilt_table; wide_region 1000; } > tied
 expect_report tied 'while true { shift 0.0006, 0.0008; expose 1 }' 3 'search for overdoses was cut short'

@@ -4,11 +4,7 @@ set -e
 . "$(dirname "$0")/large_helpers.sh"
 
 printf 'beam diameter 30 rate 1\ntilt 0 stretch 1 multiplier 1\n' > wide
-for x in $(seq 0 9); do
-  for y in $(seq 0 9); do
-    echo "region r${x}_$y circle at $x, $y radius 0.3 budget 100" >> wide
-  done
-done
+grid_of_circles 10 10 1 'radius 0.3 budget 100' >> wide
 
 # Searching all of this one would take minutes.
 expect_report wide 'while true { shift 0.000001, 0; expose 0.0002 }' 3 'search for overdoses was cut short'
