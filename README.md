@@ -245,6 +245,11 @@ The approximations are:
   the nearest, so `3 * (1 / 3)` is 0.999999. `sqrt`, `sin`, `cos` and `tan` go through floating point
   first. Interpolated factors are rounded up. Doses are multiplied and added with no rounding, and
   are shown rounded up.
+- **A rounded duration can change the verdict either way.** At rate 1,
+  `repeat 41 { expose 130 / 41 }` gives 130.000012, which exceeds a budget of 130. And
+  `repeat 30000 { expose 1 / 30000 }` gives 0.99, which fits a budget of 0.995.
+- **A rounded step can miss a branch.** In `for a from -60 to 60 step 120 / 18`, the middle value is
+  0.000003, so `if a == 0` never holds.
 - **A range allows for a rounded step.** Take the first value that would pass the range's end,
   counting up or down. The loop runs one last iteration, with its counter exactly at the end, if
   that value passes the end by at most 0.000001 for each step taken to it, and by less than half a
@@ -268,6 +273,7 @@ targets take a few seconds, or about 10 if every one goes over budget. Footprint
 slant are slow to tell apart, and a honeycomb of 40,000 takes 30 to 45 seconds. A script that reaches
 its end with hundreds of thousands of different, overlapping footprints in one region can take over
 ten minutes. `--no-peaks` avoids both, unless the dose also stays close to the budget over a wide area.
+With `--no-peaks`, a region that the script missed reads `within budget`, and not `never dosed`.
 
 ## What's proved, and what's tested
 
