@@ -1,17 +1,71 @@
 # tiltcheck
 
-A small language for tilt series scripts, and a checker that finds where a specimen region first
-gets too much dose. It names the statement, the calls that led there and the iteration of every
-loop around it.
+An electron microscope records a tilt series by imaging a specimen at many angles, and every
+exposure adds a damaging dose. Dose builds up wherever exposures overlap, even if they were aimed at
+different targets. tiltcheck tells you before a session whether any region of your specimen will get
+more than its budget. If one will, it names the statement that's to blame, the calls that led there
+and the iteration of every loop around it.
 
-Build it with `stet build -o tmp/tiltcheck`, and then:
+## Checking a session
 
-    tmp/tiltcheck expand examples/lamella.tilt
-    tmp/tiltcheck check examples/lamella.tilt examples/lamella.setup
+You write two files. The **script** says how the stage moves and tilts, and when to expose. This is
+examples/lamella.tilt:
 
-`expand` lists each move, tilt, switch and exposure in order, with its line and column. `check` adds up the
-dose. In the example, each target's own shots fit its budget, but at high tilts the beam stretches
-over a neighbor:
+```
+# A dose-symmetric series of three targets: 0°, 3°, -3°, 6°, -6° and so on to ±60°.
+let seconds = 1
+
+proc record(x, y, angle) {
+  move x, y
+  expose seconds / cos(angle)  # The specimen is thicker when it's tilted.
+}
+
+proc visit_targets(angle) {
+  tilt angle
+  record(0, 0, angle)
+  record(0, 1.3, angle)
+  record(2, 0, angle)
+}
+
+visit_targets(0)
+for angle from 3 to 60 step 3 {
+  for side in 1, -1 {
+    visit_targets(side * angle)
+  }
+}
+```
+
+The **setup** gives the beam, a table of what each tilt does to the beam, and the regions with their
+budgets. This is examples/lamella.setup:
+
+```
+# Lengths are in µm, the rate in e/Å² per second, and budgets in e/Å².
+beam diameter 1.2 rate 3
+
+# stretch is 1 / cos(angle), and multiplier is cos(angle).
+tilt -60 stretch 2     multiplier 0.5
+tilt -45 stretch 1.414 multiplier 0.707
+tilt -30 stretch 1.155 multiplier 0.866
+tilt -15 stretch 1.035 multiplier 0.966
+tilt   0 stretch 1     multiplier 1
+tilt  15 stretch 1.035 multiplier 0.966
+tilt  30 stretch 1.155 multiplier 0.866
+tilt  45 stretch 1.414 multiplier 0.707
+tilt  60 stretch 2     multiplier 0.5
+
+region pore     circle at 0, 0 radius 0.4                 budget 130
+region vesicle  circle at 0, 1.3 radius 0.4               budget 140
+region membrane rectangle from 1.7, -0.3 to 2.3, 0.3      budget 130
+```
+
+Build the program with `stet build -o tmp/tiltcheck`, and then run this command:
+
+```
+tmp/tiltcheck check examples/lamella.tilt examples/lamella.setup
+```
+
+Each target's own exposures fit its budget, but at high tilts the beam stretches over a neighbor. So
+the command exits with 1, and prints this report:
 
 ```
 examples/lamella.tilt:6:3: region pore first exceeds its budget of 130 e/Å²
@@ -24,21 +78,45 @@ examples/lamella.tilt:6:3: region pore first exceeds its budget of 130 e/Å²
   It brings the point (-0.08536, 0.390625) to 131.224682 e/Å²:
     113.356043 from 38 exposures aimed at (0, 0), in pore
     17.868639 from 6 exposures aimed at (0, 1.3), in vesicle
+
+examples/lamella.tilt:6:3: region vesicle first exceeds its budget of 140 e/Å²
+    6 | expose seconds / cos(angle)  # The specimen is thicker when it's tilted.
+    in record(x = 0, y = 1.3, angle = -57), called at examples/lamella.tilt:12:3
+    in visit_targets(angle = -57), called at examples/lamella.tilt:19:5
+    in iteration 2 of `for` (side = -1) at examples/lamella.tilt:18:3
+    in iteration 19 of `for` (angle = 57) at examples/lamella.tilt:17:1
+  That's exposure 116, or action 271: expose 1.836079 s at (0, 1.3), tilt -57°.
+  It brings the point (-0.085643, 0.909286) to 140.17116 e/Å²:
+    116.338203 from 39 exposures aimed at (0, 1.3), in vesicle
+    23.832958 from 8 exposures aimed at (0, 0), in pore
+
+region    budget        peak  peak at                result
+pore         130   152.17116  (-0.08536, 0.390625)   over budget from exposure 112
+vesicle      140   152.17116  (-0.085643, 0.909286)  over budget from exposure 116
+membrane     130  122.338203  (2, 0)                 within budget
+
+OVERDOSE: 2 regions go over budget in 123 exposures.
 ```
 
-Each region that the script takes over budget gets such a section, earliest first. Then come a table
-of the regions with their peak doses, and the verdict. Of a line with more than 200 characters (code
-points), just the 200 that start at the statement are quoted, with `...` where anything is left out.
+Each region that the script takes over budget gets a section, earliest first. It shows the region's
+hottest point just after the exposure that's blamed, and breaks that point's dose into shares, one
+for each beam and aim. Of a line with more than 200 characters (code points), just the 200 that start
+at the statement are quoted, with `...` where anything is left out. The table then gives each
+region's peak dose at the end of the script, and the last line is the verdict.
 
 | Exit code | Meaning |
 |-|-|
-| 0 | SAFE: the script made an exposure and reached its end, and no region exceeds its budget |
-| 1 | OVERDOSE: a region exceeds its budget, whether or not the script reached its end |
-| 2 | A file can't be read or has a mistake in it, the command line is wrong, or output was lost |
-| 3 | UNFINISHED: a runaway or an error stopped the script, and no overdose was found |
+| 0 | SAFE: the script made an exposure and reached its end, and no region exceeds its budget. |
+| 1 | OVERDOSE: a region exceeds its budget, whether or not the script reached its end. |
+| 2 | A file can't be read or has a mistake in it, the command line is wrong, or output was lost. |
+| 3 | UNFINISHED: a runaway or an error stopped the script, and no overdose was found. |
 
 A script that would be SAFE in 0 exposures, such as an empty file, gets no report. `check` says `the
 script makes no exposures`, and exits with 2. An exposure of 0 s counts as one.
+
+To see what a script does, run `tmp/tiltcheck expand examples/lamella.tilt`. It lists the script's
+**actions** in order, each with its line and column. They are its moves, tilts, switches of beam and
+exposures.
 
 ## Scripts
 

@@ -28,12 +28,24 @@ expect_text err 'no such file or folder'
 expect_exit 0 "$PROGRAM" --help
 expect_text out usage
 
-# The README's example prints what the README shows.
 project=$(dirname "$0")/..
 cp -r "$project/examples" .
-expect_exit 1 "$PROGRAM" check examples/lamella.tilt examples/lamella.setup
-sed -n '/^examples.lamella.*first exceeds/,/in vesicle$/p' "$project/README.md" > expected
-head -n 10 out | diff expected -
+
+# Prints the README's first block of code after a line that has this text.
+shown_after() {
+  awk -v text="$1" '
+    is_found && /^```/ { if (is_inside) exit; is_inside = 1; next }
+    is_inside { print }
+    index($0, text) { is_found = 1 }
+  ' "$project/README.md"
+}
+
+# The README's script, setup, command and report are as it shows them.
+shown_after 'examples/lamella.tilt:' | diff - examples/lamella.tilt
+shown_after 'examples/lamella.setup:' | diff - examples/lamella.setup
+arguments=$(shown_after 'run this command:' | sed 's|^tmp/tiltcheck ||')
+expect_exit 1 "$PROGRAM" $arguments
+shown_after 'prints this report:' | diff - out
 
 # With the neighbor's shots left out, or without the steepest tilts, it's safe.
 grep -v 'record(0, 1.3' examples/lamella.tilt > alone.tilt
