@@ -30,24 +30,27 @@
 - A mistake in syntax or in a name refuses the whole script, even in a branch that's never run. A
   wrong value, such as a division by zero, stops it only when it's reached.
 - A script's other mistakes are reported before a beam that the setup lacks.
-- `beam diameter` in a script is a mistake, for both commands.
+- `beam diameter` in a script is a mistake, for both commands. `prior` can be a name.
 - A procedure's variable may hide a global. No other name may be declared twice in one scope, or
   hide an outer one.
 - `%` has its divisor's sign, `round` takes a half away from zero, and comparisons take only numbers.
 - A loop's count, range or list is worked out once.
-- Coordinates are within ±10,000 µm, tilts within ±90°, and exposures from 0 to 86,400 s. A diameter
-  or a radius is above 0 and at most 10,000 µm, the rate above 0 and at most 100,000, and a stretch
-  or a multiplier above 0 and at most 100. Blocks nest 100 deep in the source, and parentheses 99.
-- A setup needs at least one beam, one tilt row and one region, in any order.
 
 ### Reports
 - Iterations, exposures and actions are counted from 1. A `while` loop's test belongs to the
   iteration that it's for.
-- A quote leaves out the blanks at each end of its line. They don't count toward its 200 characters,
-  and don't earn a `...`.
+- Of a line with more than 200 characters (code points), just the 200 that start at the statement are
+  quoted, with `...` where anything is left out. The blanks at each end of a line are left out too,
+  but they don't count toward the 200, and don't earn a `...`.
 - An overdose shows the five largest shares of its dose. Of equal shares, the one that first covered
   the point leads. A share's aim is named by the first region that holds it.
+- An action shows the stage's position, and a share shows the aim, which includes the offset.
+- With named beams, an overdose's `By beam` line has every beam that has given the point any dose so
+  far, largest first, with equals in the setup's order. Each beam also has a column in the table,
+  with its dose at the `peak at` point. The prior belongs to no beam.
 - Shares and beams are put in order by their exact doses, and not by the rounded ones.
+- The table has a `prior` column if any prior is above 0, and a peak includes the prior. If the script
+  gives a region no dose, its peak is its prior, at `-`, and it's `never dosed` only if that's 0.
 - An exposure of 0 s needs a beam, has a share and can earn the warning, like any other.
 - An exposure that stops the check can't earn the warning, nor can any after it. The warning comes
   after the line that says a search was cut short, and lists no calls or loops.

@@ -100,9 +100,8 @@ OVERDOSE: 2 regions go over budget in 123 exposures.
 
 Each region that the script takes over budget gets a section, earliest first. It shows the region's
 hottest point just after the exposure that's blamed, and breaks that point's dose into shares, one
-for each beam and aim. Of a line with more than 200 characters (code points), just the 200 that start
-at the statement are quoted, with `...` where anything is left out. The table then gives each
-region's peak dose at the end of the script, and the last line is the verdict.
+for each beam and aim. The table then gives each region's peak dose at the end of the script, and the
+last line is the verdict. NOTES.md has the finer rules for scripts and reports.
 
 | Exit code | Meaning |
 |-|-|
@@ -154,175 +153,65 @@ while seconds < 9 { seconds = seconds * 2; if seconds == 4 { break } }
   end, such as `from 60 to -60 step 3`, is an error, which stops the script when it's reached. One
   that starts past its end by a step or less runs no times, as `from 1 to n` does when n is 0. So a
   forgotten minus sign isn't caught in `from 60 to -60 step 120`.
+- The statement `beam focus` chooses one of the setup's named beams until the next such statement
+  runs, even after its block or procedure ends. Each switch is an action, even to the beam in use. A
+  variable or a procedure can still be called `beam`.
+- `expand` accepts any beam's name. `check` refuses a script that names a beam which the setup lacks,
+  even in a branch that's never run, and exits with 2.
+- An exposure stops the check if the beams are named and none is chosen yet, if the table doesn't
+  reach its tilt, or if it's aimed beyond ±10,000 µm. The first reason that applies is given.
 
-**A runaway is stopped** after 5,000,000 steps, or when its calls and blocks are 2,000 deep, or its
-expressions 4,000 deep. Each statement, iteration and part of an expression is a step.
-`--max-steps N` allows up to 100,000,000, and a million steps take up to about 100 MB.
+## Setups
 
-What a stopped script did until then is still checked, but that search is limited too, to about ten
-seconds' work. `--max-search N` changes the limit from 1,000,000,000 tests. If it's cut short, the
-table says how many exposures each region was searched through, all of which are within its budget.
-If a later overdose was seen, the region is "over budget by" that exposure, and no statement is
-blamed. Picking out each region's exposures comes on top of the limit, and takes under a second
-unless many regions are each near most of them. A script that reaches its end is always searched in
-full.
-
-## Setup files
+A setup needs at least one beam, one tilt row and one region, in any order. Lengths are in µm, rates
+in e/Å² per second, and doses in e/Å². Two things are optional, which the first example didn't use:
 
 ```
-beam diameter 1.2 rate 3                   # in µm, and e/Å² per second
-tilt -60 stretch 2     multiplier 0.5      # one row for each angle, at most 15° apart
-tilt -45 stretch 1.414 multiplier 0.707
-tilt -30 stretch 1.155 multiplier 0.866
-tilt -15 stretch 1.035 multiplier 0.966
-tilt   0 stretch 1     multiplier 1
-tilt  15 stretch 1.035 multiplier 0.966
-tilt  30 stretch 1.155 multiplier 0.866
-tilt  45 stretch 1.414 multiplier 0.707
-tilt  60 stretch 2     multiplier 0.5
-region pore circle at 0, 0 radius 0.4 budget 130             # in µm, and e/Å²
-region membrane rectangle from 1.7, -0.3 to 2.3, 0.3 budget 130
-```
-
-## Named beams
-
-A setup has either one unnamed beam, as above, or any number of named ones. This is
-examples/beams.setup:
-
-```
-beam view   diameter 12  rate 0.05
-beam focus  diameter 0.8 rate 6 offset 1.5, 0
-beam record diameter 1.2 rate 3
-
-tilt -60 stretch 2     multiplier 0.5
-tilt -45 stretch 1.414 multiplier 0.707
-tilt -30 stretch 1.155 multiplier 0.866
-tilt -15 stretch 1.035 multiplier 0.966
-tilt   0 stretch 1     multiplier 1
-tilt  15 stretch 1.035 multiplier 0.966
-tilt  30 stretch 1.155 multiplier 0.866
-tilt  45 stretch 1.414 multiplier 0.707
-tilt  60 stretch 2     multiplier 0.5
-
-region pore    circle at 0, 0 radius 0.4   budget 6
-region vesicle circle at 0, 2.5 radius 0.4 budget 6
-```
-
-The statement `beam focus` chooses a beam until the next such statement runs, even after its block
-or procedure ends. This is examples/beams.tilt:
-
-```
-for angle in 0, 60, -60 {
-  tilt angle
-  beam view; expose 1
-  beam focus; expose 0.5
-  beam record; expose 1
-}
-```
-
-The record beam alone would just fit the pore's budget, but the view beam covers both targets:
-
-```
-examples/beams.tilt:5:16: region pore first exceeds its budget of 6 e/Å²
-    5 | beam record; expose 1
-    in iteration 3 of `for` (angle = -60) at examples/beams.tilt:1:1
-  That's exposure 9, or action 21: expose 1 s at (0, 0), tilt -60°, beam record.
-  It brings the point (0, 0) to 6.1 e/Å²:
-    6 from 3 exposures of beam record aimed at (0, 0), in pore
-    0.1 from 3 exposures of beam view aimed at (0, 0), in pore
-  By beam: record 6, view 0.1
-
-region   budget  peak  view  focus  record  peak at   result
-pore          6   6.1   0.1      0       6  (0, 0)    over budget from exposure 9
-vesicle       6   0.1   0.1      0       0  (0, 2.5)  within budget
-
-OVERDOSE: 1 region goes over budget in 9 exposures.
-```
-
-- A name is any word but `diameter`, and never clashes with a region, a variable or a procedure. A
-  script can still have a variable or a procedure called `beam`.
-- A named beam may have an offset, with each part within ±10,000 µm. It's aimed at the stage's
-  position plus the offset, on the specimen, at every tilt. All beams share the tilt table.
-- Each switch is an action, even to the beam in use. An action shows the stage's position, and a
-  share shows the aim, which includes the offset.
-- `expand` accepts any name. `check` refuses a script that names a beam which the setup lacks, even
-  in a branch that's never run, and exits with 2.
-- An exposure stops the check if no named beam is chosen yet, if the table doesn't reach its tilt,
-  or if it's aimed beyond ±10,000 µm. The first of those reasons that applies is given.
-- `By beam` has every beam that has given the point any dose so far, largest first, with equals in
-  the setup's order. A beam's column has its dose at the `peak at` point. Each figure is rounded up
-  by itself, so the figures can add up to a little more than the total that's shown.
-
-## Prior dose
-
-A region's line may end with the dose that it had before the script, in e/Å², such as from a search
-map or an earlier series. It's 0 if left out, and can't be negative. Every point of the region starts
-with that dose. **It counts for that region alone, even where regions overlap.** So in
-examples/prior.setup, the cell starts at 0 though the pore is inside it:
-
-```
-beam diameter 1.2 rate 3
+beam view  diameter 12  rate 0.05               # Beams can have names,
+beam focus diameter 0.8 rate 6 offset 1.5, 0    # and a named beam can have an offset.
 tilt 0 stretch 1 multiplier 1
-
-region pore   circle at 0, 0 radius 0.4 budget 10 prior 4.5
-region cell   circle at 0, 0 radius 0.5 budget 10
-region mapped circle at 5, 0 radius 0.4 budget 10 prior 2
+region pore circle at 0, 0 radius 0.4 budget 10 prior 4.5    # A region can have a prior dose.
 ```
 
-With three exposures, only the pore goes over:
+- A setup has either one unnamed beam or any number of named ones, which all share the tilt table. A
+  beam's name is any word but `diameter`, and never clashes with a region, a variable or a procedure.
+- A beam is aimed at the stage's position plus its offset, on the specimen, at every tilt.
+- Between two rows of the tilt table, both factors are interpolated in a straight line. An exposure
+  beyond the table stops the check, so list negative angles too. **Keep the rows at most 15° apart.**
+- Regions may overlap, and each is checked by itself.
+- A prior is the dose that every point of a region had before the script, such as from a search map.
+  It's 0 if left out, and can't be negative. **It counts for that region alone, even where regions
+  overlap.** A prior above its budget makes the verdict OVERDOSE, whatever the script does.
 
-```
-examples/prior.tilt:1:12: region pore first exceeds its budget of 10 e/Å²
-    1 | repeat 3 { expose 1 }
-    in iteration 2 of `repeat` at examples/prior.tilt:1:1
-  That's exposure 2, or action 2: expose 1 s at (0, 0), tilt 0°.
-  It brings the point (0, 0) to 10.5 e/Å²:
-    6 from 2 exposures aimed at (0, 0), in pore
-    4.5 from before the script
-
-region  budget  prior  peak  peak at  result
-pore        10    4.5  13.5  (0, 0)   over budget from exposure 2
-cell        10      0     9  (0, 0)   within budget
-mapped      10      2     2  -        within budget
-
-OVERDOSE: 1 region goes over budget in 3 exposures.
-```
-
-- The table has the `prior` column if any prior is above 0. A peak includes the prior. If the script
-  gives a region no dose, its peak is its prior, at `-`, and it's `never dosed` only if that's 0.
-- The prior belongs to no beam. It and the beams' figures together make up a point's dose.
-- A region whose prior is above its budget reads `over budget before the script`. The verdict is
-  OVERDOSE whatever the script does, and no exposure is blamed for that region.
-- `prior` can still be a name.
+The folder examples/ has a script, a setup and a report for named beams, and another set for priors.
 
 ## How dose is worked out
 
 Coordinates are on the specimen, and **x is the tilt axis**. An exposure's footprint is an ellipse,
 as wide as the beam along x and `stretch` times that along y. Every point in it gets
-rate × duration × `multiplier`. Between two rows of the table, both factors are interpolated in a
-straight line. An exposure beyond the table stops the check, so list negative angles too.
-
-**Keep the table's rows at most 15° apart.** A straight line lies below a cosine, so a coarse table
-errs low. `for a from -60 to 60 step 3 { tilt a; expose 1 }` at a rate of 3 gives 100.7 with a cosine
-row for each degree, 100.2 with rows 15° apart, and only 91.5 with rows 60° apart. So an exposure earns
-a warning if its tilt is strictly between neighboring rows more than 15° apart, unless both have
-stretch 1 and multiplier 1. The first one that the verdict counts is named just before the table,
-wherever it's aimed. The warning changes no dose, blame, verdict or exit code.
-
-    s.tilt:1:39: warning: the tilt table has no row between -60° and 0°, so doses may be too low
+rate × duration × `multiplier`, which isn't divided by the stretch as well.
 
 A point's dose is the sum over the footprints that cover it, wherever they were aimed. A region is
 over budget when any one of its points, with that region's prior added, has more than the budget. A
 region includes its rim and a footprint doesn't, so footprints that only touch don't add up.
 
-The approximations are:
+### Approximations
+
+- **The beam is even and has a sharp edge,** and the specimen is flat and stays centered as it
+  tilts. To allow for fringes or drift, give a larger diameter.
+- **A coarse tilt table errs low,** because a straight line lies below a cosine. At rate 3,
+  `for a from -60 to 60 step 3 { tilt a; expose 1 }` gives 100.7 with a cosine row for each degree,
+  100.2 with rows 15° apart, and only 91.5 with rows 60° apart. So an exposure earns a warning if its
+  tilt is strictly between neighboring rows more than 15° apart, unless both have stretch 1 and
+  multiplier 1. The first one that the verdict counts is named just before the table, wherever it's
+  aimed. The warning changes no dose, blame, verdict or exit code.
 - **The specimen is a lattice of points 1 pm apart.** The answer is exact for those points, and is
   found by subdividing each region only where that could matter. An overlap too thin to hold a disc
   1.5 pm across, which is far smaller than an atom, may be missed. One is never invented.
 - **Numbers have six decimal places.** A script's products, quotients and functions are rounded to
   the nearest, so `3 * (1 / 3)` is 0.999999. `sqrt`, `sin`, `cos` and `tan` go through floating point
   first. Interpolated factors are rounded up. Doses are multiplied and added with no rounding, and
-  are shown rounded up.
+  each is shown rounded up, so the parts can add up to a little more than the total that's shown.
 - **A rounded duration can change the verdict either way.** At rate 1,
   `repeat 41 { expose 130 / 41 }` gives 130.000012, which exceeds a budget of 130. And
   `repeat 30000 { expose 1 / 30000 }` gives 0.99, which fits a budget of 0.995.
@@ -341,17 +230,37 @@ The approximations are:
   sure of the count, write `for i from 0 to 6`, and `tilt i * 60 / 6`. The rule can also add a value
   that wasn't meant: `0 to 2.999997` ends with 2.999997, and since the allowance grows with each
   step, `0 to 99999.9` ends with 99999.9.
-- **The beam is even and has a sharp edge,** and the specimen is flat and stays centered as it
-  tilts. To allow for fringes or drift, give a larger diameter.
 
-Each region looks only at the exposures near it, so you can list every hole of a grid. A session of
-1,024 targets at 121 tilts is checked in under a second, and so are 22,500 holes with 41 exposures
-each. (Going round them all 41 times needs `--max-steps 10000000`.) With three beams, the 1,024
-targets take a few seconds, or about 10 if every one goes over budget. Footprints that just touch on a
-slant are slow to tell apart, and a honeycomb of 40,000 takes 30 to 45 seconds. A script that reaches
-its end with hundreds of thousands of different, overlapping footprints in one region can take over
-ten minutes. `--no-peaks` avoids both, unless the dose also stays close to the budget over a wide area.
-With `--no-peaks`, a region that the script missed reads `within budget`, and not `never dosed`.
+## Limits
+
+**Values.** Coordinates and each part of an offset are within ±10,000 µm, tilts are within ±90°, and
+an exposure lasts from 0 to 86,400 s. A diameter or a radius is at most 10,000 µm, a rate at most
+100,000, and a stretch or a multiplier at most 100, and each of those is above 0. In a script's text,
+blocks can nest 100 deep, and parentheses 99.
+
+**Runaways.** A script is stopped after 5,000,000 steps, or when its calls and blocks are 2,000 deep,
+or its expressions 4,000 deep. Each statement, iteration and part of an expression is a step.
+`--max-steps N` allows up to 100,000,000, and a million steps take up to about 100 MB.
+
+**The search of a stopped script.** What a stopped script did until then is still checked, but the
+search is limited to 1,000,000,000 tests, which is about ten seconds' work. `--max-search N` changes
+that limit. If the search is cut short, the table says how many exposures each region was searched
+through, all of which are within its budget. If a later overdose was seen, the region is "over budget
+by" that exposure, and no statement is blamed. Picking out each region's exposures comes on top of
+the limit, and takes under a second unless many regions are each near most of them. A script that
+reaches its end is always searched in full, however long that takes.
+
+**Speed.** Each region looks only at the exposures near it, so you can list every hole of a grid. A
+session of 1,024 targets at 121 tilts is checked in under a second, and so are 22,500 holes with 41
+exposures each. (Going round them all 41 times needs `--max-steps 10000000`.) With three beams, the
+1,024 targets take a few seconds, or about 10 if every one goes over budget.
+
+Two kinds of session are slow. Footprints that just touch on a slant are hard to tell apart, so a
+honeycomb of 40,000 takes 30 to 45 seconds, and a slanting row of 90,000 about three minutes. A
+script that reaches its end with hundreds of thousands of different, overlapping footprints in one
+region can take over ten minutes. `--no-peaks` leaves the peaks out of the table, which avoids both,
+unless the dose also stays close to the budget over a wide area. **With `--no-peaks`, a region that
+the script missed reads `within budget`, and not `never dosed`.**
 
 ## What's proved, and what's tested
 

@@ -54,10 +54,8 @@ sed 's/to 60/to 51/' examples/lamella.tilt > shallow.tilt
 expect_exit 0 "$PROGRAM" check shallow.tilt examples/lamella.setup
 expect_text out 'SAFE: no region exceeds its budget in 105 exposures.'
 
-# The README's three-beam example prints what the README shows, too.
-expect_exit 1 "$PROGRAM" check examples/beams.tilt examples/beams.setup
-sed -n '/^examples.beams.*first exceeds/,/^OVERDOSE/p' "$project/README.md" | diff - out
-
-# And so does its example of a prior dose.
-expect_exit 1 "$PROGRAM" check examples/prior.tilt examples/prior.setup
-sed -n '/^examples.prior.*first exceeds/,/^OVERDOSE/p' "$project/README.md" | diff - out
+# The other examples print the reports that are kept beside them.
+for name in beams prior; do
+  expect_exit 1 "$PROGRAM" check "examples/$name.tilt" "examples/$name.setup"
+  diff "examples/$name.report" out
+done
