@@ -262,85 +262,62 @@ region can take over ten minutes. `--no-peaks` leaves the peaks out of the table
 unless the dose also stays close to the budget over a wide area. **With `--no-peaks`, a region that
 the script missed reads `within budget`, and not `never dosed`.**
 
-## What's proved, and what's tested
+## What's proved, and what's only tested
 
 The proofs hold for every input, with "point" meaning a point of the lattice. They're about the
-exposures that a script was expanded into, and the setup as it was read. Three jobs are only tested,
-and every rule below relies on them:
-- **Reading the two files.**
-- **Most of what a script means:** its arithmetic and variables, which statements run and how often,
-  and so each exposure's position, tilt and duration.
-- **Printing the answer,** even the word SAFE. It's proved that the right exposure is blamed, but
-  only tested that the report then shows that exposure's statement, calls and iterations.
+exposures that a script was expanded into, and the setup as it was read. `stet prove --thorough`
+checks them, and `stet test --thorough --scripts` runs the tests.
 
-**Footprints and doses** (src/setup.stet). An exposure's footprint is its own beam's, centered on the
-stage's position plus that beam's offset. Its stretch and multiplier are the table's, or on the line
-between the nearest two rows, rounded up. Its dose is exactly that beam's rate × duration ×
-multiplier, in the same units as a budget. It's refused just when the setup has no such beam, the
-table doesn't reach its tilt or it's aimed too far, and for the first of those reasons.
+### Proved
 
-**The verdict** (src/checker.stet, src/main.stet). A script is called safe just when it wasn't
-stopped, it makes at least one exposure, none of them is refused, and no point of any region has more
-than its budget. A point's dose is its region's own prior plus the doses of the footprints that cover
-it. No exposure is skipped before the check stops, and an overdose is never invented. The exit code
-that `check` works out for a report is the verdict's. Returning that from the command is only tested,
-and so are the message and the exit code 2 for a script with no exposures.
+- **The verdict.** A script is safe just when it isn't stopped, it makes an exposure, none of its
+  exposures stops the check, and no point of any region has more than its budget, prior included. No
+  exposure is skipped before the check stops, however many regions there are, and an overdose is
+  never invented. The exit code that's worked out for a verdict is 0, 1 or 3, as in the table above.
+- **The blame.** The region fit its budget before the exposure that's blamed, and not after it. The
+  point that's found is the region's hottest just then.
+- **The figures.** An overdose's shares come largest first, and each is all that one beam gave the
+  point from one aim. Each beam's figure is all that it gave the point. Before rounding, the prior
+  and either set of figures add up to the point's dose. The peak that's found is the most that the
+  script gave any point of the region.
+- **Each exposure** has the beam that was chosen last, and the footprint and dose that are described
+  above. It stops the check just for the three reasons under Scripts. There's a warning just when
+  a counted exposure earns one, and it's for the first.
+- **Actions** are recorded in order, each with its statement's place and just the loops and calls
+  that lead there. Each iteration adds one to its loop's count, and all that's done in it has that
+  number.
+- **Ranges** have just the values that are described above, with none past the end and none twice.
+  A span of at least 10 that's divided into 1 to 1,000 steps has that many values plus one. A range
+  is refused just when its step is 0, or it starts more than one step past its end.
+- **Stops.** A script is stopped just when it meets an error, goes too deep or runs out of steps. Its
+  overdoses are found just as exactly, unless a search is cut short. Then the region is within its
+  budget as far as it was searched, and if it's "over budget by" an exposure, it really is. A search
+  keeps to the limit that it's given, apart from picking out the exposures near its region.
+- **The work between reading the files and printing always ends,** though the proof doesn't say how
+  soon.
 
-**An overdose** (src/dose.stet, src/checker.stet, src/report.stet). The exposure that's blamed is
-the first that was too much: with its prior, the region fit its budget before it, and not after. The
-point that's shown is the region's hottest just after it, and its dose is the prior plus all that
-the script had given it. That dose is broken into shares, largest first. Each is all that one beam
-gave the point while aimed at one place. Before rounding, the shares and the prior add up to the
-dose. The order of equal shares, and the `aimed elsewhere` line, are only tested, against a model.
+The main claims are on `answer_for` in src/main.stet, `check_doses` in src/checker.stet and `expand`
+in src/interpreter.stet. src/dose.stet and src/setup.stet define what they mean by a dose.
 
-**Many regions** (src/index.stet, src/dose.stet). The index that picks out a region's exposures passes
-over none that reaches it, so these rules hold however many regions there are. Which region a share's
-aim is said to be in is only tested, against a model.
+### Only tested
 
-**The warning** (src/setup.stet, src/checker.stet). There's one just when an exposure that's counted
-earns it, and it has the first such exposure's place and the rows on each side of its tilt. The rules
-for doses, blame, the verdict and the exit code hold with or without it.
+Every proof above relies on the first three of these.
 
-**Peaks** (src/dose.stet, src/checker.stet). The peak that's found is the most that the script gave
-any point of the region. Adding the prior to it for the table is only tested.
+- **Reading the two files** is only tested. That includes finding each beam that a script names,
+  though it's proved that a script isn't run if one that was found is missing from the setup.
+- **Most of what a script means** is only tested: its arithmetic and variables, which values are
+  errors, and which statements run and how often. So are each exposure's position, tilt and duration,
+  that a loop runs once with each value of its range, and that it counts from 1 and never starts over.
+- **Printing the answer** is only tested, even the word SAFE, and so is returning the exit code. That
+  includes showing the blamed exposure's statement, calls, iterations and values, and all that's
+  said about a stop.
+- **Exit code 2** is only tested, for a script with no exposures as for any other cause.
+- **The report's details** are only tested: the order of beams and of equal shares, the region that
+  an aim is in, the `aimed elsewhere` line, adding the prior to a peak, and that the beams' columns
+  are for the `peak at` point.
+- **Sharing `--max-search`** among the regions is only tested, as is that no search gives up early.
+- **Times** are only measured. The scripts in test/ run most of the large sessions.
 
-**Beams** (src/interpreter.stet, src/checker.stet, src/dose.stet). An exposure's beam is the one
-that the last switch before it named. With no switch before it, it gets the unnamed beam or is
-refused. Each beam's figure for a point is all that it gave that point, and before rounding the
-figures add up to all that the script gave it. In an overdose, they're for the point that's shown,
-just after the exposure that's blamed. Their order is only tested, and so is that the table's figures
-are for the `peak at` point. `check` doesn't run a script in which it finds a beam that the setup
-lacks. That it finds every beam's name is only tested.
-
-**Stops** (src/interpreter.stet). A script is stopped just when it meets an error, goes too deep or
-asks for more steps than it's allowed. Which values are errors, apart from ranges, is only tested.
-So are the stop's message and place, and the calls and loops that it lists.
-
-**A stopped script** (src/checker.stet, src/dose.stet). Its overdoses are found just as exactly,
-unless a region's search is cut short. Then the region is within its budget as far as it was
-searched, and if it's called "over budget by" an exposure, it really is. A search keeps to the limit
-that it's given, apart from picking out the exposures that are near the region. That each region is
-given its share of `--max-search`, and doesn't give up early, is only tested.
-
-**Ranges** (src/ranges.stet). A range's values are its start and each whole step up to its end, and
-then the end itself just when the rule for a rounded step says so. None is beyond the end, and none
-comes twice. If the range spans at least 10, and its step is that span divided by a whole number from
-1 to 1,000, it has that many values plus one. A range is refused just when its step is 0, or it
-starts more than one step past its end, and a script whose range was refused is never called safe.
-That a loop makes its range from the three numbers in the script, and runs once with each value, is
-only tested, against a model.
-
-**Statements, calls and loops** (src/interpreter.stet, src/sites.stet). Each move, tilt, switch and
-exposure is listed as it's made, with its statement's place, and is never removed or changed. It's
-recorded with every loop and call that leads to that statement, with their places and names, and no
-others. Each iteration adds one to its loop's count, and all that's done in it has that number.
-That a loop counts from 1 and never starts its count again, and the values that are shown for
-counters and arguments, are only tested, against a model.
-
-**Ending** (src/main.stet). All that `check` does between reading its files and printing comes to an
-end. That doesn't say how soon, and the search of a script that reaches its end has no limit. Real
-times are only measured, on the large sessions in test/.
-
-The search is also tested against a model that adds up every point. That a setup's table is sorted,
-and that nothing overflows, is checked at run time, where a failure would end the program with exit
-code 101.
+The tests compare the search, the expansion of scripts and an overdose's figures with slow, plain
+models. That a setup's table is sorted, and that nothing overflows, is checked at run time, where a
+failure would end the program with exit code 101.
