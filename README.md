@@ -164,13 +164,14 @@ while seconds < 9 { seconds = seconds * 2; if seconds == 4 { break } }
 ## Setups
 
 A setup needs at least one beam, one tilt row and one region, in any order. Lengths are in µm, rates
-in e/Å² per second, and doses in e/Å². Two things are optional, which the first example didn't use:
+in e/Å² per second, and doses in e/Å². This one has every kind of line but the unnamed beam above:
 
 ```
-beam view  diameter 12  rate 0.05               # Beams can have names,
-beam focus diameter 0.8 rate 6 offset 1.5, 0    # and a named beam can have an offset.
-tilt 0 stretch 1 multiplier 1
-region pore circle at 0, 0 radius 0.4 budget 10 prior 4.5    # A region can have a prior dose.
+beam view  diameter 12  rate 0.05             # A beam can have a name,
+beam focus diameter 0.8 rate 6 offset 1.5, 0  # and then it can have an offset.
+tilt 0 stretch 1 multiplier 1                 # Each row of the table is for one angle, in degrees.
+region cell rectangle from -1, -1 to 1, 1 budget 10        # A rectangle is given by two corners.
+region pore circle at 0, 0 radius 0.4 budget 10 prior 4.5  # Any region can have a prior dose.
 ```
 
 - A setup has either one unnamed beam or any number of named ones, which all share the tilt table. A

@@ -59,3 +59,10 @@ for name in beams prior; do
   expect_exit 1 "$PROGRAM" check "examples/$name.tilt" "examples/$name.setup"
   diff "examples/$name.report" out
 done
+
+# The README's references to scripts and setups are valid files.
+shown_after '## Scripts' > reference.tilt
+expect_exit 0 "$PROGRAM" check reference.tilt examples/lamella.setup
+shown_after '## Setups' > reference.setup
+echo 'beam view; expose 1' > view.tilt
+expect_exit 0 "$PROGRAM" check view.tilt reference.setup
