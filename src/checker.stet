@@ -190,6 +190,8 @@ fn count_exposures(expansion: Expansion, setup: Setup) -> (Exposures, Stop?) {
   var shots = List<Shot>(), events = List<Size>(), beams = List<Size>(), stop = expansion.stop
   for index, event in expansion.events {
     invariant shots.size == expansion.events[..index].count(it => it.action is :expose(_))
+
+    // The lists grow together, as `Exposures` needs.
     invariant events.size == shots.size and beams.size == shots.size
     invariant every i, earlier in events {
       earlier < index
